@@ -1,0 +1,1 @@
+// A grid inventory for a game written in C.
