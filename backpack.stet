@@ -1,5 +1,7 @@
 // A grid inventory for a game written in C.
 
+import ./src/catalog
 import ./src/shapes
 
 pub type Turn = shapes.Turn
+pub type Kind = catalog.Kind
