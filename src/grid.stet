@@ -1,0 +1,67 @@
+// Which item covers each square of each bag.
+
+import ./catalog { Bag }
+import ./shapes { Cell, Shape, Turn }
+
+// Names one stack or bag for as long as it exists.
+pub type ItemId = Int
+
+// Where an item lies. x and y are the top left of the box around its shape, after it's turned.
+pub data Spot { bag: ItemId, x: Int, y: Int, turn: Turn = :upright }
+
+pub data Square { bag: ItemId, x: Int, y: Int }
+
+pub spec fn covers(shape: Shape, spot: Spot, square: Square) -> Bool {
+  square.bag == spot.bag
+    and any cell in shape.cells { square.x == spot.x + cell.x and square.y == spot.y + cell.y }
+}
+
+pub fn is_within(shape: Shape, spot: Spot, bag: Bag) -> Bool {
+  claim if result {
+    every square: Square {
+      if covers(shape, spot, square) { 0 <= square.x < bag.width and 0 <= square.y < bag.height }
+    }
+  }
+
+  0 <= spot.x <= bag.width - shape.width and 0 <= spot.y <= bag.height - shape.height
+}
+
+// Only covered squares are stored, so an empty bag costs nothing, however large it is.
+pub type Grid { pub readonly owners: Map<Square, ItemId> = Map() }
+
+// Returns an item that's in the way of the shape, if there is one.
+pub fn Grid.blocker(self, shape: Shape, spot: Spot) -> ItemId? {
+  claim if result is none {
+    every square: Square {
+      if covers(shape, spot, square) { not @owners.has(square) }
+    }
+  }
+
+  for cell in shape.cells {
+    if @owners.get(square_of(cell, spot)) is some(owner) { return owner }
+  }
+
+  none
+}
+
+pub fn Grid.fill(edit self, shape: Shape, spot: Spot, owner: ItemId) {
+  claim every square: Square {
+    @owners.get(square)
+      == if covers(shape, spot, square) { owner } else { (old @owners).get(square) }
+  }
+
+  for cell in shape.cells { @owners[square_of(cell, spot)] = owner }
+}
+
+pub fn Grid.clear(edit self, shape: Shape, spot: Spot) {
+  claim every square: Square {
+    @owners.get(square)
+      == if covers(shape, spot, square) { none } else { (old @owners).get(square) }
+  }
+
+  for cell in shape.cells { @owners.swap_remove(square_of(cell, spot)) }
+}
+
+fn square_of(cell: Cell, spot: Spot) -> Square {
+  Square { bag: spot.bag, x: spot.x + cell.x, y: spot.y + cell.y }
+}
