@@ -27,7 +27,9 @@ pub fn is_within(shape: Shape, spot: Spot, bag: Bag) -> Bool {
 }
 
 // Only covered squares are stored, so an empty bag costs nothing, however large it is.
-pub type Grid { pub readonly owners: Map<Square, ItemId> = Map() }
+pub type Grid { pub readonly owners: Map<Square, ItemId> }
+
+pub fn Grid.new() -> Grid { Grid { owners: Map() } }
 
 // Returns an item that's in the way of the shape, if there is one.
 pub fn Grid.blocker(self, shape: Shape, spot: Spot) -> ItemId? {

@@ -10,7 +10,7 @@ test "a shape has to lie within all four edges" {
 }
 
 test "only filled cells are in the way, and only in their own bag" {
-  var grid = Grid {}
+  var grid = Grid.new()
   grid.fill(shape("###/#.#/###"), at(1, 1), 7)
   expect grid.blocker(shape("#"), at(2, 2)) is none
   expect grid.blocker(shape("##"), at(2, 2)) == 7
@@ -18,7 +18,7 @@ test "only filled cells are in the way, and only in their own bag" {
 }
 
 test "clearing a shape leaves what's in its hole" {
-  var grid = Grid {}
+  var grid = Grid.new()
   ring = shape("###/#.#/###")
   grid.fill(ring, at(0, 0), 7)
   grid.fill(shape("#"), at(1, 1), 8)
