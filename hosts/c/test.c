@@ -1,0 +1,87 @@
+// Tests the library as a game sees it, through the C header. The rules themselves are tested in
+// tests/, so this is about each call's arguments, results and memory.
+#include <stdio.h>
+#include <stdlib.h>
+#include "backpack.h"
+
+#define EXPECT(condition) \
+  do { \
+    if (!(condition)) { \
+      fprintf(stderr, "%s:%d: expected %s\n", __FILE__, __LINE__, #condition); \
+      exit(1); \
+    } \
+  } while (0)
+
+#define SHAPE(drawing) {drawing, sizeof drawing - 1, 0}
+#define AT(bag_id, column, row) (&(backpack_Spot){.bag = bag_id, .x = column, .y = row})
+
+enum { HERB, SWORD, SACK, KIND_COUNT };
+
+static const backpack_Kind kinds[KIND_COUNT] = {
+  [HERB] = {.shape = SHAPE("#"), .weight = 1, .max_stack = 5},
+  [SWORD] = {.shape = SHAPE("#/#/#"), .weight = 8, .max_stack = 1},
+  [SACK] = {.shape = SHAPE("#"), .weight = 2, .max_stack = 1,
+            .bag = {true, {.width = 3, .height = 3, .weight_limit = 10}}},
+};
+
+static backpack_Inventory empty(uint16_t width, uint16_t height) {
+  backpack_Bag bag = {.width = width, .height = height, .weight_limit = 100};
+  backpack_InventoryOrBadKind made = backpack_Inventory_new((backpack_KindSlice){kinds, KIND_COUNT}, &bag);
+  EXPECT(made.kind == backpack_InventoryOrBadKind_ok);
+  return made.ok;
+}
+
+// Expects an action to have made `count` moves, and returns the last of them.
+static backpack_Move last_of(size_t count, backpack_MoveListOrRefusal result) {
+  EXPECT(result.kind == backpack_MoveListOrRefusal_ok && result.ok.size == count);
+  backpack_Move last = result.ok.data[count - 1];
+  backpack_drop_MoveList(&result.ok);
+  return last;
+}
+
+static backpack_Refusal refusal(backpack_MoveListOrRefusal result) {
+  EXPECT(result.kind == backpack_MoveListOrRefusal_failed);
+  return result.failed;
+}
+
+static int64_t put(backpack_Inventory *inventory, int64_t kind, int64_t count, const backpack_Spot *spot) {
+  backpack_Move move = last_of(1, backpack_Inventory_place(inventory, kind, count, spot));
+  EXPECT(move.kind == backpack_Move_added && move.added.kind == kind && move.added.count == count);
+  return move.added.id;
+}
+
+static void test_bad_kind(void) {
+  backpack_Kind bad[] = {kinds[HERB], {.shape = SHAPE("#o"), .max_stack = 1}};
+  backpack_InventoryOrBadKind made = backpack_Inventory_new((backpack_KindSlice){bad, 2}, &(backpack_Bag){0});
+  EXPECT(made.kind == backpack_InventoryOrBadKind_failed);
+  EXPECT(made.failed.kind == backpack_BadKind_bad_shape && made.failed.bad_shape == 1);
+}
+
+static void test_place(void) {
+  backpack_Inventory inventory = empty(4, 3);
+  int64_t sword = put(&inventory, SWORD, 1, AT(backpack_root, 1, 0));
+  int64_t sack = put(&inventory, SACK, 1, AT(backpack_root, 0, 0));
+  int64_t herbs = put(&inventory, HERB, 4, AT(sack, 2, 1));
+
+  backpack_Refusal why = refusal(backpack_Inventory_place(&inventory, HERB, 1, AT(backpack_root, 1, 2)));
+  EXPECT(why.kind == backpack_Refusal_blocked && why.blocked == sword);
+  why = refusal(backpack_Inventory_place(&inventory, HERB, 1, AT(backpack_root, INT64_MIN, INT64_MAX)));
+  EXPECT(why.kind == backpack_Refusal_out_of_bounds);
+
+  backpack_IntOrNone under = backpack_Inventory_item_at(&inventory, sack, 2, 1);
+  EXPECT(under.is_some && under.value == herbs);
+  EXPECT(!backpack_Inventory_item_at(&inventory, sack, -1, 1).is_some);
+  EXPECT(backpack_Inventory_item(&inventory, herbs).value.spot.bag == sack);
+  EXPECT(backpack_Inventory_count_of(&inventory, HERB) == 4);
+
+  backpack_ItemList items = backpack_Inventory_items(&inventory);
+  EXPECT(items.size == 3 && items.data[0].id == sword && items.data[2].id == herbs);
+  backpack_drop_ItemList(&items);
+  backpack_drop_Inventory(&inventory);
+}
+
+int main(void) {
+  test_bad_kind();
+  test_place();
+  puts("The C tests passed.");
+}

@@ -1,0 +1,17 @@
+#!/bin/sh
+set -e
+# Builds the library, and runs the C programs that call it. It runs in the package's folder.
+
+stet build --lib c backpack.stet -o dist/c
+
+# compile NAME FLAGS... builds hosts/c/NAME.c as dist/NAME.
+compile() {
+  name=$1
+  shift
+  cc -Wall -Wextra -Werror "$@" -iquote dist/c "hosts/c/$name.c" dist/c/backpack_rt.c \
+    dist/c/libbackpack.a -pthread -o "dist/$name"
+}
+
+# The sanitizer fails the run if anything is leaked or freed twice.
+compile test -g -fsanitize=address,undefined -fno-sanitize-recover=all
+dist/test
