@@ -5,6 +5,7 @@
 import ./src/catalog { BadKind, Bag, Catalog, Kind, KindId }
 import ./src/grid { ItemId, Spot, Square }
 import ./src/nesting { Item, backpack_id }
+import ./src/shapes { clockwise }
 import ./src/stash { Move, Refusal, Stash }
 
 // The id of the outermost bag.
@@ -33,7 +34,13 @@ export fn Inventory.items(self) -> List<Item> {
 }
 
 // Returns how many of a kind the player owns, in all bags.
-export fn Inventory.count_of(self, kind: KindId) -> Int { @stash.nesting.count_of(kind) }
+export fn Inventory.count_of(self, kind: KindId) -> Int {
+  claim result == @owned(kind)
+
+  @stash.nesting.count_of(kind)
+}
+
+spec fn Inventory.owned(self, kind: KindId) -> Int { @stash.total(kind) }
 
 // Puts a new stack, or a new empty bag, exactly at `spot`.
 export fn Inventory.place(edit self, kind: KindId, count: Int, spot: Spot) -> List<Move>
@@ -41,11 +48,35 @@ export fn Inventory.place(edit self, kind: KindId, count: Int, spot: Spot) -> Li
   claim if fails { identical(self, old self) }
   claim if succeeds {
     every each: KindId {
-      @count_of(each) == (old self).count_of(each) + if each == kind { count } else { 0 }
+      @owned(each) == (old self).owned(each) + if each == kind { count } else { 0 }
     }
   }
 
   @keep(@draft().added(kind, count, spot))
+}
+
+// Moves an item to any spot in any bag, and turns it as the spot says.
+export fn Inventory.move(edit self, id: ItemId, to: Spot) -> List<Move> fails Refusal {
+  claim if fails { identical(self, old self) }
+  claim every kind: KindId { @owned(kind) == (old self).owned(kind) }
+
+  @keep(@draft().moved(id, to))
+}
+
+// Gives an item a quarter turn clockwise. The top left of the box around it stays where it is.
+export fn Inventory.rotate(edit self, id: ItemId) -> List<Move> fails Refusal {
+  claim if fails { identical(self, old self) }
+  claim every kind: KindId { @owned(kind) == (old self).owned(kind) }
+
+  spot = @stash.item(id).spot
+  @move(id, Spot { ..spot, turn: clockwise(spot.turn) })
+}
+
+// Returns the reason why `move` would be refused, or none if it would succeed. This changes
+// nothing, so a game can ask while the player is still dragging.
+export fn Inventory.check_move(self, id: ItemId, to: Spot) -> Refusal? {
+  _ = @draft().moved(id, to) catch refusal { return refusal }
+  none
 }
 
 fn Inventory.draft(self) -> Stash { @stash }

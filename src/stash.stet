@@ -12,15 +12,23 @@ import ./nesting { Item, Nesting }
 pub type Move =
   // A new stack or bag has appeared.
   | added(Item)
+  // An item has moved or turned. A bag's contents go with it, and keep their spots inside it.
+  | moved(Journey)
+
+pub data Journey { id: ItemId, from: Spot, to: Spot }
 
 // Why an action was refused. Nothing has changed.
 pub type Refusal =
   // The game's list of kinds has no such position.
   | no_such_kind(KindId)
+  // No item has this id.
+  | no_such_item(ItemId)
   // No item has this id, or the item isn't a bag.
   | not_a_bag(ItemId)
   // The count is less than 1, or more than the stack has or can hold.
   | bad_count
+  // The bag would end up inside itself.
+  | inside_itself
   // The bag doesn't take that kind.
   | not_accepted
   // The item would stick out of the bag.
@@ -71,6 +79,10 @@ pub fn Stash.new(take catalog: Catalog, backpack: Bag) -> Stash {
 
 pub spec fn Stash.total(self, kind: KindId) -> Int { @nesting.total(kind) }
 
+pub fn Stash.item(self, id: ItemId) -> Item fails Refusal {
+  @nesting.item(id) else fail :no_such_item(id)
+}
+
 // Ends an action, and returns what it did.
 pub fn Stash.take_moves(edit self) -> List<Move> { @moves.take() }
 
@@ -91,6 +103,31 @@ pub fn Stash.added(take self, kind: KindId, count: Int, spot: Spot) -> Stash fai
   @nesting = @nesting.with_item(item, @catalog.kinds[kind])
   @moves.push(:added(item))
   self
+}
+
+pub fn Stash.moved(take self, id: ItemId, to: Spot) -> Stash fails Refusal {
+  claim if succeeds {
+    every kind: KindId { result.total(kind) == (old self).total(kind) }
+  }
+
+  item = @item(id)
+  bag = @nesting.bag(to.bag) else fail :not_a_bag(to.bag)
+  if @nesting.is_in(to.bag, id) { fail :inside_itself }
+  if to == item.spot { return self }
+
+  // It's lifted first, so that it's never in its own way.
+  lift(edit @grid, @catalog.value, item)
+  put_down(edit @grid, @catalog.value, Item { ..item, spot: to }, bag)
+  @nesting = @nesting.with_item_at(id, to)
+  @moves.push(:moved(Journey { id, from: item.spot, to }))
+  self
+}
+
+// Frees an item's squares.
+fn lift(edit grid: Grid, catalog: Catalog, item: Item) {
+  require catalog.has(item.kind)
+
+  grid.clear(catalog.shape(item.kind, item.spot.turn), item.spot)
 }
 
 // Gives an item its squares, if the bag takes it and they're free.

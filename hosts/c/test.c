@@ -80,8 +80,25 @@ static void test_place(void) {
   backpack_drop_Inventory(&inventory);
 }
 
+static void test_move(void) {
+  backpack_Inventory inventory = empty(4, 3);
+  int64_t sword = put(&inventory, SWORD, 1, AT(backpack_root, 1, 0));
+  int64_t sack = put(&inventory, SACK, 1, AT(backpack_root, 0, 0));
+
+  backpack_RefusalOrNone check = backpack_Inventory_check_move(&inventory, sack, AT(sack, 0, 0));
+  EXPECT(check.is_some && check.value.kind == backpack_Refusal_inside_itself);
+  EXPECT(!backpack_Inventory_check_move(&inventory, sword, AT(sack, 0, 0)).is_some);
+
+  backpack_Move move = last_of(1, backpack_Inventory_move(&inventory, sword, AT(sack, 0, 0)));
+  EXPECT(move.kind == backpack_Move_moved && move.moved.id == sword);
+  EXPECT(move.moved.from.x == 1 && move.moved.to.bag == sack);
+  EXPECT(last_of(1, backpack_Inventory_rotate(&inventory, sword)).moved.to.turn == backpack_Turn_right);
+  backpack_drop_Inventory(&inventory);
+}
+
 int main(void) {
   test_bad_kind();
   test_place();
+  test_move();
   puts("The C tests passed.");
 }
