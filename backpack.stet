@@ -5,8 +5,9 @@
 import ./src/catalog { BadKind, Bag, Catalog, Kind, KindId }
 import ./src/grid { ItemId, Spot, Square }
 import ./src/nesting { Item, backpack_id }
+import ./src/outcome { Move, Refusal }
 import ./src/shapes { clockwise }
-import ./src/stash { Move, Refusal, Stash }
+import ./src/stash { Stash }
 
 // The id of the outermost bag.
 export const root: ItemId = backpack_id
@@ -41,6 +42,9 @@ export fn Inventory.count_of(self, kind: KindId) -> Int {
 }
 
 spec fn Inventory.owned(self, kind: KindId) -> Int { @stash.total(kind) }
+
+// Returns the weight of all that's in a bag, at any depth, or none if the id isn't a bag's.
+export fn Inventory.load(self, bag: ItemId) -> u32? { @stash.nesting.load(bag) }
 
 // Puts a new stack, or a new empty bag, exactly at `spot`.
 export fn Inventory.place(edit self, kind: KindId, count: Int, spot: Spot) -> List<Move>

@@ -22,7 +22,7 @@ pub data Kind {
   // The weight of one, in any unit. For a bag, this is its weight when empty.
   weight: u32,
   // How many fit in one stack. It's 1 for an item that doesn't stack, and has to be for a bag.
-  max_stack: u32 = 1,
+  max_stack: i32 = 1,
   // One bit for each group that it belongs to, such as herbs or ammunition.
   tags: u64 = 0,
   // The grid inside it, if it's a bag.
@@ -33,7 +33,7 @@ pub data Kind {
 pub type BadKind =
   // Its drawing has a stray character, or an empty row or column at its edge.
   | bad_shape(KindId)
-  // Its max_stack is 0, or it's a bag and its max_stack isn't 1.
+  // Its max_stack is less than 1, or it's a bag and its max_stack isn't 1.
   | bad_max_stack(KindId)
 
 pub fn Bag.accepts(self, kind: Kind) -> Bool { @only_tags == 0 or (@only_tags & kind.tags) != 0 }

@@ -14,7 +14,7 @@ test "each turn of a kind has its own shape" {
 
 test "a bad kind is named" {
   expect Catalog.new([coin, Kind { ..coin, shape: "o" }]) fails :bad_shape(1)
-  expect Catalog.new([coin, Kind { ..coin, max_stack: 0 }]) fails :bad_max_stack(1)
+  expect Catalog.new([coin, Kind { ..coin, max_stack: each(0, -1) }]) fails :bad_max_stack(1)
   expect Catalog.new([Kind { ..coin, bag: pocket }, coin]) fails :bad_max_stack(0)
 }
 

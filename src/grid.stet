@@ -12,6 +12,8 @@ pub data Spot { bag: ItemId, x: Int, y: Int, turn: Turn = :upright }
 pub data Square { bag: ItemId, x: Int, y: Int }
 
 pub spec fn covers(shape: Shape, spot: Spot, square: Square) -> Bool {
+  opaque
+
   square.bag == spot.bag
     and any cell in shape.cells { square.x == spot.x + cell.x and square.y == spot.y + cell.y }
 }

@@ -1,7 +1,8 @@
-// The tree of bags: what's inside what. It knows nothing of shapes or squares.
+// The tree of bags: what's inside what, and what it weighs. It knows nothing of shapes or squares.
 
 import ./catalog { Bag, Kind, KindId }
 import ./grid { ItemId, Spot }
+import ./outcome { Refusal }
 
 // The bag that everything else is inside. It isn't an item, so it can't be moved or lost.
 pub const backpack_id: ItemId = 0
@@ -9,12 +10,14 @@ pub const backpack_id: ItemId = 0
 // A stack of one kind, or a bag.
 pub data Item { id: ItemId, kind: KindId, count: Int, spot: Spot }
 
-pub data Entry { item: Item, inside: Bag? }
+// `load` is the weight of all that the item holds.
+pub data Entry { item: Item, unit_weight: u32, bag: Bag?, load: u32 = 0 }
 
 spec data Rank { value: Int }
 
 pub type Nesting {
   pub readonly backpack: Bag,
+  pub readonly backpack_load: u32 = 0,
   pub readonly entries: Map<ItemId, Entry> = Map(),
   pub readonly next_id: ItemId = backpack_id + 1,
   // A number for each id that has been used. It only exists in proofs.
@@ -27,6 +30,9 @@ pub type Nesting {
   // Every item ranks above its bag, so going from bag to bag can never come back to the start.
   claim @ranks.size == @next_id and every rank in @ranks { rank.value >= 0 }
   claim every id, entry in @entries { @rank(id) > @rank(entry.item.spot.bag) }
+  // Every bag's load is the weight of what's in it, and is within its limit.
+  claim every id: ItemId { miscount(@backpack_load, @entries, id) == 0 }
+  claim @backpack_load <= @backpack.weight_limit and are_within_limits(@entries)
 
 spec fn Nesting.rank(self, id: ItemId) -> Int {
   if 0 <= id < @ranks.size { @ranks[id].value } else { 0 }
@@ -50,7 +56,14 @@ pub fn Nesting.item(self, id: ItemId) -> Item? { @entries.get(id)?.item }
 
 // Returns the inside of a bag, or none if the id isn't a bag's.
 pub fn Nesting.bag(self, id: ItemId) -> Bag? {
-  if id == backpack_id { @backpack } else { (try @entries.get(id)).inside }
+  if id == backpack_id { @backpack } else { (try @entries.get(id)).bag }
+}
+
+pub fn Nesting.load(self, bag: ItemId) -> u32? {
+  if bag == backpack_id { return @backpack_load }
+
+  entry = try @entries.get(bag)
+  if entry.bag is none { none } else { entry.load }
 }
 
 pub fn Nesting.is_in(self, id: ItemId, outer: ItemId) -> Bool {
@@ -70,8 +83,10 @@ pub fn Nesting.is_in(self, id: ItemId, outer: ItemId) -> Bool {
 }
 
 // How many of a kind there are, in all bags.
-pub spec fn Nesting.total(self, kind: KindId) -> Int {
-  @entries.values().sum(entry => if entry.item.kind == kind { entry.item.count } else { 0 })
+pub spec fn Nesting.total(self, kind: KindId) -> Int { total_in(@entries, kind) }
+
+spec fn total_in(entries: Map<ItemId, Entry>, kind: KindId) -> Int {
+  entries.values().sum(entry => if entry.item.kind == kind { entry.item.count } else { 0 })
 }
 
 pub fn Nesting.count_of(self, kind: KindId) -> Int {
@@ -85,18 +100,53 @@ pub fn Nesting.count_of(self, kind: KindId) -> Int {
   count
 }
 
-pub fn Nesting.with_item(take self, item: Item, kind: Kind) -> Nesting {
+// An entry without its load, which is the only part that a change to another item can affect.
+pub spec fn Nesting.record(self, id: ItemId) -> Entry? { record_in(@entries, id) }
+
+spec fn record_in(entries: Map<ItemId, Entry>, id: ItemId) -> Entry? {
+  if entries.has(id) { Entry { ..entries[id], load: 0 } } else { none }
+}
+
+pub fn Nesting.with_item(take self, item: Item, kind: Kind) -> Nesting fails Refusal {
   proved require item.id == @next_id and @bag(item.spot.bag) is not none
+  claim if succeeds {
+    result.record(item.id) == Entry { item, unit_weight: kind.weight, bag: kind.bag }
+  }
+
+  claim if succeeds {
+    every id: ItemId { id == item.id or result.record(id) == (old self).record(id) }
+  }
+
+  claim if succeeds {
+    every each: KindId {
+      result.total(each) == (old self).total(each) + if each == item.kind { item.count } else { 0 }
+    }
+  }
 
   @ranks = proof_only(@ranks + [Rank { value: @rank(item.spot.bag) + 1 }])
-  @entries[item.id] = Entry { item, inside: kind.bag }
+  @entries[item.id] = Entry { item, unit_weight: kind.weight, bag: kind.bag }
   @next_id += 1
+  add_load(edit @entries, edit @backpack_load, @backpack, item.spot.bag, item.count * kind.weight)
   self
 }
 
 // Moves an item, and with it all that it holds.
-pub fn Nesting.with_item_at(take self, id: ItemId, spot: Spot) -> Nesting {
+pub fn Nesting.with_item_at(take self, id: ItemId, spot: Spot) -> Nesting fails Refusal {
   proved require @entries.has(id) and @bag(spot.bag) is not none and not @lies_in(spot.bag, id)
+  spec was = (old @entries)[id]
+  claim if succeeds {
+    result.record(id) == Entry { ..was, item: Item { ..was.item, spot }, load: 0 }
+  }
+
+  claim if succeeds {
+    every other: ItemId {
+      other == id or result.record(other) == (old self).record(other)
+    }
+  }
+
+  claim if succeeds {
+    every kind: KindId { result.total(kind) == (old self).total(kind) }
+  }
 
   // Raising the item and its contents together keeps them in order, and above their new bag.
   spec ranks = range_list(0, @next_id).map(each => Rank {
@@ -104,6 +154,82 @@ pub fn Nesting.with_item_at(take self, id: ItemId, spot: Spot) -> Nesting {
   })
 
   @ranks = proof_only(ranks)
+
+  entry = @entries[id]
+  weight = entry.item.count * entry.unit_weight + entry.load
   @entries[id].item.spot = spot
+
+  // The weight comes off first, so that a bag around both spots never carries it twice.
+  add_load(edit @entries, edit @backpack_load, @backpack, entry.item.spot.bag, -weight)
+  add_load(edit @entries, edit @backpack_load, @backpack, spot.bag, weight)
   self
+}
+
+// Adds to the load of `bag` and of every bag around it. A negative weight lightens them.
+fn add_load(
+  edit entries: Map<ItemId, Entry>,
+  edit backpack_load: u32,
+  backpack: Bag,
+  bag: ItemId,
+  weight: Int,
+) fails Refusal {
+  proved require are_within_limits(entries)
+  claim if succeeds {
+    backpack_load <= backpack.weight_limit and are_within_limits(entries)
+  }
+
+  claim differ_only_in_load(entries, old entries)
+  claim every kind: KindId { total_in(entries, kind) == total_in(old entries, kind) }
+  claim if succeeds {
+    every id: ItemId {
+      miscount(backpack_load, entries, id)
+        == miscount(old backpack_load, old entries, id) + if id == bag { weight } else { 0 }
+    }
+  }
+
+  var at = bag
+  while at != backpack_id {
+    invariant are_within_limits(entries) and differ_only_in_load(entries, old entries)
+    invariant every kind: KindId { total_in(entries, kind) == total_in(old entries, kind) }
+
+    // Only the next bag out hasn't been told yet.
+    invariant every id: ItemId {
+      miscount(backpack_load, entries, id) + (if id == at { weight } else { 0 })
+        == miscount(backpack_load, old entries, id) + (if id == bag { weight } else { 0 })
+    }
+
+    edit entry = entries.get(at) else panic("every item is in a bag that exists")
+    inside = entry.bag else panic("only a bag holds items")
+    entry.load = load_after(entry.load, weight, inside) else fail :too_heavy(at)
+    at = entry.item.spot.bag
+  }
+
+  backpack_load = load_after(backpack_load, weight, backpack) else fail :too_heavy(backpack_id)
+}
+
+// Returns none if the weight is too much for the bag.
+fn load_after(load: u32, weight: Int, bag: Bag) -> u32? {
+  if weight > Int(bag.weight_limit) - load { return none }
+
+  u32.of(load + weight) else panic("a bag only loses weight that it holds")
+}
+
+// How far a bag's recorded load is above the weight of its items and of their contents.
+spec fn miscount(backpack_load: u32, entries: Map<ItemId, Entry>, bag: ItemId) -> Int {
+  recorded = if bag == backpack_id { backpack_load } else { entries.get(bag)?.load else 0 }
+  recorded - entries.values().sum(entry => if entry.item.spot.bag == bag {
+    entry.item.count * entry.unit_weight + entry.load
+  } else {
+    0
+  })
+}
+
+spec fn are_within_limits(entries: Map<ItemId, Entry>) -> Bool {
+  every _, entry in entries {
+    if entry.bag is some(bag) { entry.load <= bag.weight_limit }
+  }
+}
+
+spec fn differ_only_in_load(a: Map<ItemId, Entry>, b: Map<ItemId, Entry>) -> Bool {
+  every id: ItemId { record_in(a, id) == record_in(b, id) }
 }

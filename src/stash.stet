@@ -6,35 +6,8 @@
 
 import ./catalog { Bag, Catalog, KindId }
 import ./grid { Grid, ItemId, Spot, Square, covers, is_within }
-import ./nesting { Item, Nesting }
-
-// One change to one item.
-pub type Move =
-  // A new stack or bag has appeared.
-  | added(Item)
-  // An item has moved or turned. A bag's contents go with it, and keep their spots inside it.
-  | moved(Journey)
-
-pub data Journey { id: ItemId, from: Spot, to: Spot }
-
-// Why an action was refused. Nothing has changed.
-pub type Refusal =
-  // The game's list of kinds has no such position.
-  | no_such_kind(KindId)
-  // No item has this id.
-  | no_such_item(ItemId)
-  // No item has this id, or the item isn't a bag.
-  | not_a_bag(ItemId)
-  // The count is less than 1, or more than the stack has or can hold.
-  | bad_count
-  // The bag would end up inside itself.
-  | inside_itself
-  // The bag doesn't take that kind.
-  | not_accepted
-  // The item would stick out of the bag.
-  | out_of_bounds
-  // The item would overlap this one.
-  | blocked(ItemId)
+import ./nesting { Entry, Item, Nesting }
+import ./outcome { Journey, Move, Refusal }
 
 pub type Stash {
   pub readonly catalog: Frozen<Catalog>,
@@ -43,34 +16,35 @@ pub type Stash {
   // What the current action has done so far.
   moves: List<Move> = [],
 }
-  // Every stack has a lawful size.
-  claim every _, entry in @nesting.entries {
-    @catalog.has(entry.item.kind)
-      and 1 <= entry.item.count <= @catalog.kinds[entry.item.kind].max_stack
-      and entry.inside == @catalog.kinds[entry.item.kind].bag
+  claim every id: ItemId {
+    if @nesting.record(id) is some(record) { is_lawful(@catalog.value, @nesting, record) }
   }
-  // Every item lies within a bag that takes its kind.
-  claim every _, entry in @nesting.entries {
-    @nesting.bag(entry.item.spot.bag) is some(bag) and suits(@catalog.value, entry.item, bag)
+  // The grid names exactly the item that's on each square. A square has one owner, so nothing
+  // overlaps.
+  claim every id: ItemId, square: Square {
+    (@grid.owners.get(square) == id)
+      == (@nesting.record(id) is some(record) and is_on(@catalog.value, record.item, square))
   }
-  // The grid names the item that covers each square. A square has one owner, so nothing overlaps.
-  claim every id, entry in @nesting.entries {
-    every square: Square {
-      if is_on(@catalog.value, entry.item, square) { @grid.owners.get(square) == id }
-    }
-  }
-  claim every square, id in @grid.owners {
-    @nesting.item(id) is some(item) and is_on(@catalog.value, item, square)
-  }
+
+// A stack is no larger than its kind allows, and lies within a bag that takes its kind.
+spec fn is_lawful(catalog: Catalog, nesting: Nesting, record: Entry) -> Bool {
+  item = record.item
+  catalog.kinds.get(item.kind) is some(kind)
+    and 1 <= item.count <= kind.max_stack
+    and record.unit_weight == kind.weight
+    and record.bag == kind.bag
+    and nesting.bag(item.spot.bag) is some(bag)
+    and suits(catalog, item.kind, item.spot, bag)
+}
 
 pub spec fn is_on(catalog: Catalog, item: Item, square: Square) -> Bool {
   catalog.has(item.kind) and covers(catalog.shape(item.kind, item.spot.turn), item.spot, square)
 }
 
-spec fn suits(catalog: Catalog, item: Item, bag: Bag) -> Bool {
-  catalog.has(item.kind)
-    and bag.accepts(catalog.kinds[item.kind])
-    and is_within(catalog.shape(item.kind, item.spot.turn), item.spot, bag)
+spec fn suits(catalog: Catalog, kind: KindId, spot: Spot, bag: Bag) -> Bool {
+  catalog.has(kind)
+    and bag.accepts(catalog.kinds[kind])
+    and is_within(catalog.shape(kind, spot.turn), spot, bag)
 }
 
 pub fn Stash.new(take catalog: Catalog, backpack: Bag) -> Stash {
@@ -126,6 +100,10 @@ pub fn Stash.moved(take self, id: ItemId, to: Spot) -> Stash fails Refusal {
 // Frees an item's squares.
 fn lift(edit grid: Grid, catalog: Catalog, item: Item) {
   require catalog.has(item.kind)
+  claim every square: Square {
+    grid.owners.get(square)
+      == if is_on(catalog, item, square) { none } else { (old grid).owners.get(square) }
+  }
 
   grid.clear(catalog.shape(item.kind, item.spot.turn), item.spot)
 }
@@ -133,6 +111,16 @@ fn lift(edit grid: Grid, catalog: Catalog, item: Item) {
 // Gives an item its squares, if the bag takes it and they're free.
 fn put_down(edit grid: Grid, catalog: Catalog, item: Item, bag: Bag) fails Refusal {
   require catalog.has(item.kind)
+  claim if succeeds { suits(catalog, item.kind, item.spot, bag) }
+  claim if succeeds {
+    every square: Square {
+      if is_on(catalog, item, square) {
+        (old grid).owners.get(square) is none and grid.owners.get(square) == item.id
+      } else {
+        grid.owners.get(square) == (old grid).owners.get(square)
+      }
+    }
+  }
 
   shape = catalog.shape(item.kind, item.spot.turn)
   if not bag.accepts(catalog.kinds[item.kind]) { fail :not_accepted }

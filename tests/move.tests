@@ -1,6 +1,6 @@
 import ../backpack { root }
 import ../src/grid { Spot }
-import ../src/stash { Journey }
+import ../src/outcome { Journey }
 import ./game { at, coin, empty, herb, hook, pouch, put, sack, sword }
 
 test "an item can move onto squares that it covers, and frees the ones that it leaves" {

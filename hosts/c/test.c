@@ -93,6 +93,10 @@ static void test_move(void) {
   EXPECT(move.kind == backpack_Move_moved && move.moved.id == sword);
   EXPECT(move.moved.from.x == 1 && move.moved.to.bag == sack);
   EXPECT(last_of(1, backpack_Inventory_rotate(&inventory, sword)).moved.to.turn == backpack_Turn_right);
+
+  backpack_Refusal why = refusal(backpack_Inventory_place(&inventory, HERB, 3, AT(sack, 0, 2)));
+  EXPECT(why.kind == backpack_Refusal_too_heavy && why.too_heavy == sack);
+  EXPECT(backpack_Inventory_load(&inventory, backpack_root).value == 10);
   backpack_drop_Inventory(&inventory);
 }
 

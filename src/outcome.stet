@@ -1,0 +1,35 @@
+// What an action tells the game: the moves that it made, or why it was refused.
+
+import ./catalog { KindId }
+import ./grid { ItemId, Spot }
+import ./nesting { Item }
+
+// One change to one item.
+pub type Move =
+  // A new stack or bag has appeared.
+  | added(Item)
+  // An item has moved or turned. A bag's contents go with it, and keep their spots inside it.
+  | moved(Journey)
+
+pub data Journey { id: ItemId, from: Spot, to: Spot }
+
+// Why an action was refused. Nothing has changed.
+pub type Refusal =
+  // The game's list of kinds has no such position.
+  | no_such_kind(KindId)
+  // No item has this id.
+  | no_such_item(ItemId)
+  // No item has this id, or the item isn't a bag.
+  | not_a_bag(ItemId)
+  // The count is less than 1, or more than the stack has or can hold.
+  | bad_count
+  // The bag would end up inside itself.
+  | inside_itself
+  // The bag doesn't take that kind.
+  | not_accepted
+  // The item would stick out of the bag.
+  | out_of_bounds
+  // The item would overlap this one.
+  | blocked(ItemId)
+  // This bag would be over its weight limit. It may be one further out than the one that was named.
+  | too_heavy(ItemId)
