@@ -7,6 +7,7 @@ import ./src/grid { ItemId, Spot, Square }
 import ./src/nesting { Item, backpack_id }
 import ./src/outcome { Move, Refusal }
 import ./src/shapes { clockwise }
+import ./src/stacks
 import ./src/stash { Stash }
 
 // The id of the outermost bag.
@@ -43,6 +44,12 @@ export fn Inventory.count_of(self, kind: KindId) -> Int {
 
 spec fn Inventory.owned(self, kind: KindId) -> Int { @stash.total(kind) }
 
+spec fn Inventory.has_gained(self, count: Int, kind: KindId, before: Inventory) -> Bool {
+  every each: KindId {
+    @owned(each) == before.owned(each) + if each == kind { count } else { 0 }
+  }
+}
+
 // Returns the weight of all that's in a bag, at any depth, or none if the id isn't a bag's.
 export fn Inventory.load(self, bag: ItemId) -> u32? { @stash.nesting.load(bag) }
 
@@ -50,11 +57,7 @@ export fn Inventory.load(self, bag: ItemId) -> u32? { @stash.nesting.load(bag) }
 export fn Inventory.place(edit self, kind: KindId, count: Int, spot: Spot) -> List<Move>
     fails Refusal {
   claim if fails { identical(self, old self) }
-  claim if succeeds {
-    every each: KindId {
-      @owned(each) == (old self).owned(each) + if each == kind { count } else { 0 }
-    }
-  }
+  claim if succeeds { @has_gained(count, kind, old self) }
 
   @keep(@draft().added(kind, count, spot))
 }
@@ -81,6 +84,34 @@ export fn Inventory.rotate(edit self, id: ItemId) -> List<Move> fails Refusal {
 export fn Inventory.check_move(self, id: ItemId, to: Spot) -> Refusal? {
   _ = @draft().moved(id, to) catch refusal { return refusal }
   none
+}
+
+// Takes `count` from a stack to start a new one at `to`. At least one has to stay behind.
+export fn Inventory.split(edit self, id: ItemId, count: Int, to: Spot) -> List<Move> fails Refusal {
+  claim if fails { identical(self, old self) }
+  claim every kind: KindId { @owned(kind) == (old self).owned(kind) }
+
+  @keep(stacks.split(@draft(), id, count, to))
+}
+
+// Moves as many as the stack `into` has room for from the stack `from`, which is removed if that
+// leaves none.
+export fn Inventory.merge(edit self, from: ItemId, into: ItemId) -> List<Move> fails Refusal {
+  claim if fails { identical(self, old self) }
+  claim every kind: KindId { @owned(kind) == (old self).owned(kind) }
+
+  @keep(stacks.merge(@draft(), from, into))
+}
+
+// Takes `count` from a stack for good, as when they're used, sold or dropped. A bag has to be
+// empty.
+export fn Inventory.remove(edit self, id: ItemId, count: Int) -> List<Move> fails Refusal {
+  claim if fails { identical(self, old self) }
+  claim if succeeds {
+    (old self).item(id) is some(was) and @has_gained(-count, was.kind, old self)
+  }
+
+  @keep(@draft().reduced(id, count))
 }
 
 fn Inventory.draft(self) -> Stash { @stash }

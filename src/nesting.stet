@@ -82,8 +82,21 @@ pub fn Nesting.is_in(self, id: ItemId, outer: ItemId) -> Bool {
   true
 }
 
+pub fn Nesting.holds_nothing(self, id: ItemId) -> Bool {
+  claim result == every _, entry in @entries { entry.item.spot.bag != id }
+
+  @bag(id) is none or @entries.all((_, entry) => entry.item.spot.bag != id)
+}
+
 // How many of a kind there are, in all bags.
 pub spec fn Nesting.total(self, kind: KindId) -> Int { total_in(@entries, kind) }
+
+// Whether there are `count` more of one kind than `before`, and as many of every other kind.
+pub spec fn Nesting.has_gained(self, count: Int, kind: KindId, before: Nesting) -> Bool {
+  every each: KindId {
+    @total(each) == before.total(each) + if each == kind { count } else { 0 }
+  }
+}
 
 spec fn total_in(entries: Map<ItemId, Entry>, kind: KindId) -> Int {
   entries.values().sum(entry => if entry.item.kind == kind { entry.item.count } else { 0 })
@@ -103,6 +116,10 @@ pub fn Nesting.count_of(self, kind: KindId) -> Int {
 // An entry without its load, which is the only part that a change to another item can affect.
 pub spec fn Nesting.record(self, id: ItemId) -> Entry? { record_in(@entries, id) }
 
+pub spec fn Nesting.differs_only_at(self, id: ItemId, before: Nesting) -> Bool {
+  every other: ItemId { other == id or @record(other) == before.record(other) }
+}
+
 spec fn record_in(entries: Map<ItemId, Entry>, id: ItemId) -> Entry? {
   if entries.has(id) { Entry { ..entries[id], load: 0 } } else { none }
 }
@@ -113,15 +130,8 @@ pub fn Nesting.with_item(take self, item: Item, kind: Kind) -> Nesting fails Ref
     result.record(item.id) == Entry { item, unit_weight: kind.weight, bag: kind.bag }
   }
 
-  claim if succeeds {
-    every id: ItemId { id == item.id or result.record(id) == (old self).record(id) }
-  }
-
-  claim if succeeds {
-    every each: KindId {
-      result.total(each) == (old self).total(each) + if each == item.kind { item.count } else { 0 }
-    }
-  }
+  claim if succeeds { result.differs_only_at(item.id, old self) }
+  claim if succeeds { result.has_gained(item.count, item.kind, old self) }
 
   @ranks = proof_only(@ranks + [Rank { value: @rank(item.spot.bag) + 1 }])
   @entries[item.id] = Entry { item, unit_weight: kind.weight, bag: kind.bag }
@@ -138,11 +148,7 @@ pub fn Nesting.with_item_at(take self, id: ItemId, spot: Spot) -> Nesting fails 
     result.record(id) == Entry { ..was, item: Item { ..was.item, spot }, load: 0 }
   }
 
-  claim if succeeds {
-    every other: ItemId {
-      other == id or result.record(other) == (old self).record(other)
-    }
-  }
+  claim if succeeds { result.differs_only_at(id, old self) }
 
   claim if succeeds {
     every kind: KindId { result.total(kind) == (old self).total(kind) }
@@ -162,6 +168,68 @@ pub fn Nesting.with_item_at(take self, id: ItemId, spot: Spot) -> Nesting fails 
   // The weight comes off first, so that a bag around both spots never carries it twice.
   add_load(edit @entries, edit @backpack_load, @backpack, entry.item.spot.bag, -weight)
   add_load(edit @entries, edit @backpack_load, @backpack, spot.bag, weight)
+  self
+}
+
+pub fn Nesting.with_count(take self, id: ItemId, count: Int) -> Nesting fails Refusal {
+  proved require @entries.has(id)
+  spec was = (old @entries)[id]
+  claim if succeeds {
+    result.record(id) == Entry { ..was, item: Item { ..was.item, count }, load: 0 }
+  }
+
+  claim if succeeds { result.differs_only_at(id, old self) }
+  claim if succeeds {
+    result.has_gained(count - was.item.count, was.item.kind, old self)
+  }
+
+  entry = @entries[id]
+  weight = count * entry.unit_weight - entry.item.count * entry.unit_weight
+  @entries[id].item.count = count
+  prove every kind: KindId {
+    total_in(@entries, kind)
+      == (old self).total(kind) + if kind == was.item.kind { count - was.item.count } else { 0 }
+  }
+
+  prove every other: ItemId {
+    other == id or record_in(@entries, other) == (old self).record(other)
+  }
+
+  add_load(edit @entries, edit @backpack_load, @backpack, entry.item.spot.bag, weight)
+  self
+}
+
+pub fn Nesting.without(take self, id: ItemId) -> Nesting fails Refusal {
+  proved require @entries.has(id) and @holds_nothing(id)
+  spec was = (old @entries)[id]
+  claim if succeeds {
+    result.record(id) is none and result.differs_only_at(id, old self)
+  }
+
+  claim if succeeds { result.has_gained(-was.item.count, was.item.kind, old self) }
+
+  entry = @entries[id]
+  weight = entry.item.count * entry.unit_weight
+  prove miscount(@backpack_load, @entries, id) == entry.load
+
+  @entries.swap_remove(id)
+  prove record_in(@entries, id) is none
+  prove every other: ItemId {
+    other == id or record_in(@entries, other) == (old self).record(other)
+  }
+
+  prove every kind: KindId {
+    total_in(@entries, kind)
+      == (old self).total(kind) - if kind == was.item.kind { was.item.count } else { 0 }
+  }
+
+  prove every bag: ItemId {
+    miscount(@backpack_load, @entries, bag)
+      == miscount(@backpack_load, old @entries, bag)
+        + if bag == entry.item.spot.bag { weight } else { 0 }
+  }
+
+  add_load(edit @entries, edit @backpack_load, @backpack, entry.item.spot.bag, -weight)
   self
 }
 

@@ -10,8 +10,13 @@ pub type Move =
   | added(Item)
   // An item has moved or turned. A bag's contents go with it, and keep their spots inside it.
   | moved(Journey)
+  // A stack has grown or shrunk.
+  | recounted(Recount)
+  // A stack or an empty bag is gone. This is how it was just before.
+  | removed(Item)
 
 pub data Journey { id: ItemId, from: Spot, to: Spot }
+pub data Recount { id: ItemId, from: Int, to: Int }
 
 // Why an action was refused. Nothing has changed.
 pub type Refusal =
@@ -33,3 +38,9 @@ pub type Refusal =
   | blocked(ItemId)
   // This bag would be over its weight limit. It may be one further out than the one that was named.
   | too_heavy(ItemId)
+  // The bag can't be removed while it holds something.
+  | not_empty
+  // The two ids aren't different stacks of the same kind.
+  | not_matching
+  // The stack has no room for more.
+  | stack_full

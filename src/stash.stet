@@ -7,7 +7,7 @@
 import ./catalog { Bag, Catalog, KindId }
 import ./grid { Grid, ItemId, Spot, Square, covers, is_within }
 import ./nesting { Entry, Item, Nesting }
-import ./outcome { Journey, Move, Refusal }
+import ./outcome { Journey, Move, Recount, Refusal }
 
 pub type Stash {
   pub readonly catalog: Frozen<Catalog>,
@@ -57,16 +57,19 @@ pub fn Stash.item(self, id: ItemId) -> Item fails Refusal {
   @nesting.item(id) else fail :no_such_item(id)
 }
 
+// How many more a stack could hold.
+pub fn Stash.room_in(self, stack: Item) -> Int {
+  require @catalog.has(stack.kind)
+
+  @catalog.kinds[stack.kind].max_stack - stack.count
+}
+
 // Ends an action, and returns what it did.
 pub fn Stash.take_moves(edit self) -> List<Move> { @moves.take() }
 
 // Adds a new stack.
 pub fn Stash.added(take self, kind: KindId, count: Int, spot: Spot) -> Stash fails Refusal {
-  claim if succeeds {
-    every each: KindId {
-      result.total(each) == (old self).total(each) + if each == kind { count } else { 0 }
-    }
-  }
+  claim if succeeds { result.nesting.has_gained(count, kind, old @nesting) }
 
   if not @catalog.has(kind) { fail :no_such_kind(kind) }
   if not 1 <= count <= @catalog.kinds[kind].max_stack { fail :bad_count }
@@ -94,6 +97,46 @@ pub fn Stash.moved(take self, id: ItemId, to: Spot) -> Stash fails Refusal {
   put_down(edit @grid, @catalog.value, Item { ..item, spot: to }, bag)
   @nesting = @nesting.with_item_at(id, to)
   @moves.push(:moved(Journey { id, from: item.spot, to }))
+  self
+}
+
+// Adds to a stack.
+pub fn Stash.increased(take self, id: ItemId, count: Int) -> Stash fails Refusal {
+  claim if succeeds {
+    (old @nesting).item(id) is some(was)
+      and result.nesting.has_gained(count, was.kind, old @nesting)
+  }
+
+  item = @item(id)
+  if not 1 <= count <= @room_in(item) { fail :bad_count }
+
+  @nesting = @nesting.with_count(id, item.count + count)
+  @moves.push(:recounted(Recount { id, from: item.count, to: item.count + count }))
+  self
+}
+
+// Takes from a stack, which is removed if that leaves none.
+pub fn Stash.reduced(take self, id: ItemId, count: Int) -> Stash fails Refusal {
+  claim if succeeds {
+    (old @nesting).item(id) is some(was)
+      and result.nesting.has_gained(-count, was.kind, old @nesting)
+  }
+
+  claim if succeeds { result.nesting.differs_only_at(id, old @nesting) }
+
+  item = @item(id)
+  if not 1 <= count <= item.count { fail :bad_count }
+
+  if count < item.count {
+    @nesting = @nesting.with_count(id, item.count - count)
+    @moves.push(:recounted(Recount { id, from: item.count, to: item.count - count }))
+    return self
+  }
+
+  if not @nesting.holds_nothing(id) { fail :not_empty }
+  lift(edit @grid, @catalog.value, item)
+  @nesting = @nesting.without(id)
+  @moves.push(:removed(item))
   self
 }
 

@@ -100,9 +100,25 @@ static void test_move(void) {
   backpack_drop_Inventory(&inventory);
 }
 
+static void test_stacks(void) {
+  backpack_Inventory inventory = empty(2, 1);
+  int64_t first = put(&inventory, HERB, 5, AT(backpack_root, 0, 0));
+  backpack_Item second = last_of(2, backpack_Inventory_split(&inventory, first, 2, AT(backpack_root, 1, 0))).added;
+  EXPECT(second.count == 2 && second.spot.x == 1);
+
+  backpack_Move move = last_of(2, backpack_Inventory_merge(&inventory, first, second.id));
+  EXPECT(move.kind == backpack_Move_recounted && move.recounted.from == 2 && move.recounted.to == 5);
+  EXPECT(refusal(backpack_Inventory_remove(&inventory, second.id, -1)).kind == backpack_Refusal_bad_count);
+
+  move = last_of(1, backpack_Inventory_remove(&inventory, second.id, 5));
+  EXPECT(move.kind == backpack_Move_removed && move.removed.id == second.id);
+  backpack_drop_Inventory(&inventory);
+}
+
 int main(void) {
   test_bad_kind();
   test_place();
   test_move();
+  test_stacks();
   puts("The C tests passed.");
 }
