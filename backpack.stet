@@ -6,6 +6,7 @@ import ./src/catalog { BadKind, Bag, Catalog, Kind, KindId }
 import ./src/grid { ItemId, Spot, Square }
 import ./src/nesting { Item, backpack_id }
 import ./src/outcome { Move, Refusal }
+import ./src/pickup
 import ./src/shapes { clockwise }
 import ./src/stacks
 import ./src/stash { Stash }
@@ -31,9 +32,7 @@ export fn Inventory.item_at(self, bag: ItemId, x: Int, y: Int) -> ItemId? {
 }
 
 // Returns every item in every bag, oldest first.
-export fn Inventory.items(self) -> List<Item> {
-  @stash.nesting.entries.map((_, entry) => entry.item).sorted_by(item => item.id)
-}
+export fn Inventory.items(self) -> List<Item> { @stash.nesting.items_where(_ => true) }
 
 // Returns how many of a kind the player owns, in all bags.
 export fn Inventory.count_of(self, kind: KindId) -> Int {
@@ -60,6 +59,16 @@ export fn Inventory.place(edit self, kind: KindId, count: Int, spot: Spot) -> Li
   claim if succeeds { @has_gained(count, kind, old self) }
 
   @keep(@draft().added(kind, count, spot))
+}
+
+// Finds room for `count` of a kind, and takes all of them or none. It tops up matching stacks,
+// oldest first, and then starts new ones: first in bags that are made for the kind, and then in the
+// backpack and other bags that take anything.
+export fn Inventory.pick_up(edit self, kind: KindId, count: Int) -> List<Move> fails Refusal {
+  claim if fails { identical(self, old self) }
+  claim if succeeds { @has_gained(count, kind, old self) }
+
+  @keep(pickup.pick_up(@draft(), kind, count))
 }
 
 // Moves an item to any spot in any bag, and turns it as the spot says.

@@ -1,6 +1,6 @@
 // Which item covers each square of each bag.
 
-import ./catalog { Bag }
+import ./catalog { Bag, Catalog, KindId }
 import ./shapes { Cell, Shape, Turn }
 
 // Names one stack or bag for as long as it exists.
@@ -43,6 +43,28 @@ pub fn Grid.blocker(self, shape: Shape, spot: Spot) -> ItemId? {
 
   for cell in shape.cells {
     if @owners.get(square_of(cell, spot)) is some(owner) { return owner }
+  }
+
+  none
+}
+
+// Returns the first spot in reading order where a kind fits, in the first turn that fits there.
+// The search begins at `start`, so a caller that's filling a bag needn't look at any square twice.
+pub fn Grid.first_fit(self, catalog: Catalog, kind: KindId, bag: Bag, start: Spot) -> Spot? {
+  require catalog.has(kind) and start.x >= 0 and start.y >= 0
+  claim if result is some(spot) { spot.bag == start.bag and spot.x >= 0 and spot.y >= 0 }
+
+  upright = catalog.shape(kind, :upright)
+  short_side = min(upright.width, upright.height)
+  for y in start.y..=bag.height - short_side {
+    first_x = if y == start.y { start.x } else { 0 }
+    for x in first_x..=bag.width - short_side {
+      for turn in Turn.all {
+        shape = catalog.shape(kind, turn)
+        spot = Spot { bag: start.bag, x, y, turn }
+        if is_within(shape, spot, bag) and @blocker(shape, spot) is none { return spot }
+      }
+    }
   }
 
   none

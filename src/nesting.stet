@@ -66,6 +66,35 @@ pub fn Nesting.load(self, bag: ItemId) -> u32? {
   if entry.bag is none { none } else { entry.load }
 }
 
+// How much more weight a bag can take.
+pub data Allowance { bag: ItemId, weight: Int }
+
+// Returns the least allowance of `bag` and the bags around it, which is what limits `bag`.
+pub fn Nesting.allowance(self, bag: ItemId) -> Allowance {
+  var least = Allowance { bag: backpack_id, weight: @backpack.weight_limit - @backpack_load }
+  var at = bag
+  while @entries.get(at) is some(entry) {
+    decreases @rank(at)
+
+    if entry.bag is some(inside) and inside.weight_limit - entry.load < least.weight {
+      least = Allowance { bag: at, weight: inside.weight_limit - entry.load }
+    }
+
+    at = entry.item.spot.bag
+  }
+
+  least
+}
+
+// Returns the items that pass a test, oldest first.
+pub fn Nesting.items_where(self, is_wanted: pure fn(Item) -> Bool) -> List<Item> {
+  claim every item in result { @item(item.id) == item and is_wanted(item) }
+
+  @entries
+    .filter_map((_, entry) => if is_wanted(entry.item) { entry.item } else { none })
+    .sorted_by(item => item.id)
+}
+
 pub fn Nesting.is_in(self, id: ItemId, outer: ItemId) -> Bool {
   claim result == @lies_in(id, outer)
   claim terminates

@@ -30,7 +30,7 @@ pub type Refusal =
   | bad_count
   // The bag would end up inside itself.
   | inside_itself
-  // The bag doesn't take that kind.
+  // The bag doesn't take that kind. For a pickup, no bag does.
   | not_accepted
   // The item would stick out of the bag.
   | out_of_bounds
@@ -44,3 +44,5 @@ pub type Refusal =
   | not_matching
   // The stack has no room for more.
   | stack_full
+  // No bag that takes the kind has space for it.
+  | no_room

@@ -53,6 +53,8 @@ pub fn Stash.new(take catalog: Catalog, backpack: Bag) -> Stash {
 
 pub spec fn Stash.total(self, kind: KindId) -> Int { @nesting.total(kind) }
 
+pub spec fn Stash.kind_of(self, id: ItemId) -> KindId? { @nesting.record(id)?.item.kind }
+
 pub fn Stash.item(self, id: ItemId) -> Item fails Refusal {
   @nesting.item(id) else fail :no_such_item(id)
 }
@@ -105,6 +107,10 @@ pub fn Stash.increased(take self, id: ItemId, count: Int) -> Stash fails Refusal
   claim if succeeds {
     (old @nesting).item(id) is some(was)
       and result.nesting.has_gained(count, was.kind, old @nesting)
+  }
+
+  claim if succeeds {
+    every each: ItemId { result.kind_of(each) == (old self).kind_of(each) }
   }
 
   item = @item(id)

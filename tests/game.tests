@@ -55,3 +55,8 @@ pub fn put(
   [:added(item)] = inventory.place(kind, count, spot) else panic("placing adds one item")
   item.id
 }
+
+// Returns each stack of a kind as its bag and its count, oldest first.
+pub fn stacks_of(inventory: Inventory, kind: KindId) -> List<(ItemId, Int)> {
+  inventory.items().filter(item => item.kind == kind).map(item => (item.spot.bag, item.count))
+}

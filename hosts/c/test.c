@@ -115,10 +115,20 @@ static void test_stacks(void) {
   backpack_drop_Inventory(&inventory);
 }
 
+static void test_pick_up(void) {
+  backpack_Inventory inventory = empty(2, 1);
+  put(&inventory, HERB, 4, AT(backpack_root, 0, 0));
+  EXPECT(refusal(backpack_Inventory_pick_up(&inventory, HERB, 7)).kind == backpack_Refusal_no_room);
+  EXPECT(backpack_Inventory_count_of(&inventory, HERB) == 4);
+  EXPECT(last_of(2, backpack_Inventory_pick_up(&inventory, HERB, 6)).added.count == 5);
+  backpack_drop_Inventory(&inventory);
+}
+
 int main(void) {
   test_bad_kind();
   test_place();
   test_move();
   test_stacks();
+  test_pick_up();
   puts("The C tests passed.");
 }

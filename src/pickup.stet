@@ -1,0 +1,78 @@
+// Finding room for what the player picks up.
+
+import ./catalog { Bag, Kind, KindId }
+import ./grid { ItemId, Spot }
+import ./nesting { Nesting, backpack_id }
+import ./outcome { Refusal }
+import ./stash { Stash }
+
+pub fn pick_up(take stash: Stash, kind_id: KindId, count: Int) -> Stash fails Refusal {
+  claim if succeeds { result.nesting.has_gained(count, kind_id, old stash.nesting) }
+
+  kind = stash.catalog.kinds.get(kind_id) else fail :no_such_kind(kind_id)
+  if count < 1 { fail :bad_count }
+
+  bags = suitable_bags(stash.nesting, kind)
+  if bags.is_empty() { fail :not_accepted }
+
+  var left = count, reason = Refusal.no_room
+  for stack in stash.nesting.items_where(item => item.kind == kind_id) {
+    invariant left >= 0 and stash.nesting.has_gained(count - left, kind_id, old stash.nesting)
+    invariant every id: ItemId { stash.kind_of(id) == (old stash).kind_of(id) }
+
+    prove stash.kind_of(stack.id) == kind_id
+
+    share = bearable(
+      stash.nesting,
+      stack.spot.bag,
+      kind,
+      min(left, kind.max_stack - stack.count),
+      edit reason,
+    )
+    if share == 0 { continue }
+
+    stash = stash.increased(stack.id, share)
+    left -= share
+  }
+
+  for (id, bag) in bags {
+    invariant left >= 0 and stash.nesting.has_gained(count - left, kind_id, old stash.nesting)
+
+    var spot = Spot { bag: id, x: 0, y: 0 }
+    while left > 0 {
+      invariant left >= 0 and stash.nesting.has_gained(count - left, kind_id, old stash.nesting)
+
+      spot = stash.grid.first_fit(stash.catalog.value, kind_id, bag, spot) else break
+      share = bearable(stash.nesting, id, kind, min(left, kind.max_stack), edit reason)
+      if share == 0 { break }
+
+      stash = stash.added(kind_id, share, spot)
+      left -= share
+    }
+  }
+
+  if left > 0 { fail reason }
+  stash
+}
+
+// Returns the bags that take a kind. Those that are made for it come first, so that arrows go in
+// the quiver and leave the backpack for what can't. After that, older bags come first.
+fn suitable_bags(nesting: Nesting, kind: Kind) -> List<(ItemId, Bag)> {
+  var bags = nesting.entries.filter_map((id, entry) => (id, try entry.bag))
+  bags.push((backpack_id, nesting.backpack))
+  bags.retain(((_, bag)) => bag.accepts(kind))
+  bags.sorted_by(((id, bag)) => (bag.only_tags == 0, id))
+}
+
+// Returns how many of `wanted` a bag can bear. If that isn't all, it makes weight the `reason`.
+fn bearable(nesting: Nesting, bag: ItemId, kind: Kind, wanted: Int, edit reason: Refusal) -> Int {
+  claim result <= wanted
+
+  if wanted == 0 { return 0 }
+
+  allowance = nesting.allowance(bag)
+  if wanted * kind.weight <= allowance.weight { return wanted }
+
+  reason = :too_heavy(allowance.bag)
+  allowance.weight / kind.weight
+}
