@@ -10,6 +10,7 @@ import ./src/pickup
 import ./src/shapes { clockwise }
 import ./src/stacks
 import ./src/stash { Stash }
+import ./src/tidy
 
 // The id of the outermost bag.
 export const root: ItemId = backpack_id
@@ -110,6 +111,15 @@ export fn Inventory.merge(edit self, from: ItemId, into: ItemId) -> List<Move> f
   claim every kind: KindId { @owned(kind) == (old self).owned(kind) }
 
   @keep(stacks.merge(@draft(), from, into))
+}
+
+// Merges the stacks in one bag, and packs its items from the top left, largest first. If they don't
+// all fit that way, they stay where the player put them. Nothing enters or leaves the bag.
+export fn Inventory.tidy(edit self, bag: ItemId) -> List<Move> fails Refusal {
+  claim if fails { identical(self, old self) }
+  claim every kind: KindId { @owned(kind) == (old self).owned(kind) }
+
+  @keep(tidy.tidy(@draft(), bag))
 }
 
 // Takes `count` from a stack for good, as when they're used, sold or dropped. A bag has to be

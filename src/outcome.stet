@@ -9,6 +9,7 @@ pub type Move =
   // A new stack or bag has appeared.
   | added(Item)
   // An item has moved or turned. A bag's contents go with it, and keep their spots inside it.
+  // A tidy moves its items all at once, so one may be reported on squares that a later one leaves.
   | moved(Journey)
   // A stack has grown or shrunk.
   | recounted(Recount)

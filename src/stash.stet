@@ -16,15 +16,22 @@ pub type Stash {
   // What the current action has done so far.
   moves: List<Move> = [],
 }
-  claim every id: ItemId {
-    if @nesting.record(id) is some(record) { is_lawful(@catalog.value, @nesting, record) }
-  }
+  claim are_lawful(@catalog.value, @nesting)
   // The grid names exactly the item that's on each square. A square has one owner, so nothing
   // overlaps.
   claim every id: ItemId, square: Square {
-    (@grid.owners.get(square) == id)
-      == (@nesting.record(id) is some(record) and is_on(@catalog.value, record.item, square))
+    (@grid.owners.get(square) == id) == lies_on(@catalog.value, @nesting, id, square)
   }
+
+spec fn lies_on(catalog: Catalog, nesting: Nesting, id: ItemId, square: Square) -> Bool {
+  nesting.record(id) is some(record) and is_on(catalog, record.item, square)
+}
+
+spec fn are_lawful(catalog: Catalog, nesting: Nesting) -> Bool {
+  every id: ItemId {
+    if nesting.record(id) is some(record) { is_lawful(catalog, nesting, record) }
+  }
+}
 
 // A stack is no larger than its kind allows, and lies within a bag that takes its kind.
 spec fn is_lawful(catalog: Catalog, nesting: Nesting, record: Entry) -> Bool {
@@ -84,22 +91,45 @@ pub fn Stash.added(take self, kind: KindId, count: Int, spot: Spot) -> Stash fai
   self
 }
 
-pub fn Stash.moved(take self, id: ItemId, to: Spot) -> Stash fails Refusal {
+// Moves each item in `layout` to its spot there. They're all lifted before any is put down, so they
+// can trade places, and an item is never in its own way.
+pub fn Stash.rearranged(take self, layout: Map<ItemId, Spot>) -> Stash fails Refusal {
   claim if succeeds {
     every kind: KindId { result.total(kind) == (old self).total(kind) }
   }
 
-  item = @item(id)
-  bag = @nesting.bag(to.bag) else fail :not_a_bag(to.bag)
-  if @nesting.is_in(to.bag, id) { fail :inside_itself }
-  if to == item.spot { return self }
+  for id, _ in layout {
+    invariant every each: ItemId, square: Square {
+      (@grid.owners.get(square) == each)
+        == (lies_on(@catalog.value, @nesting, each, square)
+          and (_rest.has(each) or not layout.has(each)))
+    }
 
-  // It's lifted first, so that it's never in its own way.
-  lift(edit @grid, @catalog.value, item)
-  put_down(edit @grid, @catalog.value, Item { ..item, spot: to }, bag)
-  @nesting = @nesting.with_item_at(id, to)
-  @moves.push(:moved(Journey { id, from: item.spot, to }))
+    lift(edit @grid, @catalog.value, @nesting.item(id) else fail :no_such_item(id))
+  }
+
+  for id, to in layout {
+    invariant are_lawful(@catalog.value, @nesting)
+    invariant every kind: KindId { @nesting.total(kind) == (old @nesting).total(kind) }
+    invariant every each: ItemId, square: Square {
+      (@grid.owners.get(square) == each)
+        == (lies_on(@catalog.value, @nesting, each, square) and not _rest.has(each))
+    }
+
+    item = @nesting.item(id) else panic("it was just lifted")
+    bag = @nesting.bag(to.bag) else fail :not_a_bag(to.bag)
+    if @nesting.is_in(to.bag, id) { fail :inside_itself }
+
+    put_down(edit @grid, @catalog.value, Item { ..item, spot: to }, bag)
+    @nesting = @nesting.with_item_at(id, to)
+    if to != item.spot { @moves.push(:moved(Journey { id, from: item.spot, to })) }
+  }
+
   self
+}
+
+pub fn Stash.moved(take self, id: ItemId, to: Spot) -> Stash fails Refusal {
+  @rearranged(Map.of_pairs([(id, to)]))
 }
 
 // Adds to a stack.

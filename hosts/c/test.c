@@ -124,11 +124,25 @@ static void test_pick_up(void) {
   backpack_drop_Inventory(&inventory);
 }
 
+static void test_tidy(void) {
+  backpack_Inventory inventory = empty(3, 3);
+  int64_t herbs = put(&inventory, HERB, 1, AT(backpack_root, 2, 2));
+  put(&inventory, HERB, 1, AT(backpack_root, 1, 1));
+  backpack_Move move = last_of(3, backpack_Inventory_tidy(&inventory, backpack_root));
+  EXPECT(move.kind == backpack_Move_moved && move.moved.id == herbs && move.moved.to.x == 0);
+
+  backpack_MoveListOrRefusal again = backpack_Inventory_tidy(&inventory, backpack_root);
+  EXPECT(again.kind == backpack_MoveListOrRefusal_ok && again.ok.size == 0);
+  backpack_drop_MoveList(&again.ok);
+  backpack_drop_Inventory(&inventory);
+}
+
 int main(void) {
   test_bad_kind();
   test_place();
   test_move();
   test_stacks();
   test_pick_up();
+  test_tidy();
   puts("The C tests passed.");
 }
