@@ -3,6 +3,7 @@
 // Each action returns the moves that it made, or the reason why it was refused.
 
 import ./src/catalog { BadKind, Bag, Catalog, Kind, KindId }
+import ./src/crafting { Recipe }
 import ./src/grid { ItemId, Spot, Square }
 import ./src/nesting { Item, backpack_id }
 import ./src/outcome { Move, Refusal }
@@ -131,6 +132,27 @@ export fn Inventory.remove(edit self, id: ItemId, count: Int) -> List<Move> fail
   }
 
   @keep(@draft().reduced(id, count))
+}
+
+// Uses up the recipe's ingredients, from any bags, and then finds room for its product as `pick_up`
+// does. The product may use the space and weight that they freed. If it can't be placed, every
+// ingredient stays where it was.
+export fn Inventory.craft(edit self, recipe: Recipe) -> List<Move> fails Refusal {
+  claim if fails { identical(self, old self) }
+  claim if succeeds {
+    every kind: KindId {
+      @owned(kind) == (old self).owned(kind) - recipe.uses_up(kind) + recipe.makes(kind)
+    }
+  }
+
+  @keep(crafting.craft(@draft(), recipe))
+}
+
+// Returns the reason why `craft` would be refused, or none if it would succeed. This changes
+// nothing.
+export fn Inventory.check_craft(self, recipe: Recipe) -> Refusal? {
+  _ = crafting.craft(@draft(), recipe) catch refusal { return refusal }
+  none
 }
 
 fn Inventory.draft(self) -> Stash { @stash }

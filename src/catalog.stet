@@ -5,6 +5,8 @@ import ./shapes { Shape, Turn }
 // A kind's position in the list of kinds that the game gave.
 pub type KindId = Int
 
+pub data Amount { kind: KindId, count: Int }
+
 // The inside of a bag.
 pub data Bag {
   width: u16,

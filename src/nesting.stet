@@ -95,6 +95,19 @@ pub fn Nesting.items_where(self, is_wanted: pure fn(Item) -> Bool) -> List<Item>
     .sorted_by(item => item.id)
 }
 
+// Returns how many bags an item is inside, counting the backpack.
+pub fn Nesting.depth(self, id: ItemId) -> Int {
+  var at = id, depth = 0
+  while @item(at) is some(item) {
+    decreases @rank(at)
+
+    at = item.spot.bag
+    depth += 1
+  }
+
+  depth
+}
+
 pub fn Nesting.is_in(self, id: ItemId, outer: ItemId) -> Bool {
   claim result == @lies_in(id, outer)
   claim terminates

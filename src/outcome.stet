@@ -1,6 +1,6 @@
 // What an action tells the game: the moves that it made, or why it was refused.
 
-import ./catalog { KindId }
+import ./catalog { Amount, KindId }
 import ./grid { ItemId, Spot }
 import ./nesting { Item }
 
@@ -47,3 +47,5 @@ pub type Refusal =
   | stack_full
   // No bag that takes the kind has space for it.
   | no_room
+  // The recipe needs this many more of a kind. A bag with something in it doesn't count.
+  | missing(Amount)

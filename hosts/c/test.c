@@ -137,6 +137,24 @@ static void test_tidy(void) {
   backpack_drop_Inventory(&inventory);
 }
 
+static void test_craft(void) {
+  backpack_Amount herbs[] = {{.kind = HERB, .count = 3}};
+  backpack_Recipe recipe = {.ingredients = {herbs, 1, 0}, .product = {.kind = SWORD, .count = 1}};
+  backpack_Inventory inventory = empty(1, 3);
+
+  backpack_RefusalOrNone check = backpack_Inventory_check_craft(&inventory, &recipe);
+  EXPECT(check.is_some && check.value.kind == backpack_Refusal_missing && check.value.missing.count == 3);
+
+  int64_t stack = put(&inventory, HERB, 4, AT(backpack_root, 0, 1));
+  EXPECT(refusal(backpack_Inventory_craft(&inventory, &recipe)).kind == backpack_Refusal_no_room);
+  EXPECT(backpack_Inventory_item(&inventory, stack).value.count == 4);
+
+  herbs[0].count = 4;
+  EXPECT(last_of(2, backpack_Inventory_craft(&inventory, &recipe)).added.kind == SWORD);
+  EXPECT(backpack_Inventory_count_of(&inventory, HERB) == 0);
+  backpack_drop_Inventory(&inventory);
+}
+
 int main(void) {
   test_bad_kind();
   test_place();
@@ -144,5 +162,6 @@ int main(void) {
   test_stacks();
   test_pick_up();
   test_tidy();
+  test_craft();
   puts("The C tests passed.");
 }

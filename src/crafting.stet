@@ -1,0 +1,94 @@
+// Trading ingredients for a product.
+
+import ./catalog { Amount, Catalog, KindId }
+import ./nesting { Item, Nesting }
+import ./outcome { Refusal }
+import ./pickup { pick_up }
+import ./stash { Stash }
+
+// A kind that's listed twice among the ingredients is needed twice.
+pub data Recipe { ingredients: List<Amount>, product: Amount }
+
+pub spec fn Recipe.uses_up(self, kind: KindId) -> Int { total_of(@ingredients, kind) }
+
+pub spec fn Recipe.makes(self, kind: KindId) -> Int {
+  if kind == @product.kind { @product.count } else { 0 }
+}
+
+spec fn total_of(amounts: [Amount], kind: KindId) -> Int {
+  amounts.sum(amount => if amount.kind == kind { amount.count } else { 0 })
+}
+
+pub fn craft(take stash: Stash, recipe: Recipe) -> Stash fails Refusal {
+  claim if succeeds {
+    every kind: KindId {
+      result.total(kind) == (old stash).total(kind) - recipe.uses_up(kind) + recipe.makes(kind)
+    }
+  }
+
+  // A mistake in the recipe is reported whatever the player holds.
+  needs = add_up(stash.catalog.value, recipe.ingredients)
+  check_amount(stash.catalog.value, recipe.product)
+
+  pick_up(use_up(stash, needs), recipe.product.kind, recipe.product.count)
+}
+
+fn check_amount(catalog: Catalog, amount: Amount) fails Refusal {
+  if not catalog.has(amount.kind) { fail :no_such_kind(amount.kind) }
+  if amount.count < 1 { fail :bad_count }
+}
+
+fn add_up(catalog: Catalog, amounts: [Amount]) -> Map<KindId, Int> fails Refusal {
+  claim if succeeds {
+    every kind: KindId { (result.get(kind) else 0) == total_of(amounts, kind) }
+  }
+
+  var totals = Map<KindId, Int>()
+  for at, amount in amounts {
+    invariant every kind: KindId { (totals.get(kind) else 0) == total_of(amounts[..at], kind) }
+
+    check_amount(catalog, amount)
+    totals[amount.kind] =
+      amount.count.checked_add(totals.get(amount.kind) else 0) else fail :bad_count
+  }
+
+  totals
+}
+
+fn use_up(take stash: Stash, needs: Map<KindId, Int>) -> Stash fails Refusal {
+  claim if succeeds {
+    every kind: KindId {
+      result.total(kind) == (old stash).total(kind) - (needs.get(kind) else 0)
+    }
+  }
+
+  var left = needs
+  for candidate in candidates(stash.nesting, needs) {
+    invariant every kind: KindId {
+      stash.total(kind) - (left.get(kind) else 0)
+        == (old stash).total(kind) - (needs.get(kind) else 0)
+    }
+
+    stack = stash.item(candidate.id)
+    wanted = left.get(stack.kind) else 0
+    if wanted == 0 or not stash.nesting.holds_nothing(stack.id) { continue }
+
+    count = min(wanted, stack.count)
+    stash = stash.reduced(stack.id, count)
+    left[stack.kind] = wanted - count
+  }
+
+  for kind, count in left {
+    if count != 0 { fail :missing(Amount { kind, count }) }
+  }
+
+  stash
+}
+
+// Returns the items that could be used, in the order to use them. Small stacks come first, which
+// frees the most squares. Bags come last and innermost first, since the recipe may empty them.
+fn candidates(nesting: Nesting, needs: Map<KindId, Int>) -> List<Item> {
+  nesting.items_where(item => needs.has(item.kind)).sorted_by(item => {
+    if nesting.bag(item.id) is none { (0, item.count) } else { (1, -nesting.depth(item.id)) }
+  })
+}
