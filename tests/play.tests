@@ -1,0 +1,202 @@
+// Plays at random, and compares the library with the model after every action.
+
+import random
+import ../backpack { Inventory, root }
+import ../src/catalog { Amount, Bag }
+import ../src/crafting { Recipe }
+import ../src/grid { ItemId, Spot }
+import ../src/nesting { Item }
+import ../src/outcome { Move }
+import ../src/shapes { Turn }
+import ./game { kinds, sack }
+import ./model { Model, squares_of }
+
+type Action = place | pick_up | move | rotate | split | merge | remove | tidy | craft
+
+type Player { rng: random.Rng, inventory: Inventory, model: Model }
+
+fn Player.new(seed: u64) -> Player {
+  var rng = random.new(seed)
+  backpack = Bag {
+    width: u16(2 + rng.below(4)),
+    height: u16(2 + rng.below(3)),
+    weight_limit: u32(20 + rng.below(80)),
+  }
+
+  inventory = Inventory.new(kinds, backpack) catch _ { panic("the kinds are valid") }
+  Player { rng, inventory, model: Model { backpack } }
+}
+
+// Each of these is usually a sensible choice, and sometimes a bad one.
+fn Player.any_id(edit self) -> ItemId {
+  @model.items.get(@rng.below(@model.items.size + 1))?.id else @rng.below(@model.next_id + 1)
+}
+
+fn Player.any_bag(edit self) -> ItemId {
+  bags = @model.bag_ids()
+  if @rng.below(10) == 0 { @any_id() } else { bags[@rng.below(bags.size)] }
+}
+
+fn Player.any_count(edit self) -> Int {
+  if @rng.below(3) == 0 { @rng.below(13) - 1 } else { 1 }
+}
+
+fn Player.any_amount(edit self) -> Amount {
+  Amount {
+    kind: if @rng.below(6) == 0 { sack } else { @rng.below(kinds.size) },
+    count: @any_count(),
+  }
+}
+
+fn Player.any_spot(edit self) -> Spot {
+  (x, y) = if @rng.below(3) == 0 {
+    (@rng.below(7) - 1, @rng.below(6) - 1)
+  } else {
+    (@rng.below(3), @rng.below(3))
+  }
+
+  Spot { bag: @any_bag(), x, y, turn: Turn.all[@rng.below(4)] }
+}
+
+fn Player.any_recipe(edit self) -> Recipe {
+  var ingredients = List<Amount>()
+  for _ in 0..@rng.below(4) {
+    ingredients.push(Amount { kind: @model.item(@any_id())?.kind else sack, count: @any_count() })
+  }
+
+  Recipe { ingredients, product: @any_amount() }
+}
+
+// Takes one action in both, and returns whether it changed anything.
+fn Player.act(edit self, action: Action) -> Bool {
+  (id, bag, spot) = (@any_id(), @any_bag(), @any_spot())
+  (amount, recipe) = (@any_amount(), @any_recipe())
+  other = @model.items.first_where(item => item.id != id and item.kind == @model.item(id)?.kind)?.id
+    else bag
+
+  if action is :move {
+    expect (@inventory.check_move(id, spot) is none) == (@model.move(id, spot) is not none)
+  }
+
+  if action is :craft {
+    expect (@inventory.check_craft(recipe) is none) == (@model.craft(recipe) is not none)
+  }
+
+  moves: List<Move>? = match action {
+    :place => @inventory.place(amount.kind, amount.count, spot)
+    :pick_up => @inventory.pick_up(amount.kind, amount.count)
+    :move => @inventory.move(id, spot)
+    :rotate => @inventory.rotate(id)
+    :split => @inventory.split(id, amount.count, spot)
+    :merge => @inventory.merge(id, other)
+    :remove => @inventory.remove(id, amount.count)
+    :tidy => @inventory.tidy(bag)
+    :craft => @inventory.craft(recipe)
+  } catch _ {
+    none
+  }
+
+  wanted = match action {
+    :place => @model.place(amount.kind, amount.count, spot)
+    :pick_up => @model.pick_up(amount)
+    :move => @model.move(id, spot)
+    :rotate => @model.rotate(id)
+    :split => @model.split(id, amount.count, spot)
+    :merge => @model.merge(id, other)
+    :remove => @model.remove(id, amount.count)
+    :tidy => @judge_tidy(bag)
+    :craft => @model.craft(recipe)
+  }
+
+  expect (moves is none) == (wanted is none)
+  expect replayed(@model.items, moves else []) == @inventory.items()
+
+  if wanted is some(next) { @model = next }
+  @expect_agreement()
+  moves is some(made) and not made.is_empty()
+}
+
+// Many layouts are tidy, so the model accepts the library's if it has what a player would expect.
+fn Player.judge_tidy(self, bag: ItemId) -> Model? {
+  _ = try @model.bag(bag)
+  tidied = Model { ..@model, items: @inventory.items() }
+  expect tidied.keeps_the_rules()
+  expect tidied.items.filter(item => item.spot.bag != bag)
+    == @model.items.filter(item => item.spot.bag != bag)
+
+  for kind_id, kind in kinds {
+    before = @model.items.filter(item => item.spot.bag == bag and item.kind == kind_id)
+    after = tidied.items.filter(item => item.spot.bag == bag and item.kind == kind_id)
+    expect after.sum(item => item.count) == before.sum(item => item.count)
+    expect after.count(item => item.count < kind.max_stack) <= 1
+  }
+
+  var again = copy @inventory
+  expect again.tidy(bag) == []
+  tidied
+}
+
+fn Player.expect_agreement(self) {
+  expect @inventory.items() == @model.items
+
+  for kind in 0..kinds.size {
+    expect @inventory.count_of(kind)
+      == @model.items.sum(item => if item.kind == kind { item.count } else { 0 })
+  }
+
+  owners =
+    Map.of_pairs(@model.items.flat_map(item => squares_of(item).map(square => (square, item.id))))
+  for bag in @model.bag_ids() {
+    expect @inventory.load(bag) is some(load) and load == @model.load(bag)
+    for y in -1..5 {
+      for x in -1..6 {
+        expect @inventory.item_at(bag, x, y) == owners.get((bag, x, y))
+      }
+    }
+  }
+}
+
+// Returns what a game would show, if it only ever followed the moves.
+fn replayed(take items: List<Item>, moves: [Move]) -> List<Item> {
+  for move in moves {
+    match move {
+      :added(item) => items.push(item)
+      :removed(item) => items.remove(items.find(item) else panic("removed what wasn't there"))
+      :moved(journey) => {
+        edit item = items.first_where(item => item.id == journey.id) else panic("moved nothing")
+        expect item.spot == journey.from and journey.from != journey.to
+        item.spot = journey.to
+      }
+      :recounted(recount) => {
+        edit item = items.first_where(item => item.id == recount.id) else panic("recounted nothing")
+        expect item.count == recount.from and recount.from != recount.to
+        item.count = recount.to
+      }
+    }
+  }
+
+  items
+}
+
+// Returns the actions that changed something.
+fn play(seed: u64, steps: Int) -> List<Action> {
+  var player = Player.new(seed), done = List<Action>()
+  for _ in 0..steps {
+    action = Action.all[player.rng.below(Action.all.size)]
+    if player.act(action) { done.push(action) }
+  }
+
+  done
+}
+
+test "the library agrees with the model, and its moves tell the whole story" (seed: u64) {
+  set_time_limit(120s)
+  _ = play(seed, 100)
+}
+
+test "in long games, every kind of action gets to succeed" {
+  set_time_limit(120s)
+  var done = List<Action>()
+  for seed in 0..8 { done.append(play(u64(seed), 600)) }
+  for action in Action.all { expect done.count(each => each == action) >= 10 }
+}
