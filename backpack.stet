@@ -2,6 +2,9 @@
 //
 // Each action returns the moves that it made, or the reason why it was refused.
 
+// A panic would end the game's process, so every index and sum has to be proved safe.
+must only panic explicitly
+
 import ./src/catalog { BadKind, Bag, Catalog, Kind, KindId }
 import ./src/crafting { Recipe }
 import ./src/grid { ItemId, Spot, Square }

@@ -18,6 +18,9 @@ pub spec fn covers(shape: Shape, spot: Spot, square: Square) -> Bool {
     and any cell in shape.cells { square.x == spot.x + cell.x and square.y == spot.y + cell.y }
 }
 
+// No bag reaches further than this, so a square's position can't overflow.
+pub fn Spot.is_in_reach(self) -> Bool { 0 <= @x <= u16.max_value() and 0 <= @y <= u16.max_value() }
+
 pub fn is_within(shape: Shape, spot: Spot, bag: Bag) -> Bool {
   claim if result {
     every square: Square {
@@ -35,6 +38,7 @@ pub fn Grid.new() -> Grid { Grid { owners: Map() } }
 
 // Returns an item that's in the way of the shape, if there is one.
 pub fn Grid.blocker(self, shape: Shape, spot: Spot) -> ItemId? {
+  require spot.is_in_reach()
   claim if result is none {
     every square: Square {
       if covers(shape, spot, square) { not @owners.has(square) }
@@ -51,8 +55,8 @@ pub fn Grid.blocker(self, shape: Shape, spot: Spot) -> ItemId? {
 // Returns the first spot in reading order where a kind fits, in the first turn that fits there.
 // The search begins at `start`, so a caller that's filling a bag needn't look at any square twice.
 pub fn Grid.first_fit(self, catalog: Catalog, kind: KindId, bag: Bag, start: Spot) -> Spot? {
-  require catalog.has(kind) and start.x >= 0 and start.y >= 0
-  claim if result is some(spot) { spot.bag == start.bag and spot.x >= 0 and spot.y >= 0 }
+  require catalog.has(kind) and start.is_in_reach()
+  claim if result is some(spot) { spot.bag == start.bag and spot.is_in_reach() }
 
   upright = catalog.shape(kind, :upright)
   short_side = min(upright.width, upright.height)
@@ -71,6 +75,7 @@ pub fn Grid.first_fit(self, catalog: Catalog, kind: KindId, bag: Bag, start: Spo
 }
 
 pub fn Grid.fill(edit self, shape: Shape, spot: Spot, owner: ItemId) {
+  require spot.is_in_reach()
   claim every square: Square {
     @owners.get(square)
       == if covers(shape, spot, square) { owner } else { (old @owners).get(square) }
@@ -80,6 +85,7 @@ pub fn Grid.fill(edit self, shape: Shape, spot: Spot, owner: ItemId) {
 }
 
 pub fn Grid.clear(edit self, shape: Shape, spot: Spot) {
+  require spot.is_in_reach()
   claim every square: Square {
     @owners.get(square)
       == if covers(shape, spot, square) { none } else { (old @owners).get(square) }
@@ -89,5 +95,7 @@ pub fn Grid.clear(edit self, shape: Shape, spot: Spot) {
 }
 
 fn square_of(cell: Cell, spot: Spot) -> Square {
+  require spot.is_in_reach()
+
   Square { bag: spot.bag, x: spot.x + cell.x, y: spot.y + cell.y }
 }

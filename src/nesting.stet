@@ -25,6 +25,7 @@ pub type Nesting {
 }
   claim @next_id > backpack_id
   claim every id, entry in @entries { entry.item.id == id and backpack_id < id < @next_id }
+  claim every _, entry in @entries { is_stack_size(entry.item.count) }
   // Every item is in a bag that exists.
   claim every _, entry in @entries { @bag(entry.item.spot.bag) is not none }
   // Every item ranks above its bag, so going from bag to bag can never come back to the start.
@@ -33,6 +34,9 @@ pub type Nesting {
   // Every bag's load is the weight of what's in it, and is within its limit.
   claim every id: ItemId { miscount(@backpack_load, @entries, id) == 0 }
   claim @backpack_load <= @backpack.weight_limit and are_within_limits(@entries)
+
+// No kind's stacks are larger than this, so the weight of any stack fits in an Int.
+pub spec fn is_stack_size(count: Int) -> Bool { 1 <= count <= i32.max_value() }
 
 spec fn Nesting.rank(self, id: ItemId) -> Int {
   if 0 <= id < @ranks.size { @ranks[id].value } else { 0 }
@@ -67,7 +71,7 @@ pub fn Nesting.load(self, bag: ItemId) -> u32? {
 }
 
 // How much more weight a bag can take.
-pub data Allowance { bag: ItemId, weight: Int }
+pub data Allowance { bag: ItemId, weight: u32 }
 
 // Returns the least allowance of `bag` and the bags around it, which is what limits `bag`.
 pub fn Nesting.allowance(self, bag: ItemId) -> Allowance {
@@ -141,6 +145,8 @@ pub spec fn Nesting.has_gained(self, count: Int, kind: KindId, before: Nesting) 
 }
 
 spec fn total_in(entries: Map<ItemId, Entry>, kind: KindId) -> Int {
+  opaque
+
   entries.values().sum(entry => if entry.item.kind == kind { entry.item.count } else { 0 })
 }
 
@@ -149,7 +155,8 @@ pub fn Nesting.count_of(self, kind: KindId) -> Int {
 
   var count = 0
   for _, entry in @entries {
-    if entry.item.kind == kind { count += entry.item.count }
+    if entry.item.kind != kind { continue }
+    count = count.checked_add(entry.item.count) else panic("it would take four billion full stacks")
   }
 
   count
@@ -167,7 +174,9 @@ spec fn record_in(entries: Map<ItemId, Entry>, id: ItemId) -> Entry? {
 }
 
 pub fn Nesting.with_item(take self, item: Item, kind: Kind) -> Nesting fails Refusal {
-  proved require item.id == @next_id and @bag(item.spot.bag) is not none
+  proved require item.id == @next_id
+    and is_stack_size(item.count)
+    and @bag(item.spot.bag) is not none
   claim if succeeds {
     result.record(item.id) == Entry { item, unit_weight: kind.weight, bag: kind.bag }
   }
@@ -214,7 +223,7 @@ pub fn Nesting.with_item_at(take self, id: ItemId, spot: Spot) -> Nesting fails 
 }
 
 pub fn Nesting.with_count(take self, id: ItemId, count: Int) -> Nesting fails Refusal {
-  proved require @entries.has(id)
+  proved require @entries.has(id) and is_stack_size(count)
   spec was = (old @entries)[id]
   claim if succeeds {
     result.record(id) == Entry { ..was, item: Item { ..was.item, count }, load: 0 }
@@ -222,7 +231,13 @@ pub fn Nesting.with_count(take self, id: ItemId, count: Int) -> Nesting fails Re
 
   claim if succeeds { result.differs_only_at(id, old self) }
   claim if succeeds {
-    result.has_gained(count - was.item.count, was.item.kind, old self)
+    every kind: KindId {
+      kind == was.item.kind or result.total(kind) == (old self).total(kind)
+    }
+  }
+
+  claim if succeeds {
+    result.total(was.item.kind) == (old self).total(was.item.kind) + count - was.item.count
   }
 
   entry = @entries[id]

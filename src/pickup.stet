@@ -66,7 +66,8 @@ fn suitable_bags(nesting: Nesting, kind: Kind) -> List<(ItemId, Bag)> {
 
 // Returns how many of `wanted` a bag can bear. If that isn't all, it makes weight the `reason`.
 fn bearable(nesting: Nesting, bag: ItemId, kind: Kind, wanted: Int, edit reason: Refusal) -> Int {
-  claim result <= wanted
+  require 0 <= wanted <= kind.max_stack
+  claim 0 <= result <= wanted
 
   if wanted == 0 { return 0 }
 

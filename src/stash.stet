@@ -68,7 +68,7 @@ pub fn Stash.item(self, id: ItemId) -> Item fails Refusal {
 
 // How many more a stack could hold.
 pub fn Stash.room_in(self, stack: Item) -> Int {
-  require @catalog.has(stack.kind)
+  require @catalog.has(stack.kind) and stack.count >= 0
 
   @catalog.kinds[stack.kind].max_stack - stack.count
 }
@@ -178,7 +178,7 @@ pub fn Stash.reduced(take self, id: ItemId, count: Int) -> Stash fails Refusal {
 
 // Frees an item's squares.
 fn lift(edit grid: Grid, catalog: Catalog, item: Item) {
-  require catalog.has(item.kind)
+  require catalog.has(item.kind) and item.spot.is_in_reach()
   claim every square: Square {
     grid.owners.get(square)
       == if is_on(catalog, item, square) { none } else { (old grid).owners.get(square) }

@@ -51,10 +51,14 @@ fn has_room(stash: Stash, id: ItemId) -> Bool {
 // Lays items out in an empty bag, largest first and with each kind together. Returns none if one of
 // them is left with no room.
 fn pack(catalog: Catalog, take items: List<Item>, bag: Bag) -> Map<ItemId, Spot>? {
+  require every item in items { catalog.has(item.kind) and item.count >= 0 }
+
   items.sort_by(item => (-catalog.shape(item.kind, :upright).cells.size, item.kind, -item.count))
 
   var grid = Grid.new(), layout = Map<ItemId, Spot>(), last_spots = Map<KindId, Spot>()
   for item in items {
+    invariant every _, spot in last_spots { spot.is_in_reach() }
+
     start = last_spots.get(item.kind) else Spot { bag: item.spot.bag, x: 0, y: 0 }
     spot = try grid.first_fit(catalog, item.kind, bag, start)
     grid.fill(catalog.shape(item.kind, spot.turn), spot, item.id)
