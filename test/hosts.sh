@@ -15,3 +15,6 @@ compile() {
 # The sanitizer fails the run if anything is leaked or freed twice.
 compile test -g -fsanitize=address,undefined -fno-sanitize-recover=all
 dist/test
+
+compile large -O2
+dist/large

@@ -1,0 +1,87 @@
+// Runs each action on inventories that are far larger than a game's, and prints how long it took.
+#include <stdio.h>
+#include <stdlib.h>
+#include <time.h>
+#include "backpack.h"
+
+#define SHAPE(drawing) {drawing, sizeof drawing - 1, 0}
+#define AT(bag_id, column, row) (&(backpack_Spot){.bag = bag_id, .x = column, .y = row})
+
+// Runs an action, and expects it to make a number of moves.
+#define TIME(title, moves, action) (started = clock(), finish(title, moves, action))
+
+enum { GEM, HOOK, SACK, KIND_COUNT };
+enum { SIDE = 500, STACKS = 100000, DEPTH = 3000 };
+
+static const backpack_Kind kinds[KIND_COUNT] = {
+  [GEM] = {.shape = SHAPE("#"), .weight = 1, .max_stack = 2},
+  [HOOK] = {.shape = SHAPE("##/#."), .weight = 1, .max_stack = 1},
+  [SACK] = {.shape = SHAPE("#"), .weight = 1, .max_stack = 1,
+            .bag = {true, {.width = 2, .height = 1, .weight_limit = UINT32_MAX}}},
+};
+
+static clock_t started;
+
+static void expect(bool is_true, const char *what) {
+  if (is_true) return;
+  fprintf(stderr, "FAILED: %s\n", what);
+  exit(1);
+}
+
+static void finish(const char *title, size_t moves, backpack_MoveListOrRefusal result) {
+  printf("%9.2f ms  %s\n", 1000.0 * (double)(clock() - started) / CLOCKS_PER_SEC, title);
+  expect(result.kind == backpack_MoveListOrRefusal_ok && result.ok.size == moves, title);
+  backpack_drop_MoveList(&result.ok);
+}
+
+static backpack_Inventory empty(uint16_t side) {
+  backpack_Bag bag = {.width = side, .height = side, .weight_limit = UINT32_MAX};
+  backpack_InventoryOrBadKind made = backpack_Inventory_new((backpack_KindSlice){kinds, KIND_COUNT}, &bag);
+  expect(made.kind == backpack_InventoryOrBadKind_ok, "the kinds are valid");
+  return made.ok;
+}
+
+static void many_stacks(uint16_t side) {
+  printf("%d stacks in a backpack of %d by %d:\n", STACKS, side, side);
+  backpack_Inventory inventory = empty(side);
+  const backpack_Spot *corner = AT(backpack_root, side - 1, side - 1);
+  TIME("pick them up", STACKS, backpack_Inventory_pick_up(&inventory, GEM, 2 * STACKS));
+  TIME("move one", 1, backpack_Inventory_move(&inventory, 1, corner));
+  TIME("rotate one", 1, backpack_Inventory_rotate(&inventory, 2));
+  TIME("split one", 2, backpack_Inventory_split(&inventory, 1, 1, AT(backpack_root, 0, 0)));
+  TIME("merge two", 2, backpack_Inventory_merge(&inventory, STACKS + 1, 1));
+  TIME("remove one", 1, backpack_Inventory_remove(&inventory, 1, 2));
+  TIME("tidy them all", STACKS - 1, backpack_Inventory_tidy(&inventory, backpack_root));
+
+  backpack_Amount gems = {.kind = GEM, .count = STACKS};
+  backpack_Recipe recipe = {.ingredients = {&gems, 1, 0}, .product = {.kind = HOOK, .count = STACKS / 4}};
+  TIME("craft with half of them", STACKS / 2 + STACKS / 4, backpack_Inventory_craft(&inventory, &recipe));
+  backpack_drop_Inventory(&inventory);
+}
+
+static void deep_bags(void) {
+  printf("%d bags, each inside the last:\n", DEPTH);
+  backpack_Inventory inventory = empty(1);
+
+  // Ids count up from 1, so each sack's id is also its depth.
+  for (int64_t bag = backpack_root; bag < DEPTH; bag++) {
+    backpack_MoveListOrRefusal placed = backpack_Inventory_place(&inventory, SACK, 1, AT(bag, 0, 0));
+    expect(placed.kind == backpack_MoveListOrRefusal_ok, "a sack fits in the last one");
+    backpack_drop_MoveList(&placed.ok);
+  }
+
+  backpack_RefusalOrNone check = backpack_Inventory_check_move(&inventory, 1, AT(DEPTH, 0, 0));
+  expect(check.is_some && check.value.kind == backpack_Refusal_inside_itself, "no bag goes inside itself");
+  TIME("pick up a stack for each", DEPTH, backpack_Inventory_pick_up(&inventory, GEM, 2 * DEPTH));
+
+  backpack_Amount everything[] = {{.kind = SACK, .count = DEPTH}, {.kind = GEM, .count = 2 * DEPTH}};
+  backpack_Recipe recipe = {.ingredients = {everything, 2, 0}, .product = {.kind = GEM, .count = 1}};
+  TIME("craft with all of it", 2 * DEPTH + 1, backpack_Inventory_craft(&inventory, &recipe));
+  backpack_drop_Inventory(&inventory);
+}
+
+int main(void) {
+  many_stacks(SIDE);
+  many_stacks(UINT16_MAX);
+  deep_bags();
+}
