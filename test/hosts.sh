@@ -13,8 +13,12 @@ compile() {
 }
 
 # The sanitizer fails the run if anything is leaked or freed twice.
-compile test -g -fsanitize=address,undefined -fno-sanitize-recover=all
+for program in test demo; do
+  compile "$program" -g -fsanitize=address,undefined -fno-sanitize-recover=all
+done
 dist/test
+dist/demo > dist/demo.txt
+diff hosts/c/demo.txt dist/demo.txt
 
 compile large -O2
 dist/large
