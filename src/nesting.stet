@@ -216,6 +216,9 @@ pub fn Nesting.with_item_at(take self, id: ItemId, spot: Spot) -> Nesting fails 
   weight = entry.item.count * entry.unit_weight + entry.load
   @entries[id].item.spot = spot
 
+  // Without this step, the claim about totals needs a long search.
+  prove every kind: KindId { total_in(@entries, kind) == (old self).total(kind) }
+
   // The weight comes off first, so that a bag around both spots never carries it twice.
   add_load(edit @entries, edit @backpack_load, @backpack, entry.item.spot.bag, -weight)
   add_load(edit @entries, edit @backpack_load, @backpack, spot.bag, weight)

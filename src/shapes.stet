@@ -32,8 +32,6 @@ pub fn Shape.parse(drawing: Str) -> Shape? {
 
     width = max(width, row.size)
     for x, mark in row.bytes {
-      invariant every cell in cells { cell.x < width and cell.y <= height }
-
       match mark {
         '#' => cells.push(Cell { x, y: height })
         '.' => {}

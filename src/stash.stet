@@ -58,8 +58,6 @@ pub proof fn items_never_overlap(stash: Stash, a: ItemId, b: ItemId, square: Squ
   require stash.nesting.item(a) is some(item) and is_on(stash.catalog.value, item, square)
   require stash.nesting.item(b) is some(item) and is_on(stash.catalog.value, item, square)
   claim a == b
-
-  prove stash.grid.owners.get(square) == a and stash.grid.owners.get(square) == b
 }
 
 pub proof fn items_never_stick_out(stash: Stash, id: ItemId, square: Square) {
@@ -67,9 +65,6 @@ pub proof fn items_never_stick_out(stash: Stash, id: ItemId, square: Square) {
   claim stash.nesting.bag(square.bag) is some(bag)
     and 0 <= square.x < bag.width
     and 0 <= square.y < bag.height
-
-  prove stash.nesting.record(id) is some(record)
-    and is_lawful(stash.catalog.value, stash.nesting, record)
 }
 
 pub fn Stash.new(take catalog: Catalog, backpack: Bag) -> Stash {

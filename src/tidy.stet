@@ -29,8 +29,6 @@ fn merge_stacks(take stash: Stash, bag: ItemId) -> Stash fails Refusal {
 
   var unfilled = Map<KindId, ItemId>()
   for stack in stash.nesting.items_where(item => item.spot.bag == bag) {
-    invariant every kind: KindId { stash.total(kind) == (old stash).total(kind) }
-
     if not has_room(stash, stack.id) { continue }
 
     if unfilled.get(stack.kind) is some(older) and has_room(stash, older) {
