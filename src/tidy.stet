@@ -49,7 +49,7 @@ fn has_room(stash: Stash, id: ItemId) -> Bool {
 // Lays items out in an empty bag, largest first and with each kind together. Returns none if one of
 // them is left with no room.
 fn pack(catalog: Catalog, take items: List<Item>, bag: Bag) -> Map<ItemId, Spot>? {
-  require every item in items { catalog.has(item.kind) and item.count >= 0 }
+  proved require every item in items { catalog.has(item.kind) and item.count >= 0 }
 
   items.sort_by(item => (-catalog.shape(item.kind, :upright).cells.size, item.kind, -item.count))
 
