@@ -1,5 +1,15 @@
 # Notes
 
+## Open questions
+- **Should a pickup that only partly fits take what it can?** It takes nothing, since the spec offers
+  only "the moves made or the reason for refusal". The game can ask again for fewer.
+- **What makes a bag "suitable"?** Its tags: a bag takes anything, or only kinds that have one of the
+  tags that it lists. That covers what's directly in it, and not what's in the bags inside it.
+- **Can a bag be dropped or picked up with its contents?** Not in one call. A bag arrives empty and
+  has to be empty to be removed, so that nothing vanishes with it.
+- **Does the library save games?** No. A game can store `items`, and `place` them again with each bag
+  before its contents. They get new ids.
+
 ## Rules that must always hold
 1. Moving, rotating, splitting, merging and tidying never change how many of anything I own.
 2. My items never overlap, and never stick out of their bag.
@@ -10,3 +20,29 @@
    for its product.
 6. No bag is over its weight limit, counting the bags inside it, or holds what it isn't made for.
 7. The moves that the game is told about are exactly what happened, so the screen never lies.
+
+## Other rules
+- Ids count up from 1 and are never used again. "Oldest" means the lowest id.
+- Two stacks match if they're of the same kind. Bags don't stack.
+- A shape may have holes and gaps, which other items can use, but no empty row or column at its edge.
+- A grid is at most 65,535 squares each way, a stack holds at most 2^31 - 1, and a weight or a limit
+  is at most 2^32 - 1.
+- A bag's own weight counts against the bags around it, and not against its own limit.
+- Rotating is a quarter turn clockwise that keeps the top left of the box around the item in place.
+  The item isn't nudged to make it fit.
+- Moving onto a matching stack is refused as `blocked`, which names that stack, so the game can `merge`.
+- A move to where the item already is succeeds, with no moves.
+- A split has to leave at least one behind. A merge moves all that the other stack has room for, and
+  is refused if that's too heavy.
+- A pickup tops up the oldest stacks first. It starts new ones in bags that list tags, and then in the
+  backpack and other bags, oldest first. It uses only the bags that were there when it began.
+- A new stack takes the first spot in reading order where it fits, in the first turn clockwise from
+  upright that fits there. Nothing is moved to make room, so a pickup may succeed after a tidy.
+- A pickup is refused as `not_accepted` if no bag takes the kind, as `too_heavy` if weight kept any of
+  it out of a place that had space, and otherwise as `no_room`.
+- A tidy covers one bag, and not those inside it. If packing the largest first doesn't fit everything,
+  the stacks are still merged, but nothing is moved. Tidying again changes nothing.
+- A craft uses the smallest stacks first, and the oldest of equal ones. It doesn't try other stacks if
+  the product then has no room. It uses a bag only if that's empty once the other ingredients are gone.
+- A recipe may have no ingredients, and may list a kind twice. Its product can't be one of the
+  ingredients that pay for it.

@@ -1,4 +1,97 @@
 # backpack
 
 A grid inventory for a game written in C, with shaped items, stacks, bags within bags, automatic
-placement and crafting.
+placement and crafting. The game keeps the art and the dragging. It asks the library for an action,
+and gets back the moves that were made, or the reason why nothing was.
+
+## Build it, and run the demo
+
+    stet release backpack.stet --lib c -o dist/c
+    cc -O2 -iquote dist/c hosts/c/demo.c dist/c/libbackpack.a -pthread -o dist/demo
+    dist/demo
+
+The demo, hosts/c/demo.c, plays a short adventure and draws its bags. The smallest caller is:
+
+```c
+#include <stdio.h>
+#include "backpack.h"
+
+#define SHAPE(drawing) {drawing, sizeof drawing - 1, 0}
+
+enum { ARROW, AXE };
+static const backpack_Kind kinds[] = {
+  [ARROW] = {.shape = SHAPE("#/#"), .weight = 1, .max_stack = 20},
+  [AXE] = {.shape = SHAPE("##/#./#."), .weight = 9, .max_stack = 1},
+};
+
+int main(void) {
+  backpack_Bag bag = {.width = 6, .height = 4, .weight_limit = 50};
+  backpack_InventoryOrBadKind made = backpack_Inventory_new((backpack_KindSlice){kinds, 2}, &bag);
+  if (made.kind != backpack_InventoryOrBadKind_ok) return 1;
+
+  backpack_MoveListOrRefusal result = backpack_Inventory_pick_up(&made.ok, ARROW, 30);
+  if (result.kind == backpack_MoveListOrRefusal_ok) {
+    printf("%zu moves\n", result.ok.size);  // 2 moves, for a stack of 20 and a stack of 10
+    backpack_drop_MoveList(&result.ok);
+  } else if (result.failed.kind == backpack_Refusal_too_heavy) {
+    puts("That's too heavy.");
+  }
+
+  backpack_drop_Inventory(&made.ok);
+}
+```
+
+In a shape, `#` is filled, `.` is empty and `/` starts the next row. A kind with a `.bag` has a grid
+of its own, with a weight limit, and may take only items with certain tags. A spot is a bag's id
+(`backpack_root` for the backpack), an x and a y from the top left, and a turn.
+
+## The calls
+Each name begins with `backpack_Inventory_`, and dist/c/backpack.h describes them in full.
+
+| Call | What it does |
+|-|-|
+| `pick_up` | Tops up matching stacks, and then finds room in suitable bags within their weight limits |
+| `place`, `remove` | Adds a stack at an exact spot, or takes from one for good |
+| `move`, `rotate` | Moves or turns an item. A bag takes its contents along |
+| `split`, `merge` | Starts a new stack from part of one, or pours one into another |
+| `tidy` | Merges one bag's stacks, and packs it with the largest items first |
+| `craft` | Trades ingredients from any bags for a product, or changes nothing |
+| `check_move`, `check_craft` | Says whether the action would be refused, and why, without doing it |
+| `items`, `item`, `item_at`, `count_of`, `load` | Reads the inventory |
+
+A move is `added`, `moved`, `recounted` or `removed`. Apply all of an action's moves before you draw,
+since a tidy's items trade places at once. Free each list with its `backpack_drop_` function, and
+don't use an inventory from another thread while an action is running on it.
+
+A bad id, kind, count or position is an ordinary refusal. A turn that isn't one of the four, a shape
+that isn't UTF-8, or running out of memory ends the process, unless the call is in `backpack_TRY`.
+
+Each action works on a copy of the inventory, so its time grows with the number of items. Among
+100,000 stacks, one move took under 15 ms and a tidy under 100 ms (hosts/c/large.c).
+
+## What's proved, and what's tested
+These are proved, for every list of kinds and every series of actions:
+- Moving, rotating, splitting, merging and tidying never change how many of any kind the player owns.
+- A placement or a pickup adds exactly the count given, a removal takes exactly that, and a craft
+  trades exactly its ingredients for its product.
+- A refused action changes nothing, so a craft that can't be placed leaves every ingredient as it was.
+- No two items share a square, and none sticks out of its bag. Working out an item's squares from its
+  drawing and its turn is only tested.
+- Every item is in a bag that exists, and no bag is inside itself at any depth.
+- No bag is over its weight limit, counting the bags inside it, and no stack is over its kind's size.
+- Every item is in a bag that accepts it. Matching the tags is only tested.
+- No index is out of range and no sum overflows, short of a count or an id reaching 2^63. That and
+  four assumptions about the library's own records are checked at run time, and would end the process.
+
+The proofs rule out harm, but don't show that an action succeeds when it should. So these are only
+tested: when an action is refused and for what reason, where items end up, which ingredients are
+used, that `items` lists everything, and that the moves describe exactly what happened. tests/ has
+examples of each, and compares random games with a slow, plain model. test/hosts.sh runs the C
+callers, and checks the tests and the demo for leaks.
+
+NOTES.md has the smaller rules, and the questions that the specification left open.
+
+## Where things are
+backpack.stet has the calls. In src/, stash.stet has the few changes that every action is made of,
+on top of grid.stet (squares) and nesting.stet (bags and weights). pickup.stet, stacks.stet,
+tidy.stet and crafting.stet can only change an inventory through those.
