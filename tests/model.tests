@@ -3,28 +3,27 @@
 //
 // It shares the library's record types, and must never call its code.
 
-import ../src/catalog { Amount, Bag, KindId }
+import ../src/catalog { Amount, Bag, Kind, KindId }
 import ../src/crafting { Recipe }
 import ../src/grid { ItemId, Spot }
 import ../src/nesting { Item }
 import ../src/shapes { Turn }
-import ./game { kinds }
 
-pub data Model { backpack: Bag, items: List<Item> = [], next_id: ItemId = 1 }
+pub data Model { kinds: List<Kind>, backpack: Bag, items: List<Item> = [], next_id: ItemId = 1 }
 
 pub fn Model.item(self, id: ItemId) -> Item? { @items.first_where(item => item.id == id) }
 
 pub fn Model.bag(self, id: ItemId) -> Bag? {
-  if id == 0 { @backpack } else { kinds[(try @item(id)).kind].bag }
+  if id == 0 { @backpack } else { @kinds[(try @item(id)).kind].bag }
 }
 
 pub fn Model.bag_ids(self) -> List<ItemId> {
-  [0] + @items.filter(item => kinds[item.kind].bag is not none).map(item => item.id)
+  [0] + @items.filter(item => @kinds[item.kind].bag is not none).map(item => item.id)
 }
 
 pub fn Model.load(self, bag: ItemId) -> Int {
   @items.sum(item => if item.spot.bag == bag {
-    item.count * kinds[item.kind].weight + @load(item.id)
+    item.count * @kinds[item.kind].weight + @load(item.id)
   } else {
     0
   })
@@ -42,12 +41,13 @@ fn Model.depth(self, id: ItemId) -> Int? {
 }
 
 // Returns the bag, x and y of each square that an item covers.
-pub fn squares_of(item: Item) -> List<(ItemId, Int, Int)> {
-  rows = kinds[item.kind].shape.split('/').list()
+pub fn Model.squares_of(self, item: Item) -> List<(ItemId, Int, Int)> {
+  rows = @kinds[item.kind].shape.split('/').list()
+  width = rows.map(row => row.size).max() else 0
   var squares = List<(ItemId, Int, Int)>()
   for y, row in rows {
     for x, mark in row.bytes {
-      (far_x, far_y) = (row.size - 1 - x, rows.size - 1 - y)
+      (far_x, far_y) = (width - 1 - x, rows.size - 1 - y)
       (dx, dy) = match item.spot.turn {
         :upright => (x, y)
         :right => (far_y, x)
@@ -67,12 +67,12 @@ pub fn squares_of(item: Item) -> List<(ItemId, Int, Int)> {
 pub fn Model.keeps_the_rules(self) -> Bool {
   var covered = Set<(ItemId, Int, Int)>()
   for item in @items {
-    kind = kinds[item.kind]
+    kind = @kinds[item.kind]
     bag = @bag(item.spot.bag) else return false
     if not 1 <= item.count <= kind.max_stack or @depth(item.id) is none { return false }
     if bag.only_tags != 0 and (bag.only_tags & kind.tags) == 0 { return false }
 
-    for square in squares_of(item) {
+    for square in @squares_of(item) {
       (_, x, y) = square
       if not (0 <= x < bag.width and 0 <= y < bag.height) or covered.has(square) { return false }
       covered.add(square)
@@ -117,7 +117,7 @@ pub fn Model.split(self, id: ItemId, count: Int, spot: Spot) -> Model? {
 
 pub fn Model.merge(self, from: ItemId, into: ItemId) -> Model? {
   (source, target) = (try @item(from), try @item(into))
-  count = min(source.count, kinds[target.kind].max_stack - target.count)
+  count = min(source.count, @kinds[target.kind].max_stack - target.count)
   if from == into or source.kind != target.kind or count == 0 { return none }
   @plus(source, -count).plus(target, count).checked()
 }

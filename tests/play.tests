@@ -2,29 +2,24 @@
 
 import random
 import ../backpack { Inventory, root }
-import ../src/catalog { Amount, Bag }
+import ../src/catalog { Amount, KindId }
 import ../src/crafting { Recipe }
 import ../src/grid { ItemId, Spot }
 import ../src/nesting { Item }
 import ../src/outcome { Move }
 import ../src/shapes { Turn }
-import ./game { kinds, sack }
-import ./model { Model, squares_of }
+import ./model { Model }
+import ./worlds { World }
 
 type Action = place | pick_up | move | rotate | split | merge | remove | tidy | craft
 
 type Player { rng: random.Rng, inventory: Inventory, model: Model }
 
-fn Player.new(seed: u64) -> Player {
+fn Player.new(world: World, seed: u64) -> Player {
   var rng = random.new(seed)
-  backpack = Bag {
-    width: u16(2 + rng.below(4)),
-    height: u16(2 + rng.below(3)),
-    weight_limit: u32(20 + rng.below(80)),
-  }
-
+  (kinds, backpack) = world.make(edit rng)
   inventory = Inventory.new(kinds, backpack) catch _ { panic("the kinds are valid") }
-  Player { rng, inventory, model: Model { backpack } }
+  Player { rng, inventory, model: Model { kinds, backpack } }
 }
 
 // Each of these is usually a sensible choice, and sometimes a bad one.
@@ -41,11 +36,18 @@ fn Player.any_count(edit self) -> Int {
   if @rng.below(3) == 0 { @rng.below(13) - 1 } else { 1 }
 }
 
-fn Player.any_amount(edit self) -> Amount {
-  Amount {
-    kind: if @rng.below(6) == 0 { sack } else { @rng.below(kinds.size) },
-    count: @any_count(),
-  }
+fn Player.any_kind(edit self) -> KindId {
+  kinds = @model.kinds
+  roomy = kinds.find_where(kind => kind.bag is some(bag) and bag.only_tags == 0) else 0
+  if @rng.below(6) == 0 { roomy } else { @rng.below(kinds.size) }
+}
+
+fn Player.any_amount(edit self) -> Amount { Amount { kind: @any_kind(), count: @any_count() } }
+
+// The model picks up and crafts one at a time, so only `place` is given a count in the billions.
+fn Player.any_stack_size(edit self, kind: KindId) -> Int {
+  if @rng.below(4) > 0 { return @any_count() }
+  Int(@model.kinds[kind].max_stack) + 1 - @rng.below(4)
 }
 
 fn Player.any_spot(edit self) -> Spot {
@@ -61,7 +63,9 @@ fn Player.any_spot(edit self) -> Spot {
 fn Player.any_recipe(edit self) -> Recipe {
   var ingredients = List<Amount>()
   for _ in 0..@rng.below(4) {
-    ingredients.push(Amount { kind: @model.item(@any_id())?.kind else sack, count: @any_count() })
+    id = @any_id()
+    kind = @model.item(id)?.kind else @any_kind()
+    ingredients.push(Amount { kind, count: @any_count() })
   }
 
   Recipe { ingredients, product: @any_amount() }
@@ -71,6 +75,7 @@ fn Player.any_recipe(edit self) -> Recipe {
 fn Player.act(edit self, action: Action) -> Bool {
   (id, bag, spot) = (@any_id(), @any_bag(), @any_spot())
   (amount, recipe) = (@any_amount(), @any_recipe())
+  stack_size = @any_stack_size(amount.kind)
   other = @model.items.first_where(item => item.id != id and item.kind == @model.item(id)?.kind)?.id
     else bag
 
@@ -83,7 +88,7 @@ fn Player.act(edit self, action: Action) -> Bool {
   }
 
   moves: List<Move>? = match action {
-    :place => @inventory.place(amount.kind, amount.count, spot)
+    :place => @inventory.place(amount.kind, stack_size, spot)
     :pick_up => @inventory.pick_up(amount.kind, amount.count)
     :move => @inventory.move(id, spot)
     :rotate => @inventory.rotate(id)
@@ -97,7 +102,7 @@ fn Player.act(edit self, action: Action) -> Bool {
   }
 
   wanted = match action {
-    :place => @model.place(amount.kind, amount.count, spot)
+    :place => @model.place(amount.kind, stack_size, spot)
     :pick_up => @model.pick_up(amount)
     :move => @model.move(id, spot)
     :rotate => @model.rotate(id)
@@ -124,7 +129,7 @@ fn Player.judge_tidy(self, bag: ItemId) -> Model? {
   expect tidied.items.filter(item => item.spot.bag != bag)
     == @model.items.filter(item => item.spot.bag != bag)
 
-  for kind_id, kind in kinds {
+  for kind_id, kind in @model.kinds {
     before = @model.items.filter(item => item.spot.bag == bag and item.kind == kind_id)
     after = tidied.items.filter(item => item.spot.bag == bag and item.kind == kind_id)
     expect after.sum(item => item.count) == before.sum(item => item.count)
@@ -139,13 +144,14 @@ fn Player.judge_tidy(self, bag: ItemId) -> Model? {
 fn Player.expect_agreement(self) {
   expect @inventory.items() == @model.items
 
-  for kind in 0..kinds.size {
+  for kind in 0..@model.kinds.size {
     expect @inventory.count_of(kind)
       == @model.items.sum(item => if item.kind == kind { item.count } else { 0 })
   }
 
-  owners =
-    Map.of_pairs(@model.items.flat_map(item => squares_of(item).map(square => (square, item.id))))
+  owners = Map.of_pairs(
+    @model.items.flat_map(item => @model.squares_of(item).map(square => (square, item.id)))
+  )
   for bag in @model.bag_ids() {
     expect @inventory.load(bag) is some(load) and load == @model.load(bag)
     for y in -1..5 {
@@ -179,8 +185,8 @@ fn replayed(take items: List<Item>, moves: [Move]) -> List<Item> {
 }
 
 // Returns the actions that changed something.
-fn play(seed: u64, steps: Int) -> List<Action> {
-  var player = Player.new(seed), done = List<Action>()
+fn play(world: World, seed: u64, steps: Int) -> List<Action> {
+  var player = Player.new(world, seed), done = List<Action>()
   for _ in 0..steps {
     action = Action.all[player.rng.below(Action.all.size)]
     if player.act(action) { done.push(action) }
@@ -191,12 +197,13 @@ fn play(seed: u64, steps: Int) -> List<Action> {
 
 test "the library agrees with the model, and its moves tell the whole story" (seed: u64) {
   set_time_limit(120s)
-  _ = play(seed, 100)
+  _ = play(each(World.all), seed, 100)
 }
 
 test "in long games, every kind of action gets to succeed" {
   set_time_limit(120s)
+  world = each(World.all)
   var done = List<Action>()
-  for seed in 0..8 { done.append(play(u64(seed), 600)) }
+  for seed in 0..24 { done.append(play(world, u64(seed), 600)) }
   for action in Action.all { expect done.count(each => each == action) >= 10 }
 }
