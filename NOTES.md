@@ -31,6 +31,9 @@
 - Rotating is a quarter turn clockwise that keeps the top left of the box around the item in place.
   The item isn't nudged to make it fit.
 - Moving onto a matching stack is refused as `blocked`, which names that stack, so the game can `merge`.
+- If several things are wrong with a spot, the reason is the first of `not_a_bag`, `inside_itself`,
+  `not_accepted`, `out_of_bounds`, `blocked` and `too_heavy`. A bad id, kind or count comes before those.
+  `blocked` names one of the items in the way, and `too_heavy` the innermost bag that would be over.
 - A move to where the item already is succeeds, with no moves.
 - A split has to leave at least one behind. A merge moves all that the other stack has room for, and
   is refused if that's too heavy.
@@ -39,10 +42,12 @@
 - A new stack takes the first spot in reading order where it fits, in the first turn clockwise from
   upright that fits there. Nothing is moved to make room, so a pickup may succeed after a tidy.
 - A pickup is refused as `not_accepted` if no bag takes the kind, as `too_heavy` if weight kept any of
-  it out of a place that had space, and otherwise as `no_room`.
+  it out of a place that had space, and otherwise as `no_room`. The bag that it names is one that
+  kept some out.
 - A tidy covers one bag, and not those inside it. If packing the largest first doesn't fit everything,
   the stacks are still merged, but nothing is moved. Tidying again changes nothing.
 - A craft uses the smallest stacks first, and the oldest of equal ones. It doesn't try other stacks if
   the product then has no room. It uses a bag only if that's empty once the other ingredients are gone.
+- `missing` names the first kind in the recipe that's short.
 - A recipe may have no ingredients, and may list a kind twice. Its product can't be one of the
   ingredients that pay for it.

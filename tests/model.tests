@@ -1,5 +1,5 @@
 // A slow, plain inventory to compare the library with. It's just a list of items, oldest first.
-// Each action builds the list that it wants, and is refused if that list breaks a rule.
+// Each action builds the list that it wants, and is refused for the first rule that this breaks.
 //
 // It shares the library's record types, and must never call its code.
 
@@ -7,9 +7,16 @@ import ../src/catalog { Amount, Bag, Kind, KindId }
 import ../src/crafting { Recipe }
 import ../src/grid { ItemId, Spot }
 import ../src/nesting { Item }
+import ../src/outcome { Refusal }
 import ../src/shapes { Turn }
 
 pub data Model { kinds: List<Kind>, backpack: Bag, items: List<Item> = [], next_id: ItemId = 1 }
+
+// The library may give any of these. There's more than one only if several items or bags are
+// equally to blame.
+pub data Refused { reasons: List<Refusal> }
+
+fn refuse(reason: Refusal) -> never { fail Refused { reasons: [reason] } }
 
 pub fn Model.item(self, id: ItemId) -> Item? { @items.first_where(item => item.id == id) }
 
@@ -29,15 +36,25 @@ pub fn Model.load(self, bag: ItemId) -> Int {
   })
 }
 
-// Returns none if the bags around the item never lead to the backpack.
-fn Model.depth(self, id: ItemId) -> Int? {
-  var at = id
-  for depth in 0..=@items.size {
-    if at == 0 { return depth }
+// Returns the bags around an item, innermost first, or none if they never lead to the backpack.
+fn Model.bags_around(self, id: ItemId) -> List<ItemId>? {
+  var at = id, bags = List<ItemId>()
+  while at != 0 {
     at = (try @item(at)).spot.bag
+    if bags.has(at) { return none }
+    bags.push(at)
   }
 
-  none
+  bags
+}
+
+fn Model.overloaded_around(self, id: ItemId) -> List<ItemId> {
+  (@bags_around(id) else []).filter(bag => @load(bag) > (@bag(bag)?.weight_limit else 0))
+}
+
+fn Model.takes(self, bag: ItemId, kind: KindId) -> Bool {
+  @bag(bag) is some(inside)
+    and (inside.only_tags == 0 or (inside.only_tags & @kinds[kind].tags) != 0)
 }
 
 // Returns the bag, x and y of each square that an item covers.
@@ -69,8 +86,8 @@ pub fn Model.keeps_the_rules(self) -> Bool {
   for item in @items {
     kind = @kinds[item.kind]
     bag = @bag(item.spot.bag) else return false
-    if not 1 <= item.count <= kind.max_stack or @depth(item.id) is none { return false }
-    if bag.only_tags != 0 and (bag.only_tags & kind.tags) == 0 { return false }
+    if not 1 <= item.count <= kind.max_stack or @bags_around(item.id) is none { return false }
+    if not @takes(item.spot.bag, item.kind) { return false }
 
     for square in @squares_of(item) {
       (_, x, y) = square
@@ -82,8 +99,39 @@ pub fn Model.keeps_the_rules(self) -> Bool {
   @bag_ids().all(id => @bag(id) is some(bag) and @load(id) <= bag.weight_limit)
 }
 
-fn Model.checked(take self) -> Model? {
-  if @keeps_the_rules() { self } else { none }
+fn Model.existing(self, id: ItemId) -> Item { @item(id) else refuse(:no_such_item(id)) }
+
+// Refuses an item that's wrong where it lies, whatever it weighs.
+fn Model.check_spot(self, item: Item) {
+  bag = @bag(item.spot.bag) else refuse(:not_a_bag(item.spot.bag))
+  if @bags_around(item.id) is none { refuse(:inside_itself) }
+  if not @takes(item.spot.bag, item.kind) { refuse(:not_accepted) }
+
+  squares = @squares_of(item)
+  if squares.any(((_, x, y)) => not (0 <= x < bag.width and 0 <= y < bag.height)) {
+    refuse(:out_of_bounds)
+  }
+
+  in_the_way = @items.filter(
+    other => other.id != item.id
+      and other.spot.bag == item.spot.bag
+      and @squares_of(other).any(square => squares.has(square))
+  )
+  if not in_the_way.is_empty() {
+    fail Refused { reasons: in_the_way.map(other => Refusal.blocked(other.id)) }
+  }
+}
+
+// Returns the model, unless the item that has just changed breaks a rule.
+fn Model.checked(take self, id: ItemId) -> Model {
+  @check_spot(@existing(id))
+  if @overloaded_around(id).first() is some(bag) { refuse(:too_heavy(bag)) }
+  self
+}
+
+fn Model.check_amount(self, amount: Amount) {
+  if not 0 <= amount.kind < @kinds.size { refuse(:no_such_kind(amount.kind)) }
+  if amount.count < 1 { refuse(:bad_count) }
 }
 
 // Replaces the item that has the same id, or removes it if its count is 0.
@@ -96,58 +144,93 @@ fn Model.plus(self, stack: Item, count: Int) -> Model {
   @changed(Item { ..stack, count: stack.count + count })
 }
 
-pub fn Model.place(self, kind: KindId, count: Int, spot: Spot) -> Model? {
+fn Model.with_new(self, kind: KindId, count: Int, spot: Spot) -> Model {
   item = Item { id: @next_id, kind, count, spot }
-  Model { ..self, items: @items + [item], next_id: @next_id + 1 }.checked()
+  Model { ..self, items: @items + [item], next_id: @next_id + 1 }
 }
 
-pub fn Model.move(self, id: ItemId, spot: Spot) -> Model? {
-  @changed(Item { ..try @item(id), spot }).checked()
+pub fn Model.place(self, kind: KindId, count: Int, spot: Spot) -> Model {
+  @check_amount(Amount { kind, count })
+  if count > @kinds[kind].max_stack { refuse(:bad_count) }
+  if @bag(spot.bag) is none { refuse(:not_a_bag(spot.bag)) }
+  @with_new(kind, count, spot).checked(@next_id)
 }
 
-pub fn Model.rotate(self, id: ItemId) -> Model? {
-  spot = (try @item(id)).spot
+pub fn Model.move(self, id: ItemId, spot: Spot) -> Model {
+  @changed(Item { ..@existing(id), spot }).checked(id)
+}
+
+pub fn Model.rotate(self, id: ItemId) -> Model {
+  spot = @existing(id).spot
   @move(id, Spot { ..spot, turn: Turn.all[(Int(spot.turn) + 1) % 4] })
 }
 
-pub fn Model.split(self, id: ItemId, count: Int, spot: Spot) -> Model? {
-  stack = try @item(id)
-  if count >= stack.count { none } else { @plus(stack, -count).place(stack.kind, count, spot) }
+pub fn Model.split(self, id: ItemId, count: Int, spot: Spot) -> Model {
+  stack = @existing(id)
+  if not 1 <= count < stack.count { refuse(:bad_count) }
+  @plus(stack, -count).place(stack.kind, count, spot)
 }
 
-pub fn Model.merge(self, from: ItemId, into: ItemId) -> Model? {
-  (source, target) = (try @item(from), try @item(into))
+pub fn Model.merge(self, from: ItemId, into: ItemId) -> Model {
+  (source, target) = (@existing(from), @existing(into))
+  if from == into or source.kind != target.kind { refuse(:not_matching) }
+
   count = min(source.count, @kinds[target.kind].max_stack - target.count)
-  if from == into or source.kind != target.kind or count == 0 { return none }
-  @plus(source, -count).plus(target, count).checked()
+  if count == 0 { refuse(:stack_full) }
+  @plus(source, -count).plus(target, count).checked(into)
 }
 
-pub fn Model.remove(self, id: ItemId, count: Int) -> Model? {
-  if count < 1 { none } else { @plus(try @item(id), -count).checked() }
+pub fn Model.remove(self, id: ItemId, count: Int) -> Model {
+  stack = @existing(id)
+  if not 1 <= count <= stack.count { refuse(:bad_count) }
+  if not @is_empty(id) { refuse(:not_empty) }
+  @plus(stack, -count)
 }
 
-pub fn Model.pick_up(self, amount: Amount) -> Model? {
-  if amount.count < 1 { return none }
+fn Model.is_empty(self, id: ItemId) -> Bool { @items.all(item => item.spot.bag != id) }
 
-  picky = @bag_ids().filter(id => @bag(id)?.only_tags != 0)
-  bags = picky + @bag_ids().filter(id => not picky.has(id))
+pub fn Model.pick_up(self, amount: Amount) -> Model {
+  @check_amount(amount)
+  suitable = @bag_ids().filter(id => @takes(id, amount.kind))
+  if suitable.is_empty() { refuse(:not_accepted) }
+
+  picky = suitable.filter(id => @bag(id)?.only_tags != 0)
+  bags = picky + suitable.filter(id => not picky.has(id))
   var model = self
-  for _ in 0..amount.count { model = try model.pick_up_one(amount.kind, bags) }
+  for _ in 0..amount.count { model = model.pick_up_one(amount.kind, bags) }
   model
 }
 
-fn Model.pick_up_one(self, kind: KindId, bags: [ItemId]) -> Model? {
+fn Model.pick_up_one(self, kind: KindId, bags: [ItemId]) -> Model {
+  var overloaded = List<ItemId>()
   for stack in @items {
-    if stack.kind == kind and @plus(stack, 1).checked() is some(next) { return next }
+    if stack.kind != kind or stack.count == @kinds[kind].max_stack { continue }
+
+    next = @plus(stack, 1)
+    if next.overloaded_around(stack.id).is_empty() { return next }
+    overloaded.append(next.overloaded_around(stack.id))
   }
 
-  for id in bags {
-    bag = try @bag(id)
-    for y in 0..Int(bag.height) {
-      for x in 0..Int(bag.width) {
-        for turn in Turn.all {
-          if @place(kind, 1, Spot { bag: id, x, y, turn }) is some(next) { return next }
-        }
+  for bag in bags {
+    next = @with_new(kind, 1, @first_free_spot(kind, bag) else continue)
+    if next.overloaded_around(@next_id).is_empty() { return next }
+    overloaded.append(next.overloaded_around(@next_id))
+  }
+
+  if overloaded.is_empty() { refuse(:no_room) }
+  fail Refused { reasons: overloaded.map(bag => Refusal.too_heavy(bag)) }
+}
+
+fn Model.first_free_spot(self, kind: KindId, id: ItemId) -> Spot? {
+  bag = try @bag(id)
+  taken = @items.filter(item => item.spot.bag == id).flat_map(item => @squares_of(item))
+  for y in 0..Int(bag.height) {
+    for x in 0..Int(bag.width) {
+      for turn in Turn.all {
+        spot = Spot { bag: id, x, y, turn }
+        fits = @squares_of(Item { id: @next_id, kind, count: 1, spot })
+          .all(square => square.1 < bag.width and square.2 < bag.height and not taken.has(square))
+        if fits { return spot }
       }
     }
   }
@@ -155,23 +238,30 @@ fn Model.pick_up_one(self, kind: KindId, bags: [ItemId]) -> Model? {
   none
 }
 
-pub fn Model.craft(self, recipe: Recipe) -> Model? {
-  if recipe.ingredients.any(amount => amount.count < 1) { return none }
+pub fn Model.craft(self, recipe: Recipe) -> Model {
+  for amount in recipe.ingredients + [recipe.product] { @check_amount(amount) }
 
   var model = self
   var needed = recipe.ingredients.flat_map(amount => List.filled(amount.count, amount.kind))
-  while not needed.is_empty() {
-    usable =
-      model.items.filter(item => needed.has(item.kind) and model.remove(item.id, 1) is not none)
-    next = try usable.min_by(
-      item => (
-        @bag(item.id) is not none,
-        if @bag(item.id) is none { item.count } else { -(@depth(item.id) else 0) },
-      )
-    )
+  loop {
+    usable = model.items.filter(item => needed.has(item.kind) and model.is_empty(item.id))
+    next = usable.min_by(item => @order_of_use(item)) else break
     model = model.plus(next, -1)
-    needed.remove(try needed.find(next.kind))
+    needed.remove(needed.find(next.kind) else panic("only what's needed is usable"))
+  }
+
+  if recipe.ingredients.first_where(amount => needed.has(amount.kind)) is some(short) {
+    refuse(:missing(Amount { kind: short.kind, count: needed.count(kind => kind == short.kind) }))
   }
 
   model.pick_up(recipe.product)
+}
+
+// The smallest stacks are used first, and then the innermost bags.
+fn Model.order_of_use(self, item: Item) -> (Bool, Int) {
+  if @bag(item.id) is none {
+    (false, item.count)
+  } else {
+    (true, -(@bags_around(item.id) else []).size)
+  }
 }

@@ -6,12 +6,16 @@ import ../src/catalog { Amount, KindId }
 import ../src/crafting { Recipe }
 import ../src/grid { ItemId, Spot }
 import ../src/nesting { Item }
-import ../src/outcome { Move }
+import ../src/outcome { Move, Refusal }
 import ../src/shapes { Turn }
-import ./model { Model }
+import ./model { Model, Refused }
 import ./worlds { World }
 
 type Action = place | pick_up | move | rotate | split | merge | remove | tidy | craft
+
+type Outcome = done(Action) | refused(Text)
+
+fn name_of(refusal: Refusal) -> Text { "{refusal}".cut('(').0 }
 
 type Player { rng: random.Rng, inventory: Inventory, model: Model }
 
@@ -38,6 +42,10 @@ fn Player.any_count(edit self) -> Int {
 
 fn Player.any_kind(edit self) -> KindId {
   kinds = @model.kinds
+  if @rng.below(40) == 0 {
+    return if @rng.chance(0.5) { -1 } else { kinds.size }
+  }
+
   roomy = kinds.find_where(kind => kind.bag is some(bag) and bag.only_tags == 0) else 0
   if @rng.below(6) == 0 { roomy } else { @rng.below(kinds.size) }
 }
@@ -47,11 +55,14 @@ fn Player.any_amount(edit self) -> Amount { Amount { kind: @any_kind(), count: @
 // The model picks up and crafts one at a time, so only `place` is given a count in the billions.
 fn Player.any_stack_size(edit self, kind: KindId) -> Int {
   if @rng.below(4) > 0 { return @any_count() }
-  Int(@model.kinds[kind].max_stack) + 1 - @rng.below(4)
+  Int(@model.kinds.get(kind)?.max_stack else 1) + 1 - @rng.below(4)
 }
 
 fn Player.any_spot(edit self) -> Spot {
-  (x, y) = if @rng.below(3) == 0 {
+  (x, y) = if @rng.below(40) == 0 {
+    // These would be in the bag if they were cut down to 16 or 32 bits.
+    (@rng.below(2) << 32, @rng.below(2) << 16)
+  } else if @rng.below(3) == 0 {
     (@rng.below(7) - 1, @rng.below(6) - 1)
   } else {
     (@rng.below(3), @rng.below(3))
@@ -71,23 +82,22 @@ fn Player.any_recipe(edit self) -> Recipe {
   Recipe { ingredients, product: @any_amount() }
 }
 
-// Takes one action in both, and returns whether it changed anything.
-fn Player.act(edit self, action: Action) -> Bool {
+// Takes one action in both. Returns none if it changed nothing and wasn't refused.
+fn Player.act(edit self, action: Action) -> Outcome? {
   (id, bag, spot) = (@any_id(), @any_bag(), @any_spot())
   (amount, recipe) = (@any_amount(), @any_recipe())
   stack_size = @any_stack_size(amount.kind)
   other = @model.items.first_where(item => item.id != id and item.kind == @model.item(id)?.kind)?.id
     else bag
 
-  if action is :move {
-    expect (@inventory.check_move(id, spot) is none) == (@model.move(id, spot) is not none)
+  preview = match action {
+    :move => @inventory.check_move(id, spot)
+    :craft => @inventory.check_craft(recipe)
+    else => none
   }
 
-  if action is :craft {
-    expect (@inventory.check_craft(recipe) is none) == (@model.craft(recipe) is not none)
-  }
-
-  moves: List<Move>? = match action {
+  var refusal: Refusal? = none
+  moves = match action {
     :place => @inventory.place(amount.kind, stack_size, spot)
     :pick_up => @inventory.pick_up(amount.kind, amount.count)
     :move => @inventory.move(id, spot)
@@ -97,10 +107,12 @@ fn Player.act(edit self, action: Action) -> Bool {
     :remove => @inventory.remove(id, amount.count)
     :tidy => @inventory.tidy(bag)
     :craft => @inventory.craft(recipe)
-  } catch _ {
-    none
+  } catch reason {
+    refusal = reason
+    []
   }
 
+  var true_reasons = List<Refusal>()
   wanted = match action {
     :place => @model.place(amount.kind, stack_size, spot)
     :pick_up => @model.pick_up(amount)
@@ -111,19 +123,26 @@ fn Player.act(edit self, action: Action) -> Bool {
     :remove => @model.remove(id, amount.count)
     :tidy => @judge_tidy(bag)
     :craft => @model.craft(recipe)
+  } catch refused {
+    true_reasons = refused.reasons
+    @model
   }
 
-  expect (moves is none) == (wanted is none)
-  expect replayed(@model.items, moves else []) == @inventory.items()
+  if refusal is some(reason) { expect true_reasons.has(reason) } else { expect true_reasons == [] }
+  if action is :move | :craft { expect preview == refusal }
+  expect replayed(@model.items, moves) == @inventory.items()
 
-  if wanted is some(next) { @model = next }
+  @model = wanted
+  expect @model.keeps_the_rules()
   @expect_agreement()
-  moves is some(made) and not made.is_empty()
+
+  if refusal is some(reason) { return :refused(name_of(reason)) }
+  if moves.is_empty() { none } else { :done(action) }
 }
 
 // Many layouts are tidy, so the model accepts the library's if it has what a player would expect.
-fn Player.judge_tidy(self, bag: ItemId) -> Model? {
-  _ = try @model.bag(bag)
+fn Player.judge_tidy(self, bag: ItemId) -> Model {
+  if @model.bag(bag) is none { fail Refused { reasons: [:not_a_bag(bag)] } }
   tidied = Model { ..@model, items: @inventory.items() }
   expect tidied.keeps_the_rules()
   expect tidied.items.filter(item => item.spot.bag != bag)
@@ -184,15 +203,14 @@ fn replayed(take items: List<Item>, moves: [Move]) -> List<Item> {
   items
 }
 
-// Returns the actions that changed something.
-fn play(world: World, seed: u64, steps: Int) -> List<Action> {
-  var player = Player.new(world, seed), done = List<Action>()
+fn play(world: World, seed: u64, steps: Int) -> List<Outcome> {
+  var player = Player.new(world, seed), outcomes = List<Outcome>()
   for _ in 0..steps {
     action = Action.all[player.rng.below(Action.all.size)]
-    if player.act(action) { done.push(action) }
+    if player.act(action) is some(outcome) { outcomes.push(outcome) }
   }
 
-  done
+  outcomes
 }
 
 test "the library agrees with the model, and its moves tell the whole story" (seed: u64) {
@@ -200,10 +218,16 @@ test "the library agrees with the model, and its moves tell the whole story" (se
   _ = play(each(World.all), seed, 100)
 }
 
-test "in long games, every kind of action gets to succeed" {
+test "in long games, every kind of action gets to succeed, and every reason gets to be given" {
   set_time_limit(120s)
   world = each(World.all)
-  var done = List<Action>()
-  for seed in 0..24 { done.append(play(world, u64(seed), 600)) }
-  for action in Action.all { expect done.count(each => each == action) >= 10 }
+  var outcomes = List<Outcome>()
+  for seed in 0..24 { outcomes.append(play(world, u64(seed), 600)) }
+  for action in Action.all { expect outcomes.count(each => each == :done(action)) >= 10 }
+
+  reasons = "no_such_kind no_such_item not_a_bag bad_count inside_itself not_accepted out_of_bounds"
+    + " blocked too_heavy not_empty not_matching stack_full no_room missing"
+  for reason in reasons.words() {
+    expect outcomes.count(each => each == :refused(reason)) >= 10
+  }
 }
