@@ -46,6 +46,8 @@
   kept some out.
 - A tidy covers one bag, and not those inside it. If packing the largest first doesn't fit everything,
   the stacks are still merged, but nothing is moved. Tidying again changes nothing.
+- A tidy pours newer stacks into the oldest that has room. It packs each item as a pickup would place it.
+  Of those with as many squares, the earlier kind goes first, then the fuller stack, then the older.
 - A craft uses the smallest stacks first, and the oldest of equal ones. It doesn't try other stacks if
   the product then has no room. It uses a bag only if that's empty once the other ingredients are gone.
 - `missing` names the first kind in the recipe that's short.

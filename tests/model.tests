@@ -238,6 +238,42 @@ fn Model.first_free_spot(self, kind: KindId, id: ItemId) -> Spot? {
   none
 }
 
+pub fn Model.tidy(self, bag: ItemId) -> Model {
+  if @bag(bag) is none { refuse(:not_a_bag(bag)) }
+
+  var model = self
+  for kind in 0..@kinds.size {
+    while model.unfilled(bag, kind) is [oldest, next, ..] { model = model.merge(next, oldest) }
+  }
+
+  model.packed(bag) else model
+}
+
+fn Model.unfilled(self, bag: ItemId, kind: KindId) -> List<ItemId> {
+  @items
+    .filter(
+      item => item.spot.bag == bag and item.kind == kind and item.count < @kinds[kind].max_stack
+    )
+    .map(item => item.id)
+}
+
+// Takes everything out of a bag, and puts it back largest first. Returns none if something is left
+// with no room.
+fn Model.packed(self, bag: ItemId) -> Model? {
+  contents = @items
+    .filter(item => item.spot.bag == bag)
+    .sorted_by(item => (-@squares_of(item).size, item.kind, -item.count, item.id))
+
+  var model = Model { ..self, items: @items.filter(item => item.spot.bag != bag) }
+  for item in contents {
+    spot = try model.first_free_spot(item.kind, bag)
+    model.items.push(Item { ..item, spot })
+  }
+
+  model.items.sort_by(item => item.id)
+  model
+}
+
 pub fn Model.craft(self, recipe: Recipe) -> Model {
   for amount in recipe.ingredients + [recipe.product] { @check_amount(amount) }
 

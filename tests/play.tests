@@ -8,7 +8,7 @@ import ../src/grid { ItemId, Spot }
 import ../src/nesting { Item }
 import ../src/outcome { Move, Refusal }
 import ../src/shapes { Turn }
-import ./model { Model, Refused }
+import ./model { Model }
 import ./worlds { World }
 
 type Action = place | pick_up | move | rotate | split | merge | remove | tidy | craft
@@ -121,7 +121,7 @@ fn Player.act(edit self, action: Action) -> Outcome? {
     :split => @model.split(id, amount.count, spot)
     :merge => @model.merge(id, other)
     :remove => @model.remove(id, amount.count)
-    :tidy => @judge_tidy(bag)
+    :tidy => @model.tidy(bag)
     :craft => @model.craft(recipe)
   } catch refused {
     true_reasons = refused.reasons
@@ -130,6 +130,7 @@ fn Player.act(edit self, action: Action) -> Outcome? {
 
   if refusal is some(reason) { expect true_reasons.has(reason) } else { expect true_reasons == [] }
   if action is :move | :craft { expect preview == refusal }
+  if action is :tidy and refusal is none { @expect_tidied(bag) }
   expect replayed(@model.items, moves) == @inventory.items()
 
   @model = wanted
@@ -140,9 +141,8 @@ fn Player.act(edit self, action: Action) -> Outcome? {
   if moves.is_empty() { none } else { :done(action) }
 }
 
-// Many layouts are tidy, so the model accepts the library's if it has what a player would expect.
-fn Player.judge_tidy(self, bag: ItemId) -> Model {
-  if @model.bag(bag) is none { fail Refused { reasons: [:not_a_bag(bag)] } }
+// What a player would expect of any tidy, however it packs. The model is still as it was before.
+fn Player.expect_tidied(self, bag: ItemId) {
   tidied = Model { ..@model, items: @inventory.items() }
   expect tidied.keeps_the_rules()
   expect tidied.items.filter(item => item.spot.bag != bag)
@@ -157,7 +157,6 @@ fn Player.judge_tidy(self, bag: ItemId) -> Model {
 
   var again = copy @inventory
   expect again.tidy(bag) == []
-  tidied
 }
 
 fn Player.expect_agreement(self) {
