@@ -13,7 +13,7 @@ import ./src/outcome { Move, Refusal }
 import ./src/pickup
 import ./src/shapes { clockwise }
 import ./src/stacks
-import ./src/stash { Stash }
+import ./src/stash { Stash, the_grid_matches_the_drawings }
 import ./src/tidy
 
 // The id of the outermost bag.
@@ -33,6 +33,12 @@ export fn Inventory.item(self, id: ItemId) -> Item? { @stash.nesting.item(id) }
 
 // Returns the id of the item that covers a square, if any does.
 export fn Inventory.item_at(self, bag: ItemId, x: Int, y: Int) -> ItemId? {
+  claim every id: ItemId {
+    (result == id) == @stash.is_drawn_on(id, Square { bag, x, y })
+  } by {
+    the_grid_matches_the_drawings(@stash, id, Square { bag, x, y })
+  }
+
   @stash.grid.owners.get(Square { bag, x, y })
 }
 

@@ -1,6 +1,6 @@
 // The kinds of item that a game has.
 
-import ./shapes { Shape, Turn }
+import ./shapes { Shape, Turn, turns_with_its_drawing }
 
 // A kind's position in the list of kinds that the game gave.
 pub type KindId = Int
@@ -40,10 +40,25 @@ pub type BadKind =
 
 pub fn Bag.accepts(self, kind: Kind) -> Bool { @only_tags == 0 or (@only_tags & kind.tags) != 0 }
 
+pub proof fn a_bag_takes_anything_or_a_shared_tag(bag: Bag, kind: Kind) {
+  claim bag.accepts(kind)
+    == (bag.only_tags == 0
+      or any tag in 0..64 { has_tag(bag.only_tags, tag) and has_tag(kind.tags, tag) })
+}
+
+spec fn has_tag(tags: u64, tag: Int) -> Bool { 0 <= tag < 64 and ((tags >> tag) & 1) == 1 }
+
 // Kinds that have been checked, and their shapes in each of the four turns.
 pub type Catalog { pub readonly kinds: List<Kind>, shapes: List<[Shape; 4]> }
   claim @shapes.size == @kinds.size
   claim every kind in @kinds { has_valid_stack(kind) }
+  claim every id, kind in @kinds { are_turns_of(@shapes[id], kind.shape) }
+
+spec fn are_turns_of(shapes: [Shape; 4], drawing: Str) -> Bool {
+  opaque
+
+  every turn: Turn { shapes[Int(turn)].depicts(drawing, turn) }
+}
 
 // Bags don't stack, since each one has its own contents.
 fn has_valid_stack(kind: Kind) -> Bool {
@@ -55,11 +70,17 @@ pub fn Catalog.new(kinds: [Kind]) -> Catalog fails BadKind {
 
   var shapes = List<[Shape; 4]>()
   for id, kind in kinds {
+    invariant shapes.size == id
+      and every each in 0..id { are_turns_of(shapes[each], kinds[each].shape) }
+
     upright = Shape.parse(kind.shape) else fail :bad_shape(id)
     if not has_valid_stack(kind) { fail :bad_max_stack(id) }
 
     right = upright.turned()
     upside_down = right.turned()
+    proof turns_with_its_drawing(upright, kind.shape, :upright)
+    proof turns_with_its_drawing(right, kind.shape, :right)
+    proof turns_with_its_drawing(upside_down, kind.shape, :upside_down)
     shapes.push([upright, right, upside_down, upside_down.turned()])
   }
 

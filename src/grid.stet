@@ -1,7 +1,7 @@
 // Which item covers each square of each bag.
 
 import ./catalog { Bag, Catalog, KindId }
-import ./shapes { Cell, Shape, Turn }
+import ./shapes { Cell, Shape, Turn, fills }
 
 // Names one stack or bag for as long as it exists.
 pub type ItemId = Int
@@ -16,6 +16,22 @@ pub spec fn covers(shape: Shape, spot: Spot, square: Square) -> Bool {
 
   square.bag == spot.bag
     and any cell in shape.cells { square.x == spot.x + cell.x and square.y == spot.y + cell.y }
+}
+
+pub proof fn covers_as_drawn(catalog: Catalog, kind: KindId, spot: Spot, square: Square) {
+  require catalog.has(kind)
+
+  spec shape = catalog.shape(kind, spot.turn)
+  spec drawing = catalog.kinds[kind].shape
+  spec (x, y) = (square.x - spot.x, square.y - spot.y)
+  claim covers(shape, spot, square) == (square.bag == spot.bag and fills(drawing, spot.turn, x, y))
+
+  prove shape.depicts(drawing, spot.turn)
+  if 0 <= x < shape.width and 0 <= y < shape.height {
+    prove shape.cells.has(Cell { x, y }) == fills(drawing, spot.turn, x, y)
+  } else {
+    prove not fills(drawing, spot.turn, x, y)
+  }
 }
 
 // No bag reaches further than this, so a square's position can't overflow.

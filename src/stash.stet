@@ -5,9 +5,10 @@
 // succeed.
 
 import ./catalog { Bag, Catalog, KindId }
-import ./grid { Grid, ItemId, Spot, Square, covers, is_within }
+import ./grid { Grid, ItemId, Spot, Square, covers, covers_as_drawn, is_within }
 import ./nesting { Entry, Item, Nesting }
 import ./outcome { Journey, Move, Recount, Refusal }
+import ./shapes { fills }
 
 pub type Stash {
   pub readonly catalog: Frozen<Catalog>,
@@ -54,17 +55,37 @@ spec fn suits(catalog: Catalog, kind: KindId, spot: Spot, bag: Bag) -> Bool {
     and is_within(catalog.shape(kind, spot.turn), spot, bag)
 }
 
+// Whether an item covers a square, going only by its spot and by the drawing that the game gave.
+pub spec fn Stash.is_drawn_on(self, id: ItemId, square: Square) -> Bool {
+  @nesting.item(id) is some(item)
+    and @catalog.kinds.get(item.kind) is some(kind)
+    and square.bag == item.spot.bag
+    and fills(kind.shape, item.spot.turn, square.x - item.spot.x, square.y - item.spot.y)
+}
+
+pub proof fn the_grid_matches_the_drawings(stash: Stash, id: ItemId, square: Square) {
+  claim (stash.grid.owners.get(square) == id) == stash.is_drawn_on(id, square)
+
+  if stash.nesting.item(id) is some(item) {
+    covers_as_drawn(stash.catalog.value, item.kind, item.spot, square)
+  }
+}
+
 pub proof fn items_never_overlap(stash: Stash, a: ItemId, b: ItemId, square: Square) {
-  require stash.nesting.item(a) is some(item) and is_on(stash.catalog.value, item, square)
-  require stash.nesting.item(b) is some(item) and is_on(stash.catalog.value, item, square)
+  require stash.is_drawn_on(a, square) and stash.is_drawn_on(b, square)
   claim a == b
+
+  the_grid_matches_the_drawings(stash, a, square)
+  the_grid_matches_the_drawings(stash, b, square)
 }
 
 pub proof fn items_never_stick_out(stash: Stash, id: ItemId, square: Square) {
-  require stash.nesting.item(id) is some(item) and is_on(stash.catalog.value, item, square)
+  require stash.is_drawn_on(id, square)
   claim stash.nesting.bag(square.bag) is some(bag)
     and 0 <= square.x < bag.width
     and 0 <= square.y < bag.height
+
+  the_grid_matches_the_drawings(stash, id, square)
 }
 
 pub fn Stash.new(take catalog: Catalog, backpack: Bag) -> Stash {
