@@ -6,6 +6,7 @@
 must only panic explicitly
 
 import ./src/catalog { BadKind, Bag, Catalog, Kind, KindId }
+import ./src/changes { has_grown, has_moved }
 import ./src/crafting { Recipe }
 import ./src/grid { ItemId, Spot, Square }
 import ./src/nesting { Item, backpack_id }
@@ -60,6 +61,13 @@ spec fn Inventory.has_gained(self, count: Int, kind: KindId, before: Inventory) 
   }
 }
 
+spec fn Inventory.next_id(self) -> ItemId { @stash.nesting.next_id }
+
+// Whether every item but these is just as it was, and no other has come or gone.
+spec fn Inventory.differs_only_at(self, ids: [ItemId], before: Inventory) -> Bool {
+  every id: ItemId { ids.has(id) or @item(id) == before.item(id) }
+}
+
 // Returns the weight of all that's in a bag, at any depth, or none if the id isn't a bag's.
 export fn Inventory.load(self, bag: ItemId) -> u32? { @stash.nesting.load(bag) }
 
@@ -68,6 +76,12 @@ export fn Inventory.place(edit self, kind: KindId, count: Int, spot: Spot) -> Li
     fails Refusal {
   claim if fails { identical(self, old self) }
   claim if succeeds { @has_gained(count, kind, old self) }
+  spec id = (old self).next_id()
+  claim if succeeds {
+    (old self).item(id) is none and @item(id) == Item { id, kind, count, spot }
+  }
+
+  claim @differs_only_at([id], old self)
 
   @keep(@draft().added(kind, count, spot))
 }
@@ -86,6 +100,8 @@ export fn Inventory.pick_up(edit self, kind: KindId, count: Int) -> List<Move> f
 export fn Inventory.move(edit self, id: ItemId, to: Spot) -> List<Move> fails Refusal {
   claim if fails { identical(self, old self) }
   claim every kind: KindId { @owned(kind) == (old self).owned(kind) }
+  claim if succeeds { has_moved((old self).item(id), @item(id), to) }
+  claim @differs_only_at([id], old self)
 
   @keep(@draft().moved(id, to))
 }
@@ -94,6 +110,12 @@ export fn Inventory.move(edit self, id: ItemId, to: Spot) -> List<Move> fails Re
 export fn Inventory.rotate(edit self, id: ItemId) -> List<Move> fails Refusal {
   claim if fails { identical(self, old self) }
   claim every kind: KindId { @owned(kind) == (old self).owned(kind) }
+  claim if succeeds {
+    (old self).item(id) is some(was)
+      and has_moved(was, @item(id), Spot { ..was.spot, turn: clockwise(was.spot.turn) })
+  }
+
+  claim @differs_only_at([id], old self)
 
   spot = @stash.item(id).spot
   @move(id, Spot { ..spot, turn: clockwise(spot.turn) })
@@ -110,6 +132,15 @@ export fn Inventory.check_move(self, id: ItemId, to: Spot) -> Refusal? {
 export fn Inventory.split(edit self, id: ItemId, count: Int, to: Spot) -> List<Move> fails Refusal {
   claim if fails { identical(self, old self) }
   claim every kind: KindId { @owned(kind) == (old self).owned(kind) }
+  spec new_id = (old self).next_id()
+  claim if succeeds {
+    (old self).item(id) is some(was)
+      and 1 <= count < was.count
+      and has_grown(was, @item(id), -count)
+      and @item(new_id) == Item { id: new_id, kind: was.kind, count, spot: to }
+  }
+
+  claim (old self).item(new_id) is none and @differs_only_at([id, new_id], old self)
 
   @keep(stacks.split(@draft(), id, count, to))
 }
@@ -119,6 +150,14 @@ export fn Inventory.split(edit self, id: ItemId, count: Int, to: Spot) -> List<M
 export fn Inventory.merge(edit self, from: ItemId, into: ItemId) -> List<Move> fails Refusal {
   claim if fails { identical(self, old self) }
   claim every kind: KindId { @owned(kind) == (old self).owned(kind) }
+  spec poured = stacks.pourable(old @stash, from, into)
+  claim if succeeds {
+    poured >= 1
+      and has_grown((old self).item(from), @item(from), -poured)
+      and has_grown((old self).item(into), @item(into), poured)
+  }
+
+  claim @differs_only_at([from, into], old self)
 
   @keep(stacks.merge(@draft(), from, into))
 }
@@ -139,6 +178,12 @@ export fn Inventory.remove(edit self, id: ItemId, count: Int) -> List<Move> fail
   claim if succeeds {
     (old self).item(id) is some(was) and @has_gained(-count, was.kind, old self)
   }
+
+  claim if succeeds {
+    count >= 1 and has_grown((old self).item(id), @item(id), -count)
+  }
+
+  claim @differs_only_at([id], old self)
 
   @keep(@draft().reduced(id, count))
 }

@@ -5,6 +5,7 @@
 // succeed.
 
 import ./catalog { Bag, Catalog, KindId }
+import ./changes { has_grown, has_moved }
 import ./grid { Grid, ItemId, Spot, Square, covers, covers_as_drawn, is_within }
 import ./nesting { Entry, Item, Nesting }
 import ./outcome { Journey, Move, Recount, Refusal }
@@ -94,6 +95,8 @@ pub fn Stash.new(take catalog: Catalog, backpack: Bag) -> Stash {
 
 pub spec fn Stash.total(self, kind: KindId) -> Int { @nesting.total(kind) }
 
+pub spec fn Stash.get(self, id: ItemId) -> Item? { @nesting.record(id)?.item }
+
 pub spec fn Stash.kind_of(self, id: ItemId) -> KindId? { @nesting.record(id)?.item.kind }
 
 pub fn Stash.item(self, id: ItemId) -> Item fails Refusal {
@@ -113,6 +116,9 @@ pub fn Stash.take_moves(edit self) -> List<Move> { @moves.take() }
 // Adds a new stack.
 pub fn Stash.added(take self, kind: KindId, count: Int, spot: Spot) -> Stash fails Refusal {
   claim if succeeds { result.nesting.has_gained(count, kind, old @nesting) }
+  spec id = old @nesting.next_id
+  claim if succeeds { result.get(id) == Item { id, kind, count, spot } }
+  claim if succeeds { result.nesting.differs_only_at(id, old @nesting) }
 
   if not @catalog.has(kind) { fail :no_such_kind(kind) }
   if not 1 <= count <= @catalog.kinds[kind].max_stack { fail :bad_count }
@@ -132,6 +138,12 @@ pub fn Stash.rearranged(take self, layout: Map<ItemId, Spot>) -> Stash fails Ref
     every kind: KindId { result.total(kind) == (old self).total(kind) }
   }
 
+  claim if succeeds {
+    every id: ItemId {
+      is_laid_out((old self).get(id), result.get(id), layout.get(id))
+    }
+  }
+
   for id, _ in layout {
     invariant every each: ItemId, square: Square {
       (@grid.owners.get(square) == each)
@@ -144,6 +156,14 @@ pub fn Stash.rearranged(take self, layout: Map<ItemId, Spot>) -> Stash fails Ref
 
   for id, to in layout {
     invariant are_lawful(@catalog.value, @nesting)
+    invariant every each: ItemId {
+      is_laid_out(
+        (old self).get(each),
+        @nesting.record(each)?.item,
+        if _rest.has(each) { none } else { layout.get(each) },
+      )
+    }
+
     invariant every kind: KindId { @nesting.total(kind) == (old @nesting).total(kind) }
     invariant every each: ItemId, square: Square {
       (@grid.owners.get(square) == each)
@@ -162,6 +182,10 @@ pub fn Stash.rearranged(take self, layout: Map<ItemId, Spot>) -> Stash fails Ref
   self
 }
 
+spec fn is_laid_out(before: Item?, after: Item?, to: Spot?) -> Bool {
+  if to is some(spot) { has_moved(before, after, spot) } else { after == before }
+}
+
 pub fn Stash.moved(take self, id: ItemId, to: Spot) -> Stash fails Refusal {
   @rearranged(Map.of_pairs([(id, to)]))
 }
@@ -173,6 +197,11 @@ pub fn Stash.increased(take self, id: ItemId, count: Int) -> Stash fails Refusal
       and result.nesting.has_gained(count, was.kind, old @nesting)
   }
 
+  claim if succeeds {
+    count >= 1 and has_grown((old self).get(id), result.get(id), count)
+  }
+
+  claim if succeeds { result.nesting.differs_only_at(id, old @nesting) }
   claim if succeeds {
     every each: ItemId { result.kind_of(each) == (old self).kind_of(each) }
   }
@@ -190,6 +219,10 @@ pub fn Stash.reduced(take self, id: ItemId, count: Int) -> Stash fails Refusal {
   claim if succeeds {
     (old @nesting).item(id) is some(was)
       and result.nesting.has_gained(-count, was.kind, old @nesting)
+  }
+
+  claim if succeeds {
+    count >= 1 and has_grown((old self).get(id), result.get(id), -count)
   }
 
   claim if succeeds { result.nesting.differs_only_at(id, old @nesting) }
