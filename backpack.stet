@@ -22,10 +22,19 @@ export const root: ItemId = backpack_id
 
 // All that one player carries.
 pub type Inventory { stash: Stash }
+  claim every pub method { @stash.follows(old @stash) }
 
 // Makes an empty inventory, which keeps its own copy of the kinds. From then on, a kind is named by
 // its position in `kinds`.
 export fn Inventory.new(kinds: [Kind], backpack: Bag) -> Inventory fails BadKind {
+  claim if succeeds {
+    result.stash.catalog.kinds == kinds and result.stash.nesting.backpack == backpack
+  }
+
+  claim if succeeds {
+    every id: ItemId { result.item(id) is none }
+  }
+
   Inventory { stash: Stash.new(Catalog.new(kinds), backpack) }
 }
 

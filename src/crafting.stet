@@ -20,6 +20,7 @@ spec fn total_of(amounts: [Amount], kind: KindId) -> Int {
 }
 
 pub fn craft(take stash: Stash, recipe: Recipe) -> Stash fails Refusal {
+  claim if succeeds { result.follows(old stash) }
   claim if succeeds {
     every kind: KindId {
       result.total(kind) == (old stash).total(kind) - recipe.uses_up(kind) + recipe.makes(kind)
@@ -56,6 +57,7 @@ fn add_up(catalog: Catalog, amounts: [Amount]) -> Map<KindId, Int> fails Refusal
 }
 
 fn use_up(take stash: Stash, needs: Map<KindId, Int>) -> Stash fails Refusal {
+  claim if succeeds { result.follows(old stash) }
   claim if succeeds {
     every kind: KindId {
       result.total(kind) == (old stash).total(kind) - (needs.get(kind) else 0)
@@ -64,6 +66,7 @@ fn use_up(take stash: Stash, needs: Map<KindId, Int>) -> Stash fails Refusal {
 
   var left = needs
   for candidate in candidates(stash.nesting, needs) {
+    invariant stash.follows(old stash)
     invariant every kind: KindId {
       stash.total(kind) - (left.get(kind) else 0)
         == (old stash).total(kind) - (needs.get(kind) else 0)

@@ -169,6 +169,18 @@ pub spec fn Nesting.differs_only_at(self, id: ItemId, before: Nesting) -> Bool {
   every other: ItemId { other == id or @record(other) == before.record(other) }
 }
 
+// Whether the backpack is the same as `before`, and no id that was used then has been given again.
+pub spec fn Nesting.follows(self, before: Nesting) -> Bool {
+  @backpack == before.backpack and @next_id >= before.next_id and every id: ItemId {
+    id >= before.next_id or before.entries.has(id) or not @entries.has(id)
+  }
+}
+
+pub proof fn follows_in_turn(first: Nesting, second: Nesting, third: Nesting) {
+  require second.follows(first) and third.follows(second)
+  claim third.follows(first)
+}
+
 spec fn record_in(entries: Map<ItemId, Entry>, id: ItemId) -> Entry? {
   if entries.has(id) { Entry { ..entries[id], load: 0 } } else { none }
 }
@@ -200,6 +212,9 @@ pub fn Nesting.with_item_at(take self, id: ItemId, spot: Spot) -> Nesting fails 
   }
 
   claim if succeeds { result.differs_only_at(id, old self) }
+  claim if succeeds {
+    result.backpack == old @backpack and result.next_id == old @next_id
+  }
 
   claim if succeeds {
     every kind: KindId { result.total(kind) == (old self).total(kind) }
@@ -216,7 +231,12 @@ pub fn Nesting.with_item_at(take self, id: ItemId, spot: Spot) -> Nesting fails 
   weight = entry.item.count * entry.unit_weight + entry.load
   @entries[id].item.spot = spot
 
-  // Without this step, the claim about totals needs a long search.
+  // Without these steps, the claims need a long search.
+  prove every each, moved in @entries { @rank(each) > @rank(moved.item.spot.bag) }
+  prove every other: ItemId {
+    other == id or record_in(@entries, other) == (old self).record(other)
+  }
+
   prove every kind: KindId { total_in(@entries, kind) == (old self).total(kind) }
 
   // The weight comes off first, so that a bag around both spots never carries it twice.

@@ -7,6 +7,7 @@ import ./outcome { Refusal }
 import ./stash { Stash }
 
 pub fn pick_up(take stash: Stash, kind_id: KindId, count: Int) -> Stash fails Refusal {
+  claim if succeeds { result.follows(old stash) }
   claim if succeeds { result.nesting.has_gained(count, kind_id, old stash.nesting) }
 
   kind = stash.catalog.kinds.get(kind_id) else fail :no_such_kind(kind_id)
@@ -17,6 +18,7 @@ pub fn pick_up(take stash: Stash, kind_id: KindId, count: Int) -> Stash fails Re
 
   var left = count, reason = Refusal.no_room
   for stack in stash.nesting.items_where(item => item.kind == kind_id) {
+    invariant stash.follows(old stash)
     invariant left >= 0 and stash.nesting.has_gained(count - left, kind_id, old stash.nesting)
     invariant every id: ItemId { stash.kind_of(id) == (old stash).kind_of(id) }
 
@@ -36,10 +38,12 @@ pub fn pick_up(take stash: Stash, kind_id: KindId, count: Int) -> Stash fails Re
   }
 
   for (id, bag) in bags {
+    invariant stash.follows(old stash)
     invariant left >= 0 and stash.nesting.has_gained(count - left, kind_id, old stash.nesting)
 
     var spot = Spot { bag: id, x: 0, y: 0 }
     while left > 0 {
+      invariant stash.follows(old stash)
       invariant left >= 0 and stash.nesting.has_gained(count - left, kind_id, old stash.nesting)
 
       spot = stash.grid.first_fit(stash.catalog.value, kind_id, bag, spot) else break

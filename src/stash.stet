@@ -7,7 +7,7 @@
 import ./catalog { Bag, Catalog, KindId }
 import ./changes { has_grown, has_moved }
 import ./grid { Grid, ItemId, Spot, Square, covers, covers_as_drawn, is_within }
-import ./nesting { Entry, Item, Nesting }
+import ./nesting { Entry, Item, Nesting, follows_in_turn }
 import ./outcome { Journey, Move, Recount, Refusal }
 import ./shapes { fills }
 
@@ -97,6 +97,11 @@ pub spec fn Stash.total(self, kind: KindId) -> Int { @nesting.total(kind) }
 
 pub spec fn Stash.get(self, id: ItemId) -> Item? { @nesting.record(id)?.item }
 
+// What every change keeps: the game's kinds, the backpack, and the rule that ids aren't used again.
+pub spec fn Stash.follows(self, before: Stash) -> Bool {
+  identical(@catalog, before.catalog) and @nesting.follows(before.nesting)
+}
+
 pub spec fn Stash.kind_of(self, id: ItemId) -> KindId? { @nesting.record(id)?.item.kind }
 
 pub fn Stash.item(self, id: ItemId) -> Item fails Refusal {
@@ -115,6 +120,7 @@ pub fn Stash.take_moves(edit self) -> List<Move> { @moves.take() }
 
 // Adds a new stack.
 pub fn Stash.added(take self, kind: KindId, count: Int, spot: Spot) -> Stash fails Refusal {
+  claim if succeeds { result.follows(old self) }
   claim if succeeds { result.nesting.has_gained(count, kind, old @nesting) }
   spec id = old @nesting.next_id
   claim if succeeds { result.get(id) == Item { id, kind, count, spot } }
@@ -134,6 +140,7 @@ pub fn Stash.added(take self, kind: KindId, count: Int, spot: Spot) -> Stash fai
 // Moves each item in `layout` to its spot there. They're all lifted before any is put down, so they
 // can trade places, and an item is never in its own way.
 pub fn Stash.rearranged(take self, layout: Map<ItemId, Spot>) -> Stash fails Refusal {
+  claim if succeeds { result.follows(old self) }
   claim if succeeds {
     every kind: KindId { result.total(kind) == (old self).total(kind) }
   }
@@ -156,6 +163,7 @@ pub fn Stash.rearranged(take self, layout: Map<ItemId, Spot>) -> Stash fails Ref
 
   for id, to in layout {
     invariant are_lawful(@catalog.value, @nesting)
+    invariant @nesting.follows(old @nesting)
     invariant every each: ItemId {
       is_laid_out(
         (old self).get(each),
@@ -175,11 +183,27 @@ pub fn Stash.rearranged(take self, layout: Map<ItemId, Spot>) -> Stash fails Ref
     if @nesting.is_in(to.bag, id) { fail :inside_itself }
 
     put_down(edit @grid, @catalog.value, Item { ..item, spot: to }, bag)
+    spec before = @nesting
     @nesting = @nesting.with_item_at(id, to)
+
+    // Without these steps, the invariants need a long search.
+    proof stays_lawful(@catalog.value, before, @nesting, id)
+    proof follows_in_turn(old @nesting, before, @nesting)
     if to != item.spot { @moves.push(:moved(Journey { id, from: item.spot, to })) }
   }
 
   self
+}
+
+proof fn stays_lawful(catalog: Catalog, before: Nesting, after: Nesting, id: ItemId) {
+  require are_lawful(catalog, before) and after.differs_only_at(id, before)
+  require after.backpack == before.backpack
+    and before.record(id) is some(was)
+    and after.record(id)?.bag == was.bag
+  require after.record(id) is some(record) and is_lawful(catalog, before, record)
+  claim are_lawful(catalog, after)
+
+  prove every bag: ItemId { after.bag(bag) == before.bag(bag) }
 }
 
 spec fn is_laid_out(before: Item?, after: Item?, to: Spot?) -> Bool {
@@ -192,6 +216,7 @@ pub fn Stash.moved(take self, id: ItemId, to: Spot) -> Stash fails Refusal {
 
 // Adds to a stack.
 pub fn Stash.increased(take self, id: ItemId, count: Int) -> Stash fails Refusal {
+  claim if succeeds { result.follows(old self) }
   claim if succeeds {
     (old @nesting).item(id) is some(was)
       and result.nesting.has_gained(count, was.kind, old @nesting)
@@ -216,6 +241,7 @@ pub fn Stash.increased(take self, id: ItemId, count: Int) -> Stash fails Refusal
 
 // Takes from a stack, which is removed if that leaves none.
 pub fn Stash.reduced(take self, id: ItemId, count: Int) -> Stash fails Refusal {
+  claim if succeeds { result.follows(old self) }
   claim if succeeds {
     (old @nesting).item(id) is some(was)
       and result.nesting.has_gained(-count, was.kind, old @nesting)

@@ -8,6 +8,7 @@ import ./stacks
 import ./stash { Stash }
 
 pub fn tidy(take stash: Stash, id: ItemId) -> Stash fails Refusal {
+  claim if succeeds { result.follows(old stash) }
   claim if succeeds {
     every kind: KindId { result.total(kind) == (old stash).total(kind) }
   }
@@ -23,12 +24,15 @@ pub fn tidy(take stash: Stash, id: ItemId) -> Stash fails Refusal {
 
 // Pours newer stacks into older ones, until each kind has at most one stack that isn't full.
 fn merge_stacks(take stash: Stash, bag: ItemId) -> Stash fails Refusal {
+  claim if succeeds { result.follows(old stash) }
   claim if succeeds {
     every kind: KindId { result.total(kind) == (old stash).total(kind) }
   }
 
   var unfilled = Map<KindId, ItemId>()
   for stack in stash.nesting.items_where(item => item.spot.bag == bag) {
+    invariant stash.follows(old stash)
+
     if not has_room(stash, stack.id) { continue }
 
     if unfilled.get(stack.kind) is some(older) and has_room(stash, older) {
