@@ -9,7 +9,7 @@ import ./src/catalog { BadKind, Bag, Catalog, Kind, KindId }
 import ./src/changes { has_grown, has_moved }
 import ./src/crafting { Recipe }
 import ./src/grid { ItemId, Spot, Square }
-import ./src/nesting { Item, backpack_id }
+import ./src/nesting { Item, backpack_id, weight_in }
 import ./src/outcome { Move, Refusal }
 import ./src/pickup
 import ./src/shapes { clockwise }
@@ -53,7 +53,16 @@ export fn Inventory.item_at(self, bag: ItemId, x: Int, y: Int) -> ItemId? {
 }
 
 // Returns every item in every bag, oldest first.
-export fn Inventory.items(self) -> List<Item> { @stash.nesting.items_where(_ => true) }
+export fn Inventory.items(self) -> List<Item> {
+  claim every item in result { @item(item.id) == item }
+  claim every id: ItemId {
+    if @item(id) is some(item) { result.has(item) }
+  }
+
+  claim every at in 1..result.size { result[at - 1].id < result[at].id }
+
+  @stash.nesting.items_where(_ => true)
+}
 
 // Returns how many of a kind the player owns, in all bags.
 export fn Inventory.count_of(self, kind: KindId) -> Int {
@@ -78,7 +87,12 @@ spec fn Inventory.differs_only_at(self, ids: [ItemId], before: Inventory) -> Boo
 }
 
 // Returns the weight of all that's in a bag, at any depth, or none if the id isn't a bag's.
-export fn Inventory.load(self, bag: ItemId) -> u32? { @stash.nesting.load(bag) }
+export fn Inventory.load(self, bag: ItemId) -> u32? {
+  claim (result is none) == (@stash.nesting.bag(bag) is none)
+  claim if result is some(load) { load == weight_in(@stash.nesting.entries, bag) }
+
+  @stash.nesting.load(bag)
+}
 
 // Puts a new stack, or a new empty bag, exactly at `spot`.
 export fn Inventory.place(edit self, kind: KindId, count: Int, spot: Spot) -> List<Move>

@@ -64,6 +64,11 @@ pub fn Nesting.bag(self, id: ItemId) -> Bag? {
 }
 
 pub fn Nesting.load(self, bag: ItemId) -> u32? {
+  claim (result is none) == (@bag(bag) is none)
+  claim if result is some(load) {
+    load == weight_in(@entries, bag) and @bag(bag) is some(inside) and load <= inside.weight_limit
+  }
+
   if bag == backpack_id { return @backpack_load }
 
   entry = try @entries.get(bag)
@@ -93,10 +98,16 @@ pub fn Nesting.allowance(self, bag: ItemId) -> Allowance {
 // Returns the items that pass a test, oldest first.
 pub fn Nesting.items_where(self, is_wanted: pure fn(Item) -> Bool) -> List<Item> {
   claim every item in result { @item(item.id) == item and is_wanted(item) }
+  claim every id: ItemId {
+    if @item(id) is some(item) and is_wanted(item) { result.has(item) }
+  }
 
-  @entries
-    .filter_map((_, entry) => if is_wanted(entry.item) { entry.item } else { none })
-    .sorted_by(item => item.id)
+  claim every at in 1..result.size { result[at - 1].id < result[at].id }
+
+  wanted = @entries.filter_map((_, entry) => if is_wanted(entry.item) { entry.item } else { none })
+  prove every a in 0..wanted.size, b in 0..a { wanted[a].id != wanted[b].id }
+
+  wanted.sorted_by(item => item.id)
 }
 
 // Returns how many bags an item is inside, counting the backpack.
@@ -365,7 +376,12 @@ fn load_after(load: u32, weight: Int, bag: Bag) -> u32? {
 // How far a bag's recorded load is above the weight of its items and of their contents.
 spec fn miscount(backpack_load: u32, entries: Map<ItemId, Entry>, bag: ItemId) -> Int {
   recorded = if bag == backpack_id { backpack_load } else { entries.get(bag)?.load else 0 }
-  recorded - entries.values().sum(entry => if entry.item.spot.bag == bag {
+  recorded - weight_in(entries, bag)
+}
+
+// The weight of the items that are directly in a bag, each with its own load.
+pub spec fn weight_in(entries: Map<ItemId, Entry>, bag: ItemId) -> Int {
+  entries.values().sum(entry => if entry.item.spot.bag == bag {
     entry.item.count * entry.unit_weight + entry.load
   } else {
     0
