@@ -6,7 +6,7 @@
 must only panic explicitly
 
 import ./src/catalog { BadKind, Bag, Catalog, Kind, KindId }
-import ./src/changes { has_grown, has_moved }
+import ./src/changes { has_grown, has_moved, is_topped_up }
 import ./src/crafting { Recipe }
 import ./src/grid { ItemId, Spot, Square }
 import ./src/nesting { Item, backpack_id, weight_in }
@@ -115,6 +115,7 @@ export fn Inventory.place(edit self, kind: KindId, count: Int, spot: Spot) -> Li
 export fn Inventory.pick_up(edit self, kind: KindId, count: Int) -> List<Move> fails Refusal {
   claim if fails { identical(self, old self) }
   claim if succeeds { @has_gained(count, kind, old self) }
+  claim every id: ItemId { is_topped_up((old self).item(id), @item(id), kind) }
 
   @keep(pickup.pick_up(@draft(), kind, count))
 }
@@ -221,6 +222,8 @@ export fn Inventory.craft(edit self, recipe: Recipe) -> List<Move> fails Refusal
       @owned(kind) == (old self).owned(kind) - recipe.uses_up(kind) + recipe.makes(kind)
     }
   }
+
+  claim every id: ItemId { recipe.allows((old self).item(id), @item(id)) }
 
   @keep(crafting.craft(@draft(), recipe))
 }

@@ -1,5 +1,6 @@
 // What can become of one item in an action, for claims to use. An item that's none doesn't exist.
 
+import ./catalog { KindId }
 import ./grid { Spot }
 import ./nesting { Item }
 
@@ -13,4 +14,18 @@ pub spec fn has_grown(before: Item?, after: Item?, change: Int) -> Bool {
   was = before else return false
   now = after else return was.count + change == 0
   now == Item { ..was, count: now.count } and now.count == was.count + change
+}
+
+// Whether an item is untouched, or is a stack of `kind` that's new or has grown where it lay.
+pub spec fn is_topped_up(before: Item?, after: Item?, kind: KindId) -> Bool {
+  now = after else return before is none
+  was = before else return now.kind == kind
+  now == was
+    or (now.kind == kind and now.count > was.count and now == Item { ..was, count: now.count })
+}
+
+// Whether an item is untouched, or has shrunk where it lay, or is gone.
+pub spec fn is_depleted(before: Item?, after: Item?) -> Bool {
+  now = after else return true
+  before is some(was) and now.count <= was.count and now == Item { ..was, count: now.count }
 }

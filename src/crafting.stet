@@ -1,6 +1,8 @@
 // Trading ingredients for a product.
 
 import ./catalog { Amount, Catalog, KindId }
+import ./changes { is_depleted }
+import ./grid { ItemId }
 import ./nesting { Item, Nesting }
 import ./outcome { Refusal }
 import ./pickup { pick_up }
@@ -15,6 +17,17 @@ pub spec fn Recipe.makes(self, kind: KindId) -> Int {
   if kind == @product.kind { @product.count } else { 0 }
 }
 
+// Whether a craft may do this to an item. Only the product appears or grows, only an ingredient
+// shrinks or disappears, and nothing moves.
+pub spec fn Recipe.allows(self, before: Item?, after: Item?) -> Bool {
+  was = before else return after is none or after?.kind == @product.kind
+  is_ingredient = any amount in @ingredients { amount.kind == was.kind }
+  now = after else return is_ingredient
+  now == Item { ..was, count: now.count }
+    and (now.count <= was.count or was.kind == @product.kind)
+    and (now.count >= was.count or is_ingredient)
+}
+
 spec fn total_of(amounts: [Amount], kind: KindId) -> Int {
   amounts.sum(amount => if amount.kind == kind { amount.count } else { 0 })
 }
@@ -25,6 +38,10 @@ pub fn craft(take stash: Stash, recipe: Recipe) -> Stash fails Refusal {
     every kind: KindId {
       result.total(kind) == (old stash).total(kind) - recipe.uses_up(kind) + recipe.makes(kind)
     }
+  }
+
+  claim if succeeds {
+    every id: ItemId { recipe.allows((old stash).get(id), result.get(id)) }
   }
 
   // A mistake in the recipe is reported whatever the player holds.
@@ -44,9 +61,18 @@ fn add_up(catalog: Catalog, amounts: [Amount]) -> Map<KindId, Int> fails Refusal
     every kind: KindId { (result.get(kind) else 0) == total_of(amounts, kind) }
   }
 
+  claim if succeeds {
+    every kind, _ in result {
+      any amount in amounts { amount.kind == kind }
+    }
+  }
+
   var totals = Map<KindId, Int>()
   for at, amount in amounts {
     invariant every kind: KindId { (totals.get(kind) else 0) == total_of(amounts[..at], kind) }
+    invariant every kind, _ in totals {
+      any each in amounts { each.kind == kind }
+    }
 
     check_amount(catalog, amount)
     totals[amount.kind] =
@@ -64,9 +90,12 @@ fn use_up(take stash: Stash, needs: Map<KindId, Int>) -> Stash fails Refusal {
     }
   }
 
+  claim if succeeds { only_depletes(old stash, result, needs) }
+
   var left = needs
   for candidate in candidates(stash.nesting, needs) {
     invariant stash.follows(old stash)
+    invariant only_depletes(old stash, stash, needs)
     invariant every kind: KindId {
       stash.total(kind) - (left.get(kind) else 0)
         == (old stash).total(kind) - (needs.get(kind) else 0)
@@ -86,6 +115,13 @@ fn use_up(take stash: Stash, needs: Map<KindId, Int>) -> Stash fails Refusal {
   }
 
   stash
+}
+
+spec fn only_depletes(before: Stash, after: Stash, needs: Map<KindId, Int>) -> Bool {
+  every id: ItemId {
+    after.get(id) == before.get(id)
+      or (before.get(id) is some(was) and needs.has(was.kind) and is_depleted(was, after.get(id)))
+  }
 }
 
 // Returns the items that could be used, in the order to use them. Small stacks come first, which

@@ -1,6 +1,7 @@
 // Finding room for what the player picks up.
 
 import ./catalog { Bag, Kind, KindId }
+import ./changes { is_topped_up }
 import ./grid { ItemId, Spot }
 import ./nesting { Nesting, backpack_id }
 import ./outcome { Refusal }
@@ -9,6 +10,7 @@ import ./stash { Stash }
 pub fn pick_up(take stash: Stash, kind_id: KindId, count: Int) -> Stash fails Refusal {
   claim if succeeds { result.follows(old stash) }
   claim if succeeds { result.nesting.has_gained(count, kind_id, old stash.nesting) }
+  claim if succeeds { only_tops_up(old stash, result, kind_id) }
 
   kind = stash.catalog.kinds.get(kind_id) else fail :no_such_kind(kind_id)
   if count < 1 { fail :bad_count }
@@ -19,6 +21,7 @@ pub fn pick_up(take stash: Stash, kind_id: KindId, count: Int) -> Stash fails Re
   var left = count, reason = Refusal.no_room
   for stack in stash.nesting.items_where(item => item.kind == kind_id) {
     invariant stash.follows(old stash)
+    invariant only_tops_up(old stash, stash, kind_id)
     invariant left >= 0 and stash.nesting.has_gained(count - left, kind_id, old stash.nesting)
     invariant every id: ItemId { stash.kind_of(id) == (old stash).kind_of(id) }
 
@@ -39,11 +42,13 @@ pub fn pick_up(take stash: Stash, kind_id: KindId, count: Int) -> Stash fails Re
 
   for (id, bag) in bags {
     invariant stash.follows(old stash)
+    invariant only_tops_up(old stash, stash, kind_id)
     invariant left >= 0 and stash.nesting.has_gained(count - left, kind_id, old stash.nesting)
 
     var spot = Spot { bag: id, x: 0, y: 0 }
     while left > 0 {
       invariant stash.follows(old stash)
+      invariant only_tops_up(old stash, stash, kind_id)
       invariant left >= 0 and stash.nesting.has_gained(count - left, kind_id, old stash.nesting)
 
       spot = stash.grid.first_fit(stash.catalog.value, kind_id, bag, spot) else break
@@ -57,6 +62,10 @@ pub fn pick_up(take stash: Stash, kind_id: KindId, count: Int) -> Stash fails Re
 
   if left > 0 { fail reason }
   stash
+}
+
+pub spec fn only_tops_up(before: Stash, after: Stash, kind: KindId) -> Bool {
+  every id: ItemId { is_topped_up(before.get(id), after.get(id), kind) }
 }
 
 // Returns the bags that take a kind. Those that are made for it come first, so that arrows go in
