@@ -6,7 +6,7 @@
 must only panic explicitly
 
 import ./src/catalog { BadKind, Bag, Catalog, Kind, KindId }
-import ./src/changes { has_grown, has_moved, is_topped_up }
+import ./src/changes { has_grown, has_moved, is_kept_to, is_topped_up }
 import ./src/crafting { Recipe }
 import ./src/grid { ItemId, Spot, Square }
 import ./src/nesting { Item, backpack_id, weight_in }
@@ -191,6 +191,8 @@ export fn Inventory.merge(edit self, from: ItemId, into: ItemId) -> List<Move> f
 export fn Inventory.tidy(edit self, bag: ItemId) -> List<Move> fails Refusal {
   claim if fails { identical(self, old self) }
   claim every kind: KindId { @owned(kind) == (old self).owned(kind) }
+  claim every id: ItemId { is_kept_to((old self).item(id), @item(id), bag) }
+  claim if succeeds { tidy.is_merged(@stash, bag) }
 
   @keep(tidy.tidy(@draft(), bag))
 }

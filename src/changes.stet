@@ -1,7 +1,7 @@
 // What can become of one item in an action, for claims to use. An item that's none doesn't exist.
 
 import ./catalog { KindId }
-import ./grid { Spot }
+import ./grid { ItemId, Spot }
 import ./nesting { Item }
 
 // Whether an item is now at `to`, and is otherwise as it was.
@@ -28,4 +28,11 @@ pub spec fn is_topped_up(before: Item?, after: Item?, kind: KindId) -> Bool {
 pub spec fn is_depleted(before: Item?, after: Item?) -> Bool {
   now = after else return true
   before is some(was) and now.count <= was.count and now == Item { ..was, count: now.count }
+}
+
+// Whether an item is untouched, or was in `bag` and hasn't left it or changed its kind.
+pub spec fn is_kept_to(before: Item?, after: Item?, bag: ItemId) -> Bool {
+  was = before else return after is none
+  now = after else return was.spot.bag == bag
+  now == was or (was.spot.bag == bag and now.spot.bag == bag and now.kind == was.kind)
 }
