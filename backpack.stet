@@ -12,6 +12,7 @@ import ./src/grid { ItemId, Spot, Square }
 import ./src/nesting { Item, backpack_id, weight_in }
 import ./src/outcome { Move, Refusal }
 import ./src/pickup
+import ./src/screen { tell_the_story }
 import ./src/shapes { clockwise }
 import ./src/stacks
 import ./src/stash { Stash, the_grid_matches_the_drawings }
@@ -22,6 +23,7 @@ export const root: ItemId = backpack_id
 
 // All that one player carries.
 pub type Inventory { stash: Stash }
+  claim @stash.is_between_actions()
   claim every pub method { @stash.follows(old @stash) }
 
 // Makes an empty inventory, which keeps its own copy of the kinds. From then on, a kind is named by
@@ -86,6 +88,11 @@ spec fn Inventory.differs_only_at(self, ids: [ItemId], before: Inventory) -> Boo
   every id: ItemId { ids.has(id) or @item(id) == before.item(id) }
 }
 
+// Whether a game that showed `before`, and then followed the moves, would show exactly this.
+spec fn Inventory.is_told_by(self, moves: [Move], before: Inventory) -> Bool {
+  tell_the_story(moves, before.stash.nesting.entries, @stash.nesting.entries)
+}
+
 // Returns the weight of all that's in a bag, at any depth, or none if the id isn't a bag's.
 export fn Inventory.load(self, bag: ItemId) -> u32? {
   claim (result is none) == (@stash.nesting.bag(bag) is none)
@@ -97,7 +104,7 @@ export fn Inventory.load(self, bag: ItemId) -> u32? {
 // Puts a new stack, or a new empty bag, exactly at `spot`.
 export fn Inventory.place(edit self, kind: KindId, count: Int, spot: Spot) -> List<Move>
     fails Refusal {
-  claim if fails { identical(self, old self) }
+  claim if fails { identical(self, old self) } else { @is_told_by(result, old self) }
   claim if succeeds { @has_gained(count, kind, old self) }
   spec id = (old self).next_id()
   claim if succeeds {
@@ -113,7 +120,7 @@ export fn Inventory.place(edit self, kind: KindId, count: Int, spot: Spot) -> Li
 // oldest first, and then starts new ones: first in bags that are made for the kind, and then in the
 // backpack and other bags that take anything.
 export fn Inventory.pick_up(edit self, kind: KindId, count: Int) -> List<Move> fails Refusal {
-  claim if fails { identical(self, old self) }
+  claim if fails { identical(self, old self) } else { @is_told_by(result, old self) }
   claim if succeeds { @has_gained(count, kind, old self) }
   claim every id: ItemId { is_topped_up((old self).item(id), @item(id), kind) }
 
@@ -122,7 +129,7 @@ export fn Inventory.pick_up(edit self, kind: KindId, count: Int) -> List<Move> f
 
 // Moves an item to any spot in any bag, and turns it as the spot says.
 export fn Inventory.move(edit self, id: ItemId, to: Spot) -> List<Move> fails Refusal {
-  claim if fails { identical(self, old self) }
+  claim if fails { identical(self, old self) } else { @is_told_by(result, old self) }
   claim every kind: KindId { @owned(kind) == (old self).owned(kind) }
   claim if succeeds { has_moved((old self).item(id), @item(id), to) }
   claim @differs_only_at([id], old self)
@@ -132,7 +139,7 @@ export fn Inventory.move(edit self, id: ItemId, to: Spot) -> List<Move> fails Re
 
 // Gives an item a quarter turn clockwise. The top left of the box around it stays where it is.
 export fn Inventory.rotate(edit self, id: ItemId) -> List<Move> fails Refusal {
-  claim if fails { identical(self, old self) }
+  claim if fails { identical(self, old self) } else { @is_told_by(result, old self) }
   claim every kind: KindId { @owned(kind) == (old self).owned(kind) }
   claim if succeeds {
     (old self).item(id) is some(was)
@@ -154,7 +161,7 @@ export fn Inventory.check_move(self, id: ItemId, to: Spot) -> Refusal? {
 
 // Takes `count` from a stack to start a new one at `to`. At least one has to stay behind.
 export fn Inventory.split(edit self, id: ItemId, count: Int, to: Spot) -> List<Move> fails Refusal {
-  claim if fails { identical(self, old self) }
+  claim if fails { identical(self, old self) } else { @is_told_by(result, old self) }
   claim every kind: KindId { @owned(kind) == (old self).owned(kind) }
   spec new_id = (old self).next_id()
   claim if succeeds {
@@ -172,7 +179,7 @@ export fn Inventory.split(edit self, id: ItemId, count: Int, to: Spot) -> List<M
 // Moves as many as the stack `into` has room for from the stack `from`, which is removed if that
 // leaves none.
 export fn Inventory.merge(edit self, from: ItemId, into: ItemId) -> List<Move> fails Refusal {
-  claim if fails { identical(self, old self) }
+  claim if fails { identical(self, old self) } else { @is_told_by(result, old self) }
   claim every kind: KindId { @owned(kind) == (old self).owned(kind) }
   spec poured = stacks.pourable(old @stash, from, into)
   claim if succeeds {
@@ -189,7 +196,7 @@ export fn Inventory.merge(edit self, from: ItemId, into: ItemId) -> List<Move> f
 // Merges the stacks in one bag, and packs its items from the top left, largest first. If they don't
 // all fit that way, they stay where the player put them. Nothing enters or leaves the bag.
 export fn Inventory.tidy(edit self, bag: ItemId) -> List<Move> fails Refusal {
-  claim if fails { identical(self, old self) }
+  claim if fails { identical(self, old self) } else { @is_told_by(result, old self) }
   claim every kind: KindId { @owned(kind) == (old self).owned(kind) }
   claim every id: ItemId { is_kept_to((old self).item(id), @item(id), bag) }
   claim if succeeds { tidy.is_merged(@stash, bag) }
@@ -200,7 +207,7 @@ export fn Inventory.tidy(edit self, bag: ItemId) -> List<Move> fails Refusal {
 // Takes `count` from a stack for good, as when they're used, sold or dropped. A bag has to be
 // empty.
 export fn Inventory.remove(edit self, id: ItemId, count: Int) -> List<Move> fails Refusal {
-  claim if fails { identical(self, old self) }
+  claim if fails { identical(self, old self) } else { @is_told_by(result, old self) }
   claim if succeeds {
     (old self).item(id) is some(was) and @has_gained(-count, was.kind, old self)
   }
@@ -218,7 +225,7 @@ export fn Inventory.remove(edit self, id: ItemId, count: Int) -> List<Move> fail
 // does. The product may use the space and weight that they freed. If it can't be placed, every
 // ingredient stays where it was.
 export fn Inventory.craft(edit self, recipe: Recipe) -> List<Move> fails Refusal {
-  claim if fails { identical(self, old self) }
+  claim if fails { identical(self, old self) } else { @is_told_by(result, old self) }
   claim if succeeds {
     every kind: KindId {
       @owned(kind) == (old self).owned(kind) - recipe.uses_up(kind) + recipe.makes(kind)

@@ -33,7 +33,7 @@ spec fn total_of(amounts: [Amount], kind: KindId) -> Int {
 }
 
 pub fn craft(take stash: Stash, recipe: Recipe) -> Stash fails Refusal {
-  claim if succeeds { result.follows(old stash) }
+  claim if succeeds { result.continues(old stash) }
   claim if succeeds {
     every kind: KindId {
       result.total(kind) == (old stash).total(kind) - recipe.uses_up(kind) + recipe.makes(kind)
@@ -83,7 +83,7 @@ fn add_up(catalog: Catalog, amounts: [Amount]) -> Map<KindId, Int> fails Refusal
 }
 
 fn use_up(take stash: Stash, needs: Map<KindId, Int>) -> Stash fails Refusal {
-  claim if succeeds { result.follows(old stash) }
+  claim if succeeds { result.continues(old stash) }
   claim if succeeds {
     every kind: KindId {
       result.total(kind) == (old stash).total(kind) - (needs.get(kind) else 0)
@@ -94,7 +94,7 @@ fn use_up(take stash: Stash, needs: Map<KindId, Int>) -> Stash fails Refusal {
 
   var left = needs
   for candidate in candidates(stash.nesting, needs) {
-    invariant stash.follows(old stash)
+    invariant stash.continues(old stash)
     invariant only_depletes(old stash, stash, needs)
     invariant every kind: KindId {
       stash.total(kind) - (left.get(kind) else 0)

@@ -8,7 +8,7 @@ import ./outcome { Refusal }
 import ./stash { Stash }
 
 pub fn pick_up(take stash: Stash, kind_id: KindId, count: Int) -> Stash fails Refusal {
-  claim if succeeds { result.follows(old stash) }
+  claim if succeeds { result.continues(old stash) }
   claim if succeeds { result.nesting.has_gained(count, kind_id, old stash.nesting) }
   claim if succeeds { only_tops_up(old stash, result, kind_id) }
 
@@ -20,7 +20,7 @@ pub fn pick_up(take stash: Stash, kind_id: KindId, count: Int) -> Stash fails Re
 
   var left = count, reason = Refusal.no_room
   for stack in stash.nesting.items_where(item => item.kind == kind_id) {
-    invariant stash.follows(old stash)
+    invariant stash.continues(old stash)
     invariant only_tops_up(old stash, stash, kind_id)
     invariant left >= 0 and stash.nesting.has_gained(count - left, kind_id, old stash.nesting)
     invariant every id: ItemId { stash.kind_of(id) == (old stash).kind_of(id) }
@@ -41,13 +41,13 @@ pub fn pick_up(take stash: Stash, kind_id: KindId, count: Int) -> Stash fails Re
   }
 
   for (id, bag) in bags {
-    invariant stash.follows(old stash)
+    invariant stash.continues(old stash)
     invariant only_tops_up(old stash, stash, kind_id)
     invariant left >= 0 and stash.nesting.has_gained(count - left, kind_id, old stash.nesting)
 
     var spot = Spot { bag: id, x: 0, y: 0 }
     while left > 0 {
-      invariant stash.follows(old stash)
+      invariant stash.continues(old stash)
       invariant only_tops_up(old stash, stash, kind_id)
       invariant left >= 0 and stash.nesting.has_gained(count - left, kind_id, old stash.nesting)
 

@@ -11,7 +11,7 @@ import ./outcome { Refusal }
 import ./stash { Stash }
 
 pub fn split(take stash: Stash, id: ItemId, count: Int, to: Spot) -> Stash fails Refusal {
-  claim if succeeds { result.follows(old stash) }
+  claim if succeeds { result.continues(old stash) }
   claim if succeeds {
     every kind: KindId { result.total(kind) == (old stash).total(kind) }
   }
@@ -45,7 +45,7 @@ pub spec fn pourable(stash: Stash, from: ItemId, into: ItemId) -> Int {
 }
 
 pub fn merge(take stash: Stash, from: ItemId, into: ItemId) -> Stash fails Refusal {
-  claim if succeeds { result.follows(old stash) }
+  claim if succeeds { result.continues(old stash) }
   claim if succeeds {
     every kind: KindId { result.total(kind) == (old stash).total(kind) }
   }

@@ -9,6 +9,7 @@ import ./changes { has_grown, has_moved }
 import ./grid { Grid, ItemId, Spot, Square, covers, covers_as_drawn, is_within }
 import ./nesting { Entry, Item, Nesting, follows_in_turn }
 import ./outcome { Journey, Move, Recount, Refusal }
+import ./screen { tell_the_story }
 import ./shapes { fills }
 
 pub type Stash {
@@ -16,8 +17,11 @@ pub type Stash {
   pub readonly nesting: Nesting,
   pub readonly grid: Grid = Grid.new(),
   // What the current action has done so far.
-  moves: List<Move> = [],
+  pub readonly moves: List<Move> = [],
+  // The items as they were when that action began. It only exists in proofs.
+  pub readonly start: ProofOnly<Map<ItemId, Entry>>,
 }
+  claim tell_the_story(@moves, @start, @nesting.entries)
   claim are_lawful(@catalog.value, @nesting)
   // The grid names exactly the item that's on each square. A square has one owner, so nothing
   // overlaps.
@@ -90,7 +94,8 @@ pub proof fn items_never_stick_out(stash: Stash, id: ItemId, square: Square) {
 }
 
 pub fn Stash.new(take catalog: Catalog, backpack: Bag) -> Stash {
-  Stash { catalog: Frozen.of(catalog), nesting: Nesting.new(backpack) }
+  nesting = Nesting.new(backpack)
+  Stash { catalog: Frozen.of(catalog), nesting, start: proof_only(nesting.entries) }
 }
 
 pub spec fn Stash.total(self, kind: KindId) -> Int { @nesting.total(kind) }
@@ -100,6 +105,15 @@ pub spec fn Stash.get(self, id: ItemId) -> Item? { @nesting.record(id)?.item }
 // What every change keeps: the game's kinds, the backpack, and the rule that ids aren't used again.
 pub spec fn Stash.follows(self, before: Stash) -> Bool {
   identical(@catalog, before.catalog) and @nesting.follows(before.nesting)
+}
+
+// Whether this is a later state in the same action.
+pub spec fn Stash.continues(self, before: Stash) -> Bool {
+  @follows(before) and identical(@start, before.start)
+}
+
+pub spec fn Stash.is_between_actions(self) -> Bool {
+  @moves.is_empty() and identical(@start, @nesting.entries)
 }
 
 pub spec fn Stash.kind_of(self, id: ItemId) -> KindId? { @nesting.record(id)?.item.kind }
@@ -116,11 +130,14 @@ pub fn Stash.room_in(self, stack: Item) -> Int {
 }
 
 // Ends an action, and returns what it did.
-pub fn Stash.take_moves(edit self) -> List<Move> { @moves.take() }
+pub fn Stash.take_moves(edit self) -> List<Move> {
+  @start = proof_only(@nesting.entries)
+  @moves.take()
+}
 
 // Adds a new stack.
 pub fn Stash.added(take self, kind: KindId, count: Int, spot: Spot) -> Stash fails Refusal {
-  claim if succeeds { result.follows(old self) }
+  claim if succeeds { result.continues(old self) }
   claim if succeeds { result.nesting.has_gained(count, kind, old @nesting) }
   spec id = old @nesting.next_id
   claim if succeeds { result.get(id) == Item { id, kind, count, spot } }
@@ -140,7 +157,7 @@ pub fn Stash.added(take self, kind: KindId, count: Int, spot: Spot) -> Stash fai
 // Moves each item in `layout` to its spot there. They're all lifted before any is put down, so they
 // can trade places, and an item is never in its own way.
 pub fn Stash.rearranged(take self, layout: Map<ItemId, Spot>) -> Stash fails Refusal {
-  claim if succeeds { result.follows(old self) }
+  claim if succeeds { result.continues(old self) }
   claim if succeeds {
     every kind: KindId { result.total(kind) == (old self).total(kind) }
   }
@@ -164,6 +181,7 @@ pub fn Stash.rearranged(take self, layout: Map<ItemId, Spot>) -> Stash fails Ref
   for id, to in layout {
     invariant are_lawful(@catalog.value, @nesting)
     invariant @nesting.follows(old @nesting)
+    invariant tell_the_story(@moves, @start, @nesting.entries)
     invariant every each: ItemId {
       is_laid_out(
         (old self).get(each),
@@ -216,7 +234,7 @@ pub fn Stash.moved(take self, id: ItemId, to: Spot) -> Stash fails Refusal {
 
 // Adds to a stack.
 pub fn Stash.increased(take self, id: ItemId, count: Int) -> Stash fails Refusal {
-  claim if succeeds { result.follows(old self) }
+  claim if succeeds { result.continues(old self) }
   claim if succeeds {
     (old @nesting).item(id) is some(was)
       and result.nesting.has_gained(count, was.kind, old @nesting)
@@ -241,7 +259,7 @@ pub fn Stash.increased(take self, id: ItemId, count: Int) -> Stash fails Refusal
 
 // Takes from a stack, which is removed if that leaves none.
 pub fn Stash.reduced(take self, id: ItemId, count: Int) -> Stash fails Refusal {
-  claim if succeeds { result.follows(old self) }
+  claim if succeeds { result.continues(old self) }
   claim if succeeds {
     (old @nesting).item(id) is some(was)
       and result.nesting.has_gained(-count, was.kind, old @nesting)

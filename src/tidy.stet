@@ -9,7 +9,7 @@ import ./stacks
 import ./stash { Stash }
 
 pub fn tidy(take stash: Stash, id: ItemId) -> Stash fails Refusal {
-  claim if succeeds { result.follows(old stash) }
+  claim if succeeds { result.continues(old stash) }
   claim if succeeds {
     every kind: KindId { result.total(kind) == (old stash).total(kind) }
   }
@@ -49,7 +49,7 @@ spec fn is_unfilled(stash: Stash, id: ItemId, bag: ItemId) -> Bool {
 
 // Pours newer stacks into older ones, until each kind has at most one stack that isn't full.
 fn merge_stacks(take stash: Stash, bag: ItemId) -> Stash fails Refusal {
-  claim if succeeds { result.follows(old stash) }
+  claim if succeeds { result.continues(old stash) }
   claim if succeeds {
     every kind: KindId { result.total(kind) == (old stash).total(kind) }
   }
@@ -61,7 +61,7 @@ fn merge_stacks(take stash: Stash, bag: ItemId) -> Stash fails Refusal {
   var unfilled = Map<KindId, ItemId>()
   contents = stash.nesting.items_where(item => item.spot.bag == bag)
   for at, stack in contents {
-    invariant stash.follows(old stash)
+    invariant stash.continues(old stash)
     invariant only_changes(old stash, stash, bag)
     invariant every _, id in unfilled { (old stash).get(id)?.spot.bag == bag }
     invariant every id: ItemId {
