@@ -133,6 +133,8 @@ export fn Inventory.move(edit self, id: ItemId, to: Spot) -> List<Move> fails Re
   claim every kind: KindId { @owned(kind) == (old self).owned(kind) }
   claim if succeeds { has_moved((old self).item(id), @item(id), to) }
   claim @differs_only_at([id], old self)
+  spec preview = (old self).check_move(id, to)
+  claim if fails reason { preview == reason } else { preview is none }
 
   @keep(@draft().moved(id, to))
 }
@@ -233,6 +235,8 @@ export fn Inventory.craft(edit self, recipe: Recipe) -> List<Move> fails Refusal
   }
 
   claim every id: ItemId { recipe.allows((old self).item(id), @item(id)) }
+  spec preview = (old self).check_craft(recipe)
+  claim if fails reason { preview == reason } else { preview is none }
 
   @keep(crafting.craft(@draft(), recipe))
 }
