@@ -150,6 +150,8 @@ pub spec fn Nesting.total(self, kind: KindId) -> Int { total_in(@entries, kind) 
 
 // Whether there are `count` more of one kind than `before`, and as many of every other kind.
 pub spec fn Nesting.has_gained(self, count: Int, kind: KindId, before: Nesting) -> Bool {
+  opaque
+
   every each: KindId {
     @total(each) == before.total(each) + if each == kind { count } else { 0 }
   }
@@ -207,10 +209,19 @@ pub fn Nesting.with_item(take self, item: Item, kind: Kind) -> Nesting fails Ref
   claim if succeeds { result.differs_only_at(item.id, old self) }
   claim if succeeds { result.has_gained(item.count, item.kind, old self) }
 
+  proof outer_bags_hold_more(self, item.spot.bag)
+
   @ranks = proof_only(@ranks + [Rank { value: @rank(item.spot.bag) + 1 }])
   @entries[item.id] = Entry { item, unit_weight: kind.weight, bag: kind.bag }
   @next_id += 1
-  add_load(edit @entries, edit @backpack_load, @backpack, item.spot.bag, item.count * kind.weight)
+  add_load(
+    edit @entries,
+    edit @backpack_load,
+    @backpack,
+    proof_only(old self),
+    item.spot.bag,
+    item.count * kind.weight,
+  )
   self
 }
 
@@ -230,6 +241,10 @@ pub fn Nesting.with_item_at(take self, id: ItemId, spot: Spot) -> Nesting fails 
   claim if succeeds {
     every kind: KindId { result.total(kind) == (old self).total(kind) }
   }
+
+  proof a_bag_bears_each_item(self, id)
+  proof outer_bags_hold_more(self, was.item.spot.bag)
+  proof outer_bags_hold_more(self, spot.bag)
 
   // Raising the item and its contents together keeps them in order, and above their new bag.
   spec ranks = range_list(0, @next_id).map(each => Rank {
@@ -251,8 +266,15 @@ pub fn Nesting.with_item_at(take self, id: ItemId, spot: Spot) -> Nesting fails 
   prove every kind: KindId { total_in(@entries, kind) == (old self).total(kind) }
 
   // The weight comes off first, so that a bag around both spots never carries it twice.
-  add_load(edit @entries, edit @backpack_load, @backpack, entry.item.spot.bag, -weight)
-  add_load(edit @entries, edit @backpack_load, @backpack, spot.bag, weight)
+  add_load(
+    edit @entries,
+    edit @backpack_load,
+    @backpack,
+    proof_only(old self),
+    entry.item.spot.bag,
+    -weight,
+  )
+  add_load(edit @entries, edit @backpack_load, @backpack, proof_only(old self), spot.bag, weight)
   self
 }
 
@@ -265,13 +287,7 @@ pub fn Nesting.with_count(take self, id: ItemId, count: Int) -> Nesting fails Re
 
   claim if succeeds { result.differs_only_at(id, old self) }
   claim if succeeds {
-    every kind: KindId {
-      kind == was.item.kind or result.total(kind) == (old self).total(kind)
-    }
-  }
-
-  claim if succeeds {
-    result.total(was.item.kind) == (old self).total(was.item.kind) + count - was.item.count
+    result.has_gained(count - was.item.count, was.item.kind, old self)
   }
 
   entry = @entries[id]
@@ -286,7 +302,20 @@ pub fn Nesting.with_count(take self, id: ItemId, count: Int) -> Nesting fails Re
     other == id or record_in(@entries, other) == (old self).record(other)
   }
 
-  add_load(edit @entries, edit @backpack_load, @backpack, entry.item.spot.bag, weight)
+  prove can_pass_out(@entries, @backpack_load, old self, entry.item.spot.bag, weight) by {
+    a_bag_bears_each_item(old self, id)
+    outer_bags_hold_more(old self, was.item.spot.bag)
+  }
+
+  add_load(
+    edit @entries,
+    edit @backpack_load,
+    @backpack,
+    proof_only(old self),
+    entry.item.spot.bag,
+    weight,
+  )
+  prove @has_gained(count - was.item.count, was.item.kind, old self)
   self
 }
 
@@ -298,6 +327,9 @@ pub fn Nesting.without(take self, id: ItemId) -> Nesting fails Refusal {
   }
 
   claim if succeeds { result.has_gained(-was.item.count, was.item.kind, old self) }
+
+  proof a_bag_bears_each_item(self, id)
+  proof outer_bags_hold_more(self, was.item.spot.bag)
 
   entry = @entries[id]
   weight = entry.item.count * entry.unit_weight
@@ -320,19 +352,30 @@ pub fn Nesting.without(take self, id: ItemId) -> Nesting fails Refusal {
         + if bag == entry.item.spot.bag { weight } else { 0 }
   }
 
-  add_load(edit @entries, edit @backpack_load, @backpack, entry.item.spot.bag, -weight)
+  add_load(
+    edit @entries,
+    edit @backpack_load,
+    @backpack,
+    proof_only(old self),
+    entry.item.spot.bag,
+    -weight,
+  )
   self
 }
 
-// Adds to the load of `bag` and of every bag around it. A negative weight lightens them.
+// Adds to the load of `bag` and of every bag around it. A negative weight lightens them. `tree` is
+// the nesting before the change, in which the way out from `bag` was the same.
 fn add_load(
   edit entries: Map<ItemId, Entry>,
   edit backpack_load: u32,
   backpack: Bag,
+  tree: ProofOnly<Nesting>,
   bag: ItemId,
   weight: Int,
 ) fails Refusal {
   proved require are_within_limits(entries)
+  proved require can_pass_out(entries, backpack_load, tree, bag, weight)
+  claim terminates
   claim if succeeds {
     backpack_load <= backpack.weight_limit and are_within_limits(entries)
   }
@@ -350,6 +393,11 @@ fn add_load(
   while at != backpack_id {
     invariant are_within_limits(entries) and differ_only_in_load(entries, old entries)
     invariant every kind: KindId { total_in(entries, kind) == total_in(old entries, kind) }
+    invariant can_pass_out(entries, backpack_load, tree, at, weight)
+
+    spec steps_left = tree.rank(at)
+
+    decreases steps_left
 
     // Only the next bag out hasn't been told yet.
     invariant every id: ItemId {
@@ -357,8 +405,8 @@ fn add_load(
         == miscount(backpack_load, old entries, id) + (if id == bag { weight } else { 0 })
     }
 
-    edit entry = entries.get(at) else panic("every item is in a bag that exists")
-    inside = entry.bag else panic("only a bag holds items")
+    edit entry = entries[at]
+    inside = entry.bag else never
     entry.load = load_after(entry.load, weight, inside) else fail :too_heavy(at)
     at = entry.item.spot.bag
   }
@@ -366,11 +414,58 @@ fn add_load(
   backpack_load = load_after(backpack_load, weight, backpack) else fail :too_heavy(backpack_id)
 }
 
+// Whether `bag` and everything around it is a bag that lies where it does in `tree`, and that holds
+// any weight that it's to lose.
+spec fn can_pass_out(
+  entries: Map<ItemId, Entry>,
+  backpack_load: u32,
+  tree: Nesting,
+  bag: ItemId,
+  weight: Int,
+) -> Bool {
+  opaque
+
+  backpack_load + weight >= 0 and every outer: ItemId {
+    if outer != backpack_id and tree.lies_in(bag, outer) {
+      entries.get(outer) is some(entry)
+        and entry.bag is not none
+        and entry.item.spot.bag == tree.item(outer)?.spot.bag
+        and entry.load + weight >= 0
+    }
+  }
+}
+
+proof fn outer_bags_hold_more(tree: Nesting, bag: ItemId) {
+  require tree.bag(bag) is not none
+  decreases tree.rank(bag)
+  claim tree.lies_in(bag, backpack_id)
+  claim every outer: ItemId {
+    if tree.lies_in(bag, outer) {
+      tree.bag(outer) is not none and weight_in(tree.entries, outer) >= weight_in(tree.entries, bag)
+    }
+  }
+
+  if tree.item(bag) is some(item) {
+    a_bag_bears_each_item(tree, bag)
+    outer_bags_hold_more(tree, item.spot.bag)
+  }
+}
+
+proof fn a_bag_bears_each_item(tree: Nesting, id: ItemId) {
+  require tree.entries.has(id)
+
+  spec entry = tree.entries[id]
+  claim weight_in(tree.entries, entry.item.spot.bag)
+    >= entry.item.count * entry.unit_weight + entry.load
+}
+
 // Returns none if the weight is too much for the bag.
 fn load_after(load: u32, weight: Int, bag: Bag) -> u32? {
+  require weight >= -Int(load)
+
   if weight > Int(bag.weight_limit) - load { return none }
 
-  u32.of(load + weight) else panic("a bag only loses weight that it holds")
+  u32(load + weight)
 }
 
 // How far a bag's recorded load is above the weight of its items and of their contents.

@@ -175,6 +175,8 @@ pub fn Stash.rearranged(take self, layout: Map<ItemId, Spot>) -> Stash fails Ref
           and (_rest.has(each) or not layout.has(each)))
     }
 
+    invariant every each, _ in layout { _rest.has(each) or @nesting.entries.has(each) }
+
     lift(edit @grid, @catalog.value, @nesting.item(id) else fail :no_such_item(id))
   }
 
@@ -196,7 +198,7 @@ pub fn Stash.rearranged(take self, layout: Map<ItemId, Spot>) -> Stash fails Ref
         == (lies_on(@catalog.value, @nesting, each, square) and not _rest.has(each))
     }
 
-    item = @nesting.item(id) else panic("it was just lifted")
+    item = @nesting.item(id) else never
     bag = @nesting.bag(to.bag) else fail :not_a_bag(to.bag)
     if @nesting.is_in(to.bag, id) { fail :inside_itself }
 
