@@ -1,6 +1,6 @@
 // The kinds of item that a game has.
 
-import ./shapes { Shape, Turn, turns_with_its_drawing }
+import ./shapes { Shape, Turn }
 
 // A kind's position in the list of kinds that the game gave.
 pub type KindId = Int
@@ -78,9 +78,6 @@ pub fn Catalog.new(kinds: [Kind]) -> Catalog fails BadKind {
 
     right = upright.turned()
     upside_down = right.turned()
-    proof turns_with_its_drawing(upright, kind.shape, :upright)
-    proof turns_with_its_drawing(right, kind.shape, :right)
-    proof turns_with_its_drawing(upside_down, kind.shape, :upside_down)
     shapes.push([upright, right, upside_down, upside_down.turned()])
   }
 

@@ -70,9 +70,6 @@ fn add_up(catalog: Catalog, amounts: [Amount]) -> Map<KindId, Int> fails Refusal
   var totals = Map<KindId, Int>()
   for at, amount in amounts {
     invariant every kind: KindId { (totals.get(kind) else 0) == total_of(amounts[..at], kind) }
-    invariant every kind, _ in totals {
-      any each in amounts { each.kind == kind }
-    }
 
     check_amount(catalog, amount)
     totals[amount.kind] =

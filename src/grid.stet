@@ -25,13 +25,6 @@ pub proof fn covers_as_drawn(catalog: Catalog, kind: KindId, spot: Spot, square:
   spec drawing = catalog.kinds[kind].shape
   spec (x, y) = (square.x - spot.x, square.y - spot.y)
   claim covers(shape, spot, square) == (square.bag == spot.bag and fills(drawing, spot.turn, x, y))
-
-  prove shape.depicts(drawing, spot.turn)
-  if 0 <= x < shape.width and 0 <= y < shape.height {
-    prove shape.cells.has(Cell { x, y }) == fills(drawing, spot.turn, x, y)
-  } else {
-    prove not fills(drawing, spot.turn, x, y)
-  }
 }
 
 // No bag reaches further than this, so a square's position can't overflow.

@@ -286,20 +286,24 @@ pub fn Nesting.with_count(take self, id: ItemId, count: Int) -> Nesting fails Re
   }
 
   claim if succeeds { result.differs_only_at(id, old self) }
-  claim if succeeds {
-    result.has_gained(count - was.item.count, was.item.kind, old self)
-  }
+  spec change = count - was.item.count
+  claim if succeeds { result.has_gained(change, was.item.kind, old self) }
 
   entry = @entries[id]
   weight = count * entry.unit_weight - entry.item.count * entry.unit_weight
   @entries[id].item.count = count
   prove every kind: KindId {
     total_in(@entries, kind)
-      == (old self).total(kind) + if kind == was.item.kind { count - was.item.count } else { 0 }
+      == (old self).total(kind) + if kind == was.item.kind { change } else { 0 }
   }
 
   prove every other: ItemId {
     other == id or record_in(@entries, other) == (old self).record(other)
+  }
+
+  // Without this step, the claim about loads needs a long search.
+  prove every bag: ItemId {
+    miscount(@backpack_load, @entries, bag) == if bag == entry.item.spot.bag { -weight } else { 0 }
   }
 
   prove can_pass_out(@entries, @backpack_load, old self, entry.item.spot.bag, weight) by {
@@ -315,7 +319,6 @@ pub fn Nesting.with_count(take self, id: ItemId, count: Int) -> Nesting fails Re
     entry.item.spot.bag,
     weight,
   )
-  prove @has_gained(count - was.item.count, was.item.kind, old self)
   self
 }
 
@@ -333,7 +336,6 @@ pub fn Nesting.without(take self, id: ItemId) -> Nesting fails Refusal {
 
   entry = @entries[id]
   weight = entry.item.count * entry.unit_weight
-  prove miscount(@backpack_load, @entries, id) == entry.load
 
   @entries.swap_remove(id)
   prove record_in(@entries, id) is none

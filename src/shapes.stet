@@ -68,12 +68,8 @@ pub fn Shape.parse(drawing: Str) -> Shape? {
 
   var cells = List<Cell>(), width: Size = 0, height: Size = 0
   for row in drawing.split('/') {
-    invariant every cell in cells { cell.x < width and cell.y < height }
     invariant height <= height_of(drawing) and _rest.remaining() == drawing.parts('/')[height..]
     invariant width == longest(drawing.parts('/')[..height])
-    invariant every cell: Cell {
-      cells.has(cell) == (cell.y < height and is_marked(drawing, cell.x, cell.y))
-    }
 
     width = max(width, row.size)
     for x, mark in row.bytes {
@@ -113,6 +109,7 @@ pub fn Shape.turned(self) -> Shape {
   Shape { width: @height, height: @width, cells }
 }
 
+// `clockwise` and `turned` agree on which way is clockwise.
 pub proof fn turns_with_its_drawing(shape: Shape, drawing: Str, turn: Turn) {
   require shape.depicts(drawing, turn)
   claim shape.turned().depicts(drawing, clockwise(turn))

@@ -102,9 +102,6 @@ fn pack(catalog: Catalog, take items: List<Item>, id: ItemId, bag: Bag) -> Map<I
   var grid = Grid.new(), layout = Map<ItemId, Spot>(), last_spots = Map<KindId, Spot>()
   for item in items {
     invariant every _, spot in last_spots { spot.bag == id and spot.is_in_reach() }
-    invariant every each, spot in layout {
-      spot.bag == id and any packed in old items { packed.id == each }
-    }
 
     start = last_spots.get(item.kind) else Spot { bag: id, x: 0, y: 0 }
     spot = try grid.first_fit(catalog, item.kind, bag, start)
