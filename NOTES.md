@@ -49,7 +49,8 @@
 - A tidy pours newer stacks into the oldest that has room. It packs each item as a pickup would place it.
   Of those with as many squares, the earlier kind goes first, then the fuller stack, then the older.
 - A craft uses the smallest stacks first, and the oldest of equal ones. It doesn't try other stacks if
-  the product then has no room. It uses a bag only if that's empty once the other ingredients are gone.
+  the product then has no room. It uses a bag only if that's empty once the other ingredients are gone,
+  and uses the innermost bags first.
 - `missing` names the first kind in the recipe that's short.
 - A recipe may have no ingredients, and may list a kind twice. Its product can't be one of the
   ingredients that pay for it.

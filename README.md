@@ -70,24 +70,49 @@ Each action works on a copy of the inventory, so its time grows with the number 
 100,000 stacks, one move took under 15 ms and a tidy under 100 ms (hosts/c/large.c).
 
 ## What's proved, and what's tested
-These are proved, for every list of kinds and every series of actions:
+These are proved, for every list of kinds and every series of actions.
+
+What always holds:
+- No two items share a square, and none sticks out of its bag. An item's squares are those of the
+  drawing that the game gave, in the item's turn.
+- Every item is in a bag that exists and whose tags accept it, and no bag is inside itself at any depth.
+- No bag is over its weight limit, counting the bags inside it, and no stack is over its kind's size.
+- The kinds and the backpack stay as the game gave them, and no id is used twice.
+- `items`, `item_at`, `count_of` and `load` agree with `item`, and `items` lists each item once,
+  oldest first.
+
+What an action does:
+- A refused action changes nothing, so a craft that can't be placed leaves every ingredient as it was.
 - Moving, rotating, splitting, merging and tidying never change how many of any kind the player owns.
 - A placement or a pickup adds exactly the count given, a removal takes exactly that, and a craft
   trades exactly its ingredients for its product.
-- A refused action changes nothing, so a craft that can't be placed leaves every ingredient as it was.
-- No two items share a square, and none sticks out of its bag. Working out an item's squares from its
-  drawing and its turn is only tested.
-- Every item is in a bag that exists, and no bag is inside itself at any depth.
-- No bag is over its weight limit, counting the bags inside it, and no stack is over its kind's size.
-- Every item is in a bag that accepts it. Matching the tags is only tested.
-- No index is out of range and no sum overflows, short of a count or an id reaching 2^63. That and
-  four assumptions about the library's own records are checked at run time, and would end the process.
+- A placement, move, rotation, split, merge or removal that succeeds does just what was asked. The
+  items end at the right spots with the right counts, and every other item is as it was.
+- A pickup or a craft moves nothing. Only stacks of the kind that's picked up or made appear or grow,
+  and only ingredients shrink or disappear.
+- A tidy changes nothing outside its bag, moves nothing in or out, and leaves at most one stack of each
+  kind there that isn't full.
+- A game that applies the returned moves in order has exactly the library's items. Each move is right
+  about the spot or the count that it starts from, and changes something.
+- `check_move` and `check_craft` give the answer that the action would, with the same reason.
 
-The proofs rule out harm, but don't show that an action succeeds when it should. So these are only
-tested: when an action is refused and for what reason, where items end up, which ingredients are
-used, that `items` lists everything, and that the moves describe exactly what happened. tests/ has
-examples of each, and compares random games with a slow, plain model. test/hosts.sh runs the C
-callers, and checks the tests and the demo for leaks.
+The proofs don't show that an action succeeds when it should: a library that refused everything would
+meet them. So these are only tested:
+- When an action or a list of kinds is refused, for what reason, and which item, bag or amount is named.
+- Which stacks and spots a pickup or a craft chooses, and which stacks a craft uses up.
+- How a tidy packs, which stacks it pours into which, and that tidying again changes nothing.
+
+tests/ has examples, and compares random games with a slow, plain model after every action: the items,
+the squares, the loads, the moves and the reason for a refusal. Half of the games have invented kinds,
+with lopsided and ragged shapes, weights in the billions and tags in the high bits. Their bags are at
+most 5 squares by 4. test/hosts.sh runs the C callers, one of them on very large inventories, and checks
+the tests and the demo for leaks.
+
+It's also proved that no index is out of range, no sum overflows and no lookup in the library's own
+records fails. Three numbers are checked at run time instead, and would end the process on reaching
+2^63: the next id, the total that `count_of` adds up, and the depth of a bag. The proofs take the
+claims of Stet's standard library as given, and those about a tidy rely on one about sorting that
+Stet itself only assumes.
 
 NOTES.md has the smaller rules, and the questions that the specification left open.
 
@@ -95,3 +120,6 @@ NOTES.md has the smaller rules, and the questions that the specification left op
 backpack.stet has the calls. In src/, stash.stet has the few changes that every action is made of,
 on top of grid.stet (squares) and nesting.stet (bags and weights). pickup.stet, stacks.stet,
 tidy.stet and crafting.stet can only change an inventory through those.
+
+changes.stet and screen.stet have no code that runs. They define the terms that the claims use: what
+can become of one item, and what a game would draw from the moves.

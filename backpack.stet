@@ -23,7 +23,9 @@ export const root: ItemId = backpack_id
 
 // All that one player carries.
 pub type Inventory { stash: Stash }
+  // No move is left over, to be reported with the next action.
   claim @stash.is_between_actions()
+  // The kinds and the backpack never change, and no id is used again.
   claim every pub method { @stash.follows(old @stash) }
 
 // Makes an empty inventory, which keeps its own copy of the kinds. From then on, a kind is named by
