@@ -68,6 +68,15 @@ test "a bag is only used up if it's empty, or the recipe empties it" {
   expect inventory.items().map(item => item.kind) == [hook]
 }
 
+test "a spare herb doesn't stop a recipe that needs a pouch and the herbs in it" {
+  var inventory = empty(3, 3)
+  bag = put(edit inventory, pouch, at(0, 0))
+  put(edit inventory, herb, at(0, 0, bag), 2)
+  put(edit inventory, herb, at(2, 2), 1)
+  expect inventory.craft(recipe([(pouch, 1), (herb, 2)], hook)) succeeds
+  expect stacks_of(inventory, herb) == [(root, 1)]
+}
+
 test "a product can't pay for itself" {
   var inventory = empty(3, 3)
   put(edit inventory, herb, at(0, 0), 1)
