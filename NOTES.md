@@ -51,6 +51,9 @@
 - A craft uses the smallest stacks first, and the oldest of equal ones. It doesn't try other stacks if
   the product then has no room. It uses a bag only if that's empty once the other ingredients are gone,
   and uses the innermost bags first.
+- If that leaves a craft short, it starts again with the bags that the recipe needs along with all that's
+  in them, the least loaded first. So a recipe that needs at most one bag is only `missing` something if
+  there's no way to pay for it.
 - `missing` names the first kind in the recipe that's short.
 - A recipe may have no ingredients, and may list a kind twice. Its product can't be one of the
   ingredients that pay for it.

@@ -48,7 +48,14 @@ pub fn craft(take stash: Stash, recipe: Recipe) -> Stash fails Refusal {
   needs = add_up(stash.catalog.value, recipe.ingredients)
   check_amount(stash.catalog.value, recipe.product)
 
-  pick_up(use_up(stash, needs), recipe.product.kind, recipe.product.count)
+  // The usual order can leave something in a bag that the recipe needs and could have emptied.
+  usual = candidates(stash.nesting, needs)
+  paid = use_up(stash, needs, usual) catch :missing(_) {
+    order = whole_bags_first(stash.nesting, needs, usual)
+    use_up(stash, needs, order)
+  }
+
+  pick_up(paid, recipe.product.kind, recipe.product.count)
 }
 
 fn check_amount(catalog: Catalog, amount: Amount) fails Refusal {
@@ -79,7 +86,7 @@ fn add_up(catalog: Catalog, amounts: [Amount]) -> Map<KindId, Int> fails Refusal
   totals
 }
 
-fn use_up(take stash: Stash, needs: Map<KindId, Int>) -> Stash fails Refusal {
+fn use_up(take stash: Stash, needs: Map<KindId, Int>, order: [Item]) -> Stash fails Refusal {
   claim if succeeds { result.continues(old stash) }
   claim if succeeds {
     every kind: KindId {
@@ -90,9 +97,10 @@ fn use_up(take stash: Stash, needs: Map<KindId, Int>) -> Stash fails Refusal {
   claim if succeeds { only_depletes(old stash, result, needs) }
 
   var left = needs
-  for candidate in candidates(stash.nesting, needs) {
+  for candidate in order {
     invariant stash.continues(old stash)
     invariant only_depletes(old stash, stash, needs)
+    invariant every kind, _ in left { needs.has(kind) }
     invariant every kind: KindId {
       stash.total(kind) - (left.get(kind) else 0)
         == (old stash).total(kind) - (needs.get(kind) else 0)
@@ -127,4 +135,36 @@ fn candidates(nesting: Nesting, needs: Map<KindId, Int>) -> List<Item> {
   nesting.items_where(item => needs.has(item.kind)).sorted_by(item => {
     if nesting.bag(item.id) is none { (0, item.count) } else { (1, -nesting.depth(item.id)) }
   })
+}
+
+// Chooses bags that the recipe needs along with all that's in them, and puts those and their
+// contents first. The least loaded are tried first, and so each bag comes before the ones around
+// it.
+fn whole_bags_first(nesting: Nesting, needs: Map<KindId, Int>, usual: [Item]) -> List<Item> {
+  bags = usual.filter_map(item => (item, try nesting.load(item.id)))
+  if bags.is_empty() { return copy usual }
+
+  contents = nesting.items_where(_ => true).group_by(item => item.spot.bag)
+  var left = needs, chosen = Set<ItemId>()
+  for (bag, _) in bags.sorted_by(((_, load)) => load) {
+    inside = (contents.get(bag.id) else []).filter(item => not chosen.has(item.id))
+    if inside.any(item => nesting.bag(item.id) is not none) { continue }
+
+    whole = inside + [bag]
+    left = still_needed(copy left, whole) else continue
+    for item in whole { chosen.add(item.id) }
+  }
+
+  usual.sorted_by(item => not chosen.has(item.id))
+}
+
+// Returns what's needed once these items are used up, or none if they're more than is needed.
+fn still_needed(take needs: Map<KindId, Int>, items: [Item]) -> Map<KindId, Int>? {
+  for item in items {
+    wanted = try needs.get(item.kind)
+    if not 1 <= item.count <= wanted { return none }
+    needs[item.kind] = wanted - item.count
+  }
+
+  needs
 }

@@ -77,6 +77,30 @@ test "a spare herb doesn't stop a recipe that needs a pouch and the herbs in it"
   expect stacks_of(inventory, herb) == [(root, 1)]
 }
 
+test "a recipe that needs several bags empties the least loaded, and those around them" {
+  var inventory = empty(3, 3)
+  heavy = put(edit inventory, pouch, at(0, 0))
+  put(edit inventory, herb, at(0, 0, heavy), 4)
+  outer = put(edit inventory, sack, at(1, 0))
+  for spot in [at(2, 0), at(0, 0, outer)] {
+    light = put(edit inventory, pouch, spot)
+    put(edit inventory, herb, at(0, 0, light), 2)
+  }
+
+  put(edit inventory, herb, at(2, 2), 1)
+  _ = inventory.craft(recipe([(sack, 1), (pouch, 2), (herb, 4)], coin))
+  expect stacks_of(inventory, herb) == [(heavy, 4), (root, 1)]
+}
+
+test "a refusal names what's really short, and not a bag that could be emptied" {
+  var inventory = empty(3, 3)
+  bag = put(edit inventory, pouch, at(0, 0))
+  put(edit inventory, herb, at(0, 0, bag), 2)
+  put(edit inventory, herb, at(2, 2), 1)
+  expect inventory.check_craft(recipe([(pouch, 1), (herb, 2), (coin, 3)], hook))
+    == :missing(Amount { kind: coin, count: 3 })
+}
+
 test "a product can't pay for itself" {
   var inventory = empty(3, 3)
   put(edit inventory, herb, at(0, 0), 1)

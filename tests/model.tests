@@ -277,20 +277,43 @@ fn Model.packed(self, bag: ItemId) -> Model? {
 pub fn Model.craft(self, recipe: Recipe) -> Model {
   for amount in recipe.ingredients + [recipe.product] { @check_amount(amount) }
 
-  var model = self
-  var needed = recipe.ingredients.flat_map(amount => List.filled(amount.count, amount.kind))
-  loop {
-    usable = model.items.filter(item => needed.has(item.kind) and model.is_empty(item.id))
-    next = usable.min_by(item => @order_of_use(item)) else break
-    model = model.plus(next, -1)
-    needed.remove(needed.find(next.kind) else panic("only what's needed is usable"))
-  }
+  all = recipe.ingredients.flat_map(amount => List.filled(amount.count, amount.kind))
+  unpaid = Payment { model: self, needed: all }
+  var payment = unpaid.using(_ => true)
+  if not payment.needed.is_empty() { payment = unpaid.using_whole_bags().using(_ => true) }
 
+  needed = payment.needed
   if recipe.ingredients.first_where(amount => needed.has(amount.kind)) is some(short) {
     refuse(:missing(Amount { kind: short.kind, count: needed.count(kind => kind == short.kind) }))
   }
 
-  model.pick_up(recipe.product)
+  payment.model.pick_up(recipe.product)
+}
+
+// A craft that's under way. `needed` lists a kind once for each one that's still to be paid.
+data Payment { model: Model, needed: List<KindId> }
+
+fn Payment.using(take self, is_allowed: fn(Item) -> Bool) -> Payment {
+  loop {
+    usable = @model.items.filter(
+      item => is_allowed(item) and @needed.has(item.kind) and @model.is_empty(item.id)
+    )
+    next = usable.min_by(item => @model.order_of_use(item)) else return self
+    @model = @model.plus(next, -1)
+    @needed.remove(@needed.find(next.kind) else panic("only what's needed is usable"))
+  }
+}
+
+// Tries paying with each bag and its contents, and keeps the result if that used the bag up.
+fn Payment.using_whole_bags(self) -> Payment {
+  var payment = self
+  bags = @model.items.filter(item => @model.bag(item.id) is not none)
+  for bag in bags.sorted_by(item => (@model.load(item.id), @model.order_of_use(item))) {
+    next = payment.using(item => item.id == bag.id or item.spot.bag == bag.id)
+    if next.model.item(bag.id) is none { payment = next }
+  }
+
+  payment
 }
 
 // The smallest stacks are used first, and then the innermost bags.
