@@ -1,7 +1,7 @@
 import ../backpack { root }
 import ../src/grid { Spot }
 import ../src/outcome { Journey }
-import ./game { at, coin, empty, herb, hook, pouch, put, sack, sword }
+import ./game { arrow, at, coin, empty, herb, hook, pouch, put, sack, sword }
 
 test "an item can move onto squares that it covers, and frees the ones that it leaves" {
   var inventory = empty(2, 4)
@@ -22,6 +22,16 @@ test "a refused move leaves the item on its squares" {
   expect inventory.move(id, at(0, 0, coins)) fails :not_a_bag(coins)
   expect inventory.move(root, at(0, 0)) fails :no_such_item(root)
   expect inventory.item_at(root, 0, 0) == id and inventory.item(id)?.spot == at(0, 0)
+}
+
+test "a stack that's dropped across a matching one and something else is blocked by the match" {
+  var inventory = empty(2, 3)
+  put(edit inventory, coin, at(0, 0))
+  matching = put(edit inventory, arrow, at(0, 1))
+  id = put(edit inventory, arrow, at(1, 0))
+  expect inventory.move(id, Spot { ..at(0, 0), turn: each(:upright, :upside_down) }) fails :blocked(
+    matching
+  )
 }
 
 test "an item rotates clockwise where it lies, if there's room" {
