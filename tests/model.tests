@@ -117,8 +117,12 @@ fn Model.check_spot(self, item: Item) {
       and other.spot.bag == item.spot.bag
       and @squares_of(other).any(square => squares.has(square))
   )
-  if not in_the_way.is_empty() {
-    fail Refused { reasons: in_the_way.map(other => Refusal.blocked(other.id)) }
+
+  // If the game could merge with something in the way, that's what it has to be told about.
+  matching = in_the_way.filter(other => other.kind == item.kind)
+  with_room = matching.filter(other => other.count < @kinds[other.kind].max_stack)
+  for blamed in [with_room, matching, in_the_way] {
+    if not blamed.is_empty() { fail Refused { reasons: blamed.map(other => Refusal.blocked(other.id)) } }
   }
 }
 

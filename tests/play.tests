@@ -217,6 +217,20 @@ test "the library agrees with the model, and its moves tell the whole story" (se
   _ = play(each(World.all), seed, 100)
 }
 
+// Random play seldom drops a stack across several items, so this crowds the backpack first.
+test "every drop in a crowded backpack gets the model's answer" (seed: u64) {
+  set_time_limit(120s)
+  var player = Player.new(each(World.all), seed)
+  few_kinds = [player.any_kind(), player.any_kind(), player.any_kind()]
+  for _ in 0..40 {
+    (kind, count, spot) = (few_kinds[player.rng.below(3)], player.any_count(), player.any_spot())
+    player.model = player.model.place(kind, count, spot) catch _ { continue }
+    _ = player.inventory.place(kind, count, spot)
+  }
+
+  for _ in 0..100 { _ = player.act([Action.move, :split][player.rng.below(2)]) }
+}
+
 test "in long games, every kind of action gets to succeed, and every reason gets to be given" {
   set_time_limit(120s)
   world = each(World.all)
