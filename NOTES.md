@@ -31,6 +31,7 @@
 - Rotating is a quarter turn clockwise that keeps the top left of the box around the item in place.
   The item isn't nudged to make it fit.
 - Moving onto a matching stack is refused as `blocked`, which names that stack, so the game can `merge`.
+  That holds whatever else is in the way, and of several matching stacks it names the smallest.
 - If several things are wrong with a spot, the reason is the first of `not_a_bag`, `inside_itself`,
   `not_accepted`, `out_of_bounds`, `blocked` and `too_heavy`. A bad id, kind or count comes before those.
   `blocked` names one of the items in the way, and `too_heavy` the innermost bag that would be over.

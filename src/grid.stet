@@ -61,6 +61,13 @@ pub fn Grid.blocker(self, shape: Shape, spot: Spot) -> ItemId? {
   none
 }
 
+// Returns the owner of each covered square that the shape would need.
+pub fn Grid.owners_under(self, shape: Shape, spot: Spot) -> List<ItemId> {
+  require spot.is_in_reach()
+
+  shape.cells.filter_map(cell => @owners.get(square_of(cell, spot)))
+}
+
 // Returns the first spot in reading order where a kind fits, in the first turn that fits there.
 // The search begins at `start`, so a caller that's filling a bag needn't look at any square twice.
 pub fn Grid.first_fit(self, catalog: Catalog, kind: KindId, bag: Bag, start: Spot) -> Spot? {

@@ -35,7 +35,7 @@ pub type Refusal =
   | not_accepted
   // The item would stick out of the bag.
   | out_of_bounds
-  // The item would overlap this one.
+  // The item would overlap this one. If it would overlap stacks of its own kind, it's the smallest.
   | blocked(ItemId)
   // This bag would be over its weight limit. It may be one further out than the one that was named.
   | too_heavy(ItemId)

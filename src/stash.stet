@@ -148,7 +148,7 @@ pub fn Stash.added(take self, kind: KindId, count: Int, spot: Spot) -> Stash fai
 
   item = Item { id: @nesting.next_id, kind, count, spot }
   bag = @nesting.bag(spot.bag) else fail :not_a_bag(spot.bag)
-  put_down(edit @grid, @catalog.value, item, bag)
+  put_down(edit @grid, @catalog.value, @nesting, item, bag)
   @nesting = @nesting.with_item(item, @catalog.kinds[kind])
   @moves.push(:added(item))
   self
@@ -202,7 +202,7 @@ pub fn Stash.rearranged(take self, layout: Map<ItemId, Spot>) -> Stash fails Ref
     bag = @nesting.bag(to.bag) else fail :not_a_bag(to.bag)
     if @nesting.is_in(to.bag, id) { fail :inside_itself }
 
-    put_down(edit @grid, @catalog.value, Item { ..item, spot: to }, bag)
+    put_down(edit @grid, @catalog.value, @nesting, Item { ..item, spot: to }, bag)
     spec before = @nesting
     @nesting = @nesting.with_item_at(id, to)
 
@@ -301,7 +301,8 @@ fn lift(edit grid: Grid, catalog: Catalog, item: Item) {
 }
 
 // Gives an item its squares, if the bag takes it and they're free.
-fn put_down(edit grid: Grid, catalog: Catalog, item: Item, bag: Bag) fails Refusal {
+fn put_down(edit grid: Grid, catalog: Catalog, nesting: Nesting, item: Item, bag: Bag)
+    fails Refusal {
   require catalog.has(item.kind)
   claim if succeeds { suits(catalog, item.kind, item.spot, bag) }
   claim if succeeds {
@@ -317,6 +318,16 @@ fn put_down(edit grid: Grid, catalog: Catalog, item: Item, bag: Bag) fails Refus
   shape = catalog.shape(item.kind, item.spot.turn)
   if not bag.accepts(catalog.kinds[item.kind]) { fail :not_accepted }
   if not is_within(shape, item.spot, bag) { fail :out_of_bounds }
-  if grid.blocker(shape, item.spot) is some(other) { fail :blocked(other) }
+  if grid.blocker(shape, item.spot) is some(other) {
+    in_the_way = grid.owners_under(shape, item.spot)
+    fail :blocked(smallest_stack(nesting, in_the_way, item.kind) else other)
+  }
+
   grid.fill(shape, item.spot, item.id)
+}
+
+// Returns the smallest of these that's of a kind. If a game can merge into any, it can into this.
+fn smallest_stack(nesting: Nesting, ids: [ItemId], kind: KindId) -> ItemId? {
+  stacks = ids.filter_map(id => nesting.item(id)).filter(item => item.kind == kind)
+  stacks.min_by(stack => stack.count)?.id
 }

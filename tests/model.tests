@@ -122,7 +122,9 @@ fn Model.check_spot(self, item: Item) {
   matching = in_the_way.filter(other => other.kind == item.kind)
   with_room = matching.filter(other => other.count < @kinds[other.kind].max_stack)
   for blamed in [with_room, matching, in_the_way] {
-    if not blamed.is_empty() { fail Refused { reasons: blamed.map(other => Refusal.blocked(other.id)) } }
+    if not blamed.is_empty() {
+      fail Refused { reasons: blamed.map(other => Refusal.blocked(other.id)) }
+    }
   }
 }
 
