@@ -85,3 +85,8 @@ test "a backpack may have no squares, or more than anyone could fill" {
   inventory = empty(u16.max_value(), u16.max_value())
   expect inventory.pick_up(ring, 20).size == 20
 }
+
+test "a count that could never fit is refused without filling a huge backpack first" {
+  var inventory = empty(u16.max_value(), u16.max_value())
+  expect inventory.pick_up(coin, Int.max_value()) fails :no_room
+}
