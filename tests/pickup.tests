@@ -1,8 +1,9 @@
 import ../backpack { Inventory, root }
-import ../src/catalog { Bag }
+import ../src/catalog { Amount, Bag, Kind }
+import ../src/crafting { Recipe }
 import ../src/grid { Spot }
 import ../src/nesting { Item }
-import ../src/outcome { Recount }
+import ../src/outcome { Recount, Refusal }
 import ./game {
   arrow, at, coin, empty, herb, hook, kinds, pouch, put, quiver, ring, rock, sack, stacks_of, sword,
 }
@@ -89,4 +90,41 @@ test "a backpack may have no squares, or more than anyone could fill" {
 test "a count that could never fit is refused without filling a huge backpack first" {
   var inventory = empty(u16.max_value(), u16.max_value())
   expect inventory.pick_up(coin, Int.max_value()) fails :no_room
+}
+
+test "a pickup or a craft that's too much for a huge bag is refused at once" (
+  weight: u8,
+  more: u8,
+  excess: u32,
+) {
+  huge = Bag { width: u16.max_value(), height: u16.max_value(), weight_limit: u32.max_value() }
+  (shape, squares) = each(("#", 1), ("##/#.", 3))
+  loot = Kind { shape, weight, max_stack: i32(more) + 1 }
+  var inventory = Inventory.new([loot, Kind { shape: "#", weight: 0, bag: huge }], huge)
+  bags = each(1, 2)
+  if bags == 2 { put(edit inventory, 1, at(0, 0)) }
+
+  too_many = bags * Int(huge.width) * huge.height * loot.max_stack / squares + 1 + excess
+  expect_refusal(edit inventory, Amount { kind: 0, count: too_many }, :no_room)
+  if weight > 0 {
+    too_heavy = Int(huge.weight_limit) / weight + 1
+    stacks_by_area = bags * (Int(huge.width) * huge.height / squares)
+    reason: Refusal = if too_heavy > stacks_by_area * loot.max_stack {
+      :no_room
+    } else {
+      :too_heavy(root)
+    }
+
+    expect_refusal(edit inventory, Amount { kind: 0, count: too_heavy }, reason)
+  }
+}
+
+fn expect_refusal(edit inventory: Inventory, product: Amount, reason: Refusal) {
+  expect inventory.check_craft(Recipe { ingredients: [], product }) == reason
+  _ = inventory.pick_up(product.kind, product.count) catch refusal {
+    expect refusal == reason
+    return
+  }
+
+  panic("the pickup succeeded")
 }
