@@ -42,9 +42,10 @@
   backpack and other bags, oldest first. It uses only the bags that were there when it began.
 - A new stack takes the first spot in reading order where it fits, in the first turn clockwise from
   upright that fits there. Nothing is moved to make room, so a pickup may succeed after a tidy.
-- A pickup is refused as `not_accepted` if no bag takes the kind, as `too_heavy` if weight kept any of
-  it out of a place that had space, and otherwise as `no_room`. The bag that it names is one that
-  kept some out.
+- A pickup is refused for the first of these: `not_accepted` if no bag takes the kind, `no_room` if
+  those that do would have too few squares even when empty, `too_heavy` for the backpack if it alone
+  is over that limit, `too_heavy` for a bag whose limit kept some out of a place that had space, and
+  otherwise `no_room`.
 - A tidy covers one bag, and not those inside it. If packing the largest first doesn't fit everything,
   the stacks are still merged, but nothing is moved. Tidying again changes nothing.
 - A tidy pours newer stacks into the oldest that has room. It packs each item as a pickup would place it.

@@ -18,6 +18,13 @@ pub fn pick_up(take stash: Stash, kind_id: KindId, count: Int) -> Stash fails Re
   bags = suitable_bags(stash.nesting, kind)
   if bags.is_empty() { fail :not_accepted }
 
+  // Without these, a wild count would fill a large bag, and memory, before it was refused.
+  squares = stash.catalog.value.shape(kind_id, :upright).cells.size
+  if not could_hold(bags, count.ceil_div(kind.max_stack), squares) { fail :no_room }
+  if kind.weight > 0 and count > stash.nesting.backpack.weight_limit / kind.weight {
+    fail :too_heavy(backpack_id)
+  }
+
   var left = count, reason = Refusal.no_room
   for stack in stash.nesting.items_where(item => item.kind == kind_id) {
     invariant stash.continues(old stash)
@@ -75,6 +82,20 @@ fn suitable_bags(nesting: Nesting, kind: Kind) -> List<(ItemId, Bag)> {
   bags.push((backpack_id, nesting.backpack))
   bags.retain(((_, bag)) => bag.accepts(kind))
   bags.sorted_by(((id, bag)) => (bag.only_tags == 0, id))
+}
+
+// Whether the bags, if they were empty, would have enough squares for this many stacks.
+fn could_hold(bags: [(ItemId, Bag)], stacks: Int, squares_each: Int) -> Bool {
+  require squares_each > 0
+
+  var left = stacks
+  for (_, bag) in bags {
+    most = Int(bag.width) * bag.height / squares_each
+    if left <= most { return true }
+    left -= most
+  }
+
+  false
 }
 
 // Returns how many of `wanted` a bag can bear. If that isn't all, it makes weight the `reason`.

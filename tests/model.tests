@@ -203,8 +203,24 @@ pub fn Model.pick_up(self, amount: Amount) -> Model {
   picky = suitable.filter(id => @bag(id)?.only_tags != 0)
   bags = picky + suitable.filter(id => not picky.has(id))
   var model = self
-  for _ in 0..amount.count { model = model.pick_up_one(amount.kind, bags) }
+  for _ in 0..amount.count {
+    model = model.pick_up_one(amount.kind, bags) catch refused {
+      @refuse_if_hopeless(amount, bags)
+      fail refused
+    }
+  }
+
   model
+}
+
+// This only chooses the reason, once a pickup has failed. So if the library's shortcut turned away
+// something that fits, the model would disagree.
+fn Model.refuse_if_hopeless(self, amount: Amount, bags: [ItemId]) {
+  kind = @kinds[amount.kind]
+  areas = bags.filter_map(id => @bag(id)).map(bag => Int(bag.width) * bag.height)
+  stacks = areas.sum(area => area / kind.shape.count("#"))
+  if amount.count > stacks * kind.max_stack { refuse(:no_room) }
+  if amount.count * kind.weight > @backpack.weight_limit { refuse(:too_heavy(0)) }
 }
 
 fn Model.pick_up_one(self, kind: KindId, bags: [ItemId]) -> Model {
