@@ -236,6 +236,11 @@ export fn Inventory.craft(edit self, recipe: Recipe) -> List<Move> fails Refusal
     }
   }
 
+  // The totals alone would let a product pay for itself, if it's also an ingredient.
+  claim if succeeds {
+    every kind: KindId { (old self).owned(kind) >= recipe.uses_up(kind) }
+  }
+
   claim every id: ItemId { recipe.allows((old self).item(id), @item(id)) }
   spec preview = (old self).check_craft(recipe)
   claim if fails reason { preview == reason } else { preview is none }

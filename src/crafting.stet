@@ -41,6 +41,10 @@ pub fn craft(take stash: Stash, recipe: Recipe) -> Stash fails Refusal {
   }
 
   claim if succeeds {
+    every kind: KindId { (old stash).total(kind) >= recipe.uses_up(kind) }
+  }
+
+  claim if succeeds {
     every id: ItemId { recipe.allows((old stash).get(id), result.get(id)) }
   }
 
