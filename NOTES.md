@@ -1,6 +1,14 @@
 # Notes
 
 ## Open questions
+- **Should a craft try other stacks if its product has no room?** It doesn't. With two single herbs, it
+  uses the older one, and is refused as `no_room` even if using the other would free the square that
+  the product needs. The alternatives are a search, or letting the game name the stacks to use.
+- **Should a recipe that needs several bags and their contents try every choice of bags?** It doesn't,
+  since that can take exponential time. With sacks of 4, 2 and 2 weightless coins and one loose coin,
+  a recipe for 2 sacks and 4 coins is `missing` a sack. The player can empty the sacks first.
+- **Should a pickup of several stacks search for a packing?** It places each in the first spot that
+  fits. So an empty 4 by 3 bag refuses four `##/#.` hooks, which a player could fit by hand.
 - **Should a pickup that only partly fits take what it can?** It takes nothing, since the spec offers
   only "the moves made or the reason for refusal". The game can ask again for fewer.
 - **What makes a bag "suitable"?** Its tags: a bag takes anything, or only kinds that have one of the

@@ -65,9 +65,16 @@ don't use an inventory from another thread while an action is running on it.
 
 A bad id, kind, count or position is an ordinary refusal. A turn that isn't one of the four, a shape
 that isn't UTF-8, or running out of memory ends the process, unless the call is in `backpack_TRY`.
+Even then, every inventory that was made with that call's heap is lost.
 
 Each action works on a copy of the inventory, so its time grows with the number of items. Among
-100,000 stacks, one move took under 15 ms and a tidy under 100 ms (hosts/c/large.c).
+100,000 stacks, one move took under 15 ms and a tidy under 100 ms (hosts/c/large.c). Some things grow
+with the square of a number, which only shows in the thousands: a craft that used up 20,000 bags took
+0.3 s, a tidy of 5,000 different kinds 0.4 s, and a pickup into bags nested 3,000 deep 0.15 s.
+
+A pickup that wouldn't fit by area in empty bags, or is over the backpack's limit by itself, is refused
+at once. Any other takes about 250 bytes for each one-square stack that it tries, even if it's then
+refused. So limit the count yourself if your bags have millions of squares.
 
 ## What's proved, and what's tested
 These are proved, for every list of kinds and every series of actions.
@@ -85,7 +92,7 @@ What an action does:
 - A refused action changes nothing, so a craft that can't be placed leaves every ingredient as it was.
 - Moving, rotating, splitting, merging and tidying never change how many of any kind the player owns.
 - A placement or a pickup adds exactly the count given, a removal takes exactly that, and a craft
-  trades exactly its ingredients for its product.
+  trades exactly its ingredients for its product. The player had all of them before it began.
 - A placement, move, rotation, split, merge or removal that succeeds does just what was asked. The
   items end at the right spots with the right counts, and every other item is as it was.
 - A pickup or a craft moves nothing. Only stacks of the kind that's picked up or made appear or grow,
@@ -99,20 +106,22 @@ What an action does:
 The proofs don't show that an action succeeds when it should: a library that refused everything would
 meet them. So these are only tested:
 - When an action or a list of kinds is refused, for what reason, and which item, bag or amount is named.
-- Which stacks and spots a pickup or a craft chooses, and which stacks a craft uses up.
+- That a pickup or a craft tops up stacks before it starts new ones, which stacks and spots it chooses,
+  and which stacks and bags a craft uses up.
 - How a tidy packs, which stacks it pours into which, and that tidying again changes nothing.
 
 tests/ has examples, and compares random games with a slow, plain model after every action: the items,
 the squares, the loads, the moves and the reason for a refusal. Half of the games have invented kinds,
 with lopsided and ragged shapes, weights in the billions and tags in the high bits. Their bags are at
-most 5 squares by 4. test/hosts.sh runs the C callers, one of them on very large inventories, and checks
-the tests and the demo for leaks.
+most 5 squares by 4. Another test compares `missing` with a search through every way to pay.
+test/hosts.sh runs the C callers, one of them on very large inventories, and checks the tests and the
+demo for leaks.
 
 It's also proved that no index is out of range, no sum overflows and no lookup in the library's own
 records fails. Three numbers are checked at run time instead, and would end the process on reaching
 2^63: the next id, the total that `count_of` adds up, and the depth of a bag. The proofs take the
-claims of Stet's standard library as given, and those about a tidy rely on one about sorting that
-Stet itself only assumes.
+claims of Stet's standard library as given, including ten that Stet itself only assumes. They're about
+calls that return, and don't limit a call's time or memory.
 
 NOTES.md has the smaller rules, and the questions that the specification left open.
 
