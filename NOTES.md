@@ -1,22 +1,7 @@
 # Notes
 
 ## Open questions
-- **Should a craft try other stacks if its product has no room?** It doesn't. With two single herbs, it
-  uses the older one, and is refused as `no_room` even if using the other would free the square that
-  the product needs. The alternatives are a search, or letting the game name the stacks to use.
-- **Should a recipe that needs several bags and their contents try every choice of bags?** It doesn't,
-  since that can take exponential time. With sacks of 4, 2 and 2 weightless coins and one loose coin,
-  a recipe for 2 sacks and 4 coins is `missing` a sack. The player can empty the sacks first.
-- **Should a pickup of several stacks search for a packing?** It places each in the first spot that
-  fits. So an empty 4 by 3 bag refuses four `##/#.` hooks, which a player could fit by hand.
-- **Should a pickup that only partly fits take what it can?** It takes nothing, since the spec offers
-  only "the moves made or the reason for refusal". The game can ask again for fewer.
-- **What makes a bag "suitable"?** Its tags: a bag takes anything, or only kinds that have one of the
-  tags that it lists. That covers what's directly in it, and not what's in the bags inside it.
-- **Can a bag be dropped or picked up with its contents?** Not in one call. A bag arrives empty and
-  has to be empty to be removed, so that nothing vanishes with it.
-- **Does the library save games?** No. A game can store `items`, and `place` them again with each bag
-  before its contents. They get new ids.
+None.
 
 ## Rules that must always hold
 1. Moving, rotating, splitting, merging and tidying never change how many of anything I own.
@@ -28,6 +13,10 @@
    for its product.
 6. No bag is over its weight limit, counting the bags inside it, or holds what it isn't made for.
 7. The moves that the game is told about are exactly what happened, so the screen never lies.
+8. Handing over never changes how many of any kind the two inventories own together, and a refusal
+   changes neither. The rules above hold in each of them.
+9. A bag is handed over with all of its contents, or not at all.
+10. The handovers are exactly what happened, so my sword keeps its name and its enchantment.
 
 ## Other rules
 - Ids count up from 1 and are never used again. "Oldest" means the lowest id.
@@ -36,6 +25,11 @@
 - A grid is at most 65,535 squares each way, a stack holds at most 2^31 - 1, and a weight or a limit
   is at most 2^32 - 1.
 - A bag's own weight counts against the bags around it, and not against its own limit.
+- A bag takes anything, or only kinds that have one of the tags that it lists. That covers what's
+  directly in it, and not what's in the bags inside it.
+- A bag that's placed or picked up arrives empty, and only an empty bag can be removed.
+- Saving is left to the game. It can store `items`, and `place` them again with each bag before its
+  contents. They get new ids.
 - Rotating is a quarter turn clockwise that keeps the top left of the box around the item in place.
   The item isn't nudged to make it fit.
 - Moving onto a matching stack is refused as `blocked`, which names that stack, so the game can `merge`.
@@ -46,10 +40,13 @@
 - A move to where the item already is succeeds, with no moves.
 - A split has to leave at least one behind. A merge moves all that the other stack has room for, and
   is refused if that's too heavy.
+- A pickup is all or nothing. If it only partly fits, the game can ask again for fewer.
 - A pickup tops up the oldest stacks first. It starts new ones in bags that list tags, and then in the
   backpack and other bags, oldest first. It uses only the bags that were there when it began.
 - A new stack takes the first spot in reading order where it fits, in the first turn clockwise from
   upright that fits there. Nothing is moved to make room, so a pickup may succeed after a tidy.
+- A pickup doesn't search for a packing, so an empty 4 by 3 bag refuses four `##/#.` hooks, which a
+  player could fit by hand.
 - A pickup is refused for the first of these: `not_accepted` if no bag takes the kind, `no_room` if
   those that do would have too few squares even when empty, `too_heavy` for the backpack if it alone
   is over that limit, `too_heavy` for a bag whose limit kept some out of a place that had space, and
@@ -64,6 +61,23 @@
 - If that leaves a craft short, it starts again with the bags that the recipe needs along with all that's
   in them, the least loaded first. So a recipe that needs at most one bag is only `missing` something if
   there's no way to pay for it.
+- A craft doesn't try every choice of bags. With sacks of 4, 2 and 2 weightless coins and one loose coin,
+  a recipe for 2 sacks and 4 coins is `missing` a sack.
 - `missing` names the first kind in the recipe that's short.
 - A recipe may have no ingredients, and may list a kind twice. Its product can't be one of the
   ingredients that pay for it.
+- Handing over is refused first for `different_kinds`, then for the giver's id, then for the count, and
+  then for what's wrong in the receiver. Kinds are compared as the game gave them, so `##/#` differs
+  from `##/#.`.
+- A bag's contents keep their counts, positions and turns, and aren't unpacked or merged on the way.
+  For a transfer, `too_heavy` names the innermost bag that the bag and all its contents would overload.
+- What arrives gets the receiver's next ids: a bag, and then what's directly in it, oldest first, with
+  each inner bag followed at once by its own contents. The giver's moves remove them in the opposite
+  order. A refusal uses up no ids.
+- A pour follows the rules of a merge, but its two ids may be equal, since each inventory has its own.
+- A send hands over the largest count that a pickup would accept, to where that pickup would put them.
+  If none fit, it's refused as a pickup of one would be. A bag weighs as much as it does with its contents.
+- A stack that's sent is one move for the giver, however many of the receiver's stacks it goes into.
+- `send_all` is a series of sends, oldest first, so a later item may go into a bag that has just arrived.
+  It passes over those that are refused. If all are, it's refused for the oldest one's reason, but an
+  empty bag succeeds with no moves.
