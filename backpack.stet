@@ -8,9 +8,10 @@ must only panic explicitly
 import ./src/catalog { BadKind, Bag, Catalog, Kind, KindId }
 import ./src/changes { has_grown, has_moved, is_kept_to, is_topped_up }
 import ./src/crafting { Recipe }
+import ./src/exchange { Exchange }
 import ./src/grid { ItemId, Spot, Square }
 import ./src/nesting { Item, backpack_id, weight_in }
-import ./src/outcome { Move, Refusal }
+import ./src/outcome { Move, Receipt, Refusal }
 import ./src/pickup
 import ./src/screen { tell_the_story }
 import ./src/shapes { clockwise }
@@ -21,7 +22,7 @@ import ./src/tidy
 // The id of the outermost bag.
 export const root: ItemId = backpack_id
 
-// All that one player carries.
+// All that one player carries, or that a chest holds.
 pub type Inventory { stash: Stash }
   // No move is left over, to be reported with the next action.
   claim @stash.is_between_actions()
@@ -255,9 +256,42 @@ export fn Inventory.check_craft(self, recipe: Recipe) -> Refusal? {
   none
 }
 
+// Hands `count` of an item over to another inventory, and puts them exactly at `to` there. A bag
+// goes with everything in it. The giver and the receiver mustn't be the same inventory.
+export fn Inventory.transfer(
+  edit self,
+  edit receiver: Inventory,
+  id: ItemId,
+  count: Int,
+  to: Spot,
+) -> Receipt fails Refusal {
+  @keep_both(edit receiver, exchange.transfer(@draft(), receiver.draft(), id, count, to))
+}
+
+// Returns the reason why `transfer` would be refused, or none if it would succeed. This changes
+// nothing.
+export fn Inventory.check_transfer(
+  self,
+  receiver: Inventory,
+  id: ItemId,
+  count: Int,
+  to: Spot,
+) -> Refusal? {
+  _ = exchange.transfer(@draft(), receiver.draft(), id, count, to) catch refusal { return refusal }
+  none
+}
+
 fn Inventory.draft(self) -> Stash { @stash }
 
 fn Inventory.keep(edit self, take draft: Stash) -> List<Move> {
   @stash = draft
   @stash.take_moves()
+}
+
+fn Inventory.keep_both(edit self, edit receiver: Inventory, take drafts: Exchange) -> Receipt {
+  Receipt {
+    giver_moves: @keep(take drafts.giver),
+    receiver_moves: receiver.keep(take drafts.receiver),
+    handovers: take drafts.handovers,
+  }
 }

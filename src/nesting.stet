@@ -95,6 +95,31 @@ pub fn Nesting.allowance(self, bag: ItemId) -> Allowance {
   least
 }
 
+// Returns the innermost of `bag` and the bags around it that couldn't take this much more weight.
+pub fn Nesting.first_overloaded(self, bag: ItemId, weight: Int) -> ItemId? {
+  var at = bag
+  while @entries.get(at) is some(entry) {
+    decreases @rank(at)
+
+    if entry.bag is some(inside) and weight > inside.weight_limit - entry.load { return at }
+    at = entry.item.spot.bag
+  }
+
+  if weight > @backpack.weight_limit - @backpack_load { backpack_id } else { none }
+}
+
+// Returns the weight of one from a stack, or of a bag with all that's in it.
+pub fn Nesting.weight_of_one(self, id: ItemId) -> u32 {
+  proved require @entries.has(id)
+
+  entry = @entries[id]
+
+  // The backpack bears both parts, so their sum can't overflow.
+  proof a_bag_bears_each_item(self, id)
+  proof outer_bags_hold_more(self, entry.item.spot.bag)
+  entry.unit_weight + entry.load
+}
+
 // Returns the items that pass a test, oldest first.
 pub fn Nesting.items_where(self, is_wanted: pure fn(Item) -> Bool) -> List<Item> {
   claim every item in result { @item(item.id) == item and is_wanted(item) }
@@ -108,6 +133,11 @@ pub fn Nesting.items_where(self, is_wanted: pure fn(Item) -> Bool) -> List<Item>
   prove every a in 0..wanted.size, b in 0..a { wanted[a].id != wanted[b].id }
 
   wanted.sorted_by(item => item.id)
+}
+
+// Returns what's directly in a bag, oldest first. For any other item, it doesn't have to search.
+pub fn Nesting.contents(self, id: ItemId) -> List<Item> {
+  if @bag(id) is none { [] } else { @items_where(item => item.spot.bag == id) }
 }
 
 // Returns how many bags an item is inside, counting the backpack.

@@ -19,6 +19,12 @@ pub type Move =
 pub data Journey { id: ItemId, from: Spot, to: Spot }
 pub data Recount { id: ItemId, from: Int, to: Int }
 
+// `count` went from one of the giver's items to one of the receiver's.
+pub data Handover { giver_id: ItemId, receiver_id: ItemId, count: Int }
+
+// What an action on two inventories did. The handovers are in order of arrival.
+pub data Receipt { giver_moves: List<Move>, receiver_moves: List<Move>, handovers: List<Handover> }
+
 // Why an action was refused. Nothing has changed.
 pub type Refusal =
   // The game's list of kinds has no such position.
@@ -49,3 +55,5 @@ pub type Refusal =
   | no_room
   // The recipe needs this many more of a kind. A bag with something in it doesn't count.
   | missing(Amount)
+  // The giver and the receiver weren't made with equal lists of kinds.
+  | different_kinds
