@@ -281,6 +281,13 @@ export fn Inventory.check_transfer(
   none
 }
 
+// Hands over as many as the receiver's stack `into` has room for from the stack `from`, which is
+// removed if that leaves none.
+export fn Inventory.pour(edit self, edit receiver: Inventory, from: ItemId, into: ItemId) -> Receipt
+    fails Refusal {
+  @keep_both(edit receiver, exchange.pour(@draft(), receiver.draft(), from, into))
+}
+
 fn Inventory.draft(self) -> Stash { @stash }
 
 fn Inventory.keep(edit self, take draft: Stash) -> List<Move> {

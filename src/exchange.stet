@@ -6,6 +6,7 @@
 import ./grid { ItemId, Spot }
 import ./nesting { Item }
 import ./outcome { Handover, Refusal }
+import ./stacks { count_to_merge }
 import ./stash { Stash }
 
 // The two inventories after an action, and what passed between them.
@@ -32,6 +33,15 @@ pub fn transfer(
   complete(giver, receiver.added(item.kind, count, to), id, count, [share]) catch :too_heavy(bag) {
     fail :too_heavy(innermost else bag)
   }
+}
+
+pub fn pour(take giver: Stash, take receiver: Stash, from: ItemId, into: ItemId) -> Exchange
+    fails Refusal {
+  check_kinds(giver, receiver)
+  source = giver.item(from)
+  target = receiver.item(into)
+  count = count_to_merge(receiver, source, target)
+  complete(giver, receiver.increased(into, count), from, count, [Share { id: into, count }])
 }
 
 fn check_kinds(giver: Stash, receiver: Stash) fails Refusal {

@@ -65,10 +65,19 @@ pub fn merge(take stash: Stash, from: ItemId, into: ItemId) -> Stash fails Refus
 
   source = stash.item(from)
   target = stash.item(into)
-  if from == into or source.kind != target.kind { fail :not_matching }
+  if from == into { fail :not_matching }
+
+  count = count_to_merge(stash, source, target)
+  stash.reduced(from, count).increased(into, count)
+}
+
+// Returns how many of `source` go into `target`, which is one of this stash's stacks.
+pub fn count_to_merge(stash: Stash, source: Item, target: Item) -> Int fails Refusal {
+  require stash.catalog.has(target.kind) and target.count >= 0
+
+  if source.kind != target.kind { fail :not_matching }
 
   count = min(source.count, stash.room_in(target))
   if count == 0 { fail :stack_full }
-
-  stash.reduced(from, count).increased(into, count)
+  count
 }
