@@ -288,6 +288,13 @@ export fn Inventory.pour(edit self, edit receiver: Inventory, from: ItemId, into
   @keep_both(edit receiver, exchange.pour(@draft(), receiver.draft(), from, into))
 }
 
+// Hands over as many of an item as the receiver's `pick_up` would accept, to where it would put
+// them. The rest stay. If none fit, it's refused as a pickup of one would be. A bag weighs as much
+// as it does with its contents.
+export fn Inventory.send(edit self, edit receiver: Inventory, id: ItemId) -> Receipt fails Refusal {
+  @keep_both(edit receiver, exchange.send(@draft(), receiver.draft(), id))
+}
+
 fn Inventory.draft(self) -> Stash { @stash }
 
 fn Inventory.keep(edit self, take draft: Stash) -> List<Move> {

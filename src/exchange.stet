@@ -6,14 +6,12 @@
 import ./grid { ItemId, Spot }
 import ./nesting { Item }
 import ./outcome { Handover, Refusal }
+import ./pickup { Share, stow }
 import ./stacks { count_to_merge }
 import ./stash { Stash }
 
 // The two inventories after an action, and what passed between them.
 pub data Exchange { giver: Stash, receiver: Stash, handovers: List<Handover> }
-
-// How many went into one of the receiver's items.
-data Share { id: ItemId, count: Int }
 
 pub fn transfer(
   take giver: Stash,
@@ -42,6 +40,26 @@ pub fn pour(take giver: Stash, take receiver: Stash, from: ItemId, into: ItemId)
   target = receiver.item(into)
   count = count_to_merge(receiver, source, target)
   complete(giver, receiver.increased(into, count), from, count, [Share { id: into, count }])
+}
+
+pub fn send(take giver: Stash, take receiver: Stash, id: ItemId) -> Exchange fails Refusal {
+  check_kinds(giver, receiver)
+  (sent, reason) = send_what_fits(giver, receiver, id)
+  if sent.handovers.is_empty() { fail reason }
+  sent
+}
+
+// Also returns the reason why any stayed behind. It doesn't fail if they all did, so a caller can
+// carry on without having kept copies of the inventories.
+fn send_what_fits(take giver: Stash, take receiver: Stash, id: ItemId) -> (Exchange, Refusal)
+    fails Refusal {
+  item = giver.item(id)
+  (stowed, haul) = stow(receiver, item.kind, giver.nesting.weight_of_one(id), item.count, needed: 1)
+  if haul.left == item.count {
+    return (Exchange { giver, receiver: stowed, handovers: [] }, haul.reason)
+  }
+
+  (complete(giver, stowed, id, item.count - haul.left, haul.shares), haul.reason)
 }
 
 fn check_kinds(giver: Stash, receiver: Stash) fails Refusal {

@@ -7,6 +7,12 @@ import ./nesting { Nesting, backpack_id }
 import ./outcome { Refusal }
 import ./stash { Stash }
 
+// How many went into one stack.
+pub data Share { id: ItemId, count: Int }
+
+// Where a pickup's items went, in order. If any were `left` out, `reason` is why.
+pub data Haul { shares: List<Share> = [], left: Int, reason: Refusal }
+
 pub fn pick_up(take stash: Stash, kind_id: KindId, count: Int) -> Stash fails Refusal {
   claim if succeeds { result.continues(old stash) }
   claim if succeeds { result.nesting.has_gained(count, kind_id, old stash.nesting) }
@@ -15,17 +21,44 @@ pub fn pick_up(take stash: Stash, kind_id: KindId, count: Int) -> Stash fails Re
   kind = stash.catalog.kinds.get(kind_id) else fail :no_such_kind(kind_id)
   if count < 1 { fail :bad_count }
 
+  (stowed, haul) = stow(stash, kind_id, kind.weight, count, count)
+  if haul.left > 0 { fail haul.reason }
+  stowed
+}
+
+// Finds room for as many as it can of `count` that each weigh `weight`. It takes none if there's
+// no hope of room for `needed` of them.
+pub fn stow(
+  take stash: Stash,
+  kind_id: KindId,
+  weight: u32,
+  count: Int,
+  needed: Int,
+) -> (Stash, Haul) fails Refusal {
+  require stash.catalog.has(kind_id) and 1 <= needed <= count
+  claim if succeeds { result.0.continues(old stash) }
+  claim if succeeds {
+    result.1.left >= 0
+      and result.0.nesting.has_gained(count - result.1.left, kind_id, old stash.nesting)
+  }
+
+  claim if succeeds { only_tops_up(old stash, result.0, kind_id) }
+
+  kind = stash.catalog.kinds[kind_id]
   bags = suitable_bags(stash.nesting, kind)
-  if bags.is_empty() { fail :not_accepted }
+  if bags.is_empty() { return (stash, Haul { left: count, reason: :not_accepted }) }
 
   // Without these, a wild count would fill a large bag, and memory, before it was refused.
   squares = stash.catalog.value.shape(kind_id, :upright).cells.size
-  if not could_hold(bags, count.ceil_div(kind.max_stack), squares) { fail :no_room }
-  if kind.weight > 0 and count > stash.nesting.backpack.weight_limit / kind.weight {
-    fail :too_heavy(backpack_id)
+  if not could_hold(bags, needed.ceil_div(kind.max_stack), squares) {
+    return (stash, Haul { left: count, reason: :no_room })
   }
 
-  var left = count, reason = Refusal.no_room
+  if weight > 0 and needed > stash.nesting.backpack.weight_limit / weight {
+    return (stash, Haul { left: count, reason: :too_heavy(backpack_id) })
+  }
+
+  var shares = List<Share>(), left = count, reason = Refusal.no_room
   for stack in stash.nesting.items_where(item => item.kind == kind_id) {
     invariant stash.continues(old stash)
     invariant only_tops_up(old stash, stash, kind_id)
@@ -37,12 +70,13 @@ pub fn pick_up(take stash: Stash, kind_id: KindId, count: Int) -> Stash fails Re
     share = bearable(
       stash.nesting,
       stack.spot.bag,
-      kind,
+      weight,
       min(left, kind.max_stack - stack.count),
       edit reason,
     )
     if share == 0 { continue }
 
+    shares.push(Share { id: stack.id, count: share })
     stash = stash.increased(stack.id, share)
     left -= share
   }
@@ -59,16 +93,16 @@ pub fn pick_up(take stash: Stash, kind_id: KindId, count: Int) -> Stash fails Re
       invariant left >= 0 and stash.nesting.has_gained(count - left, kind_id, old stash.nesting)
 
       spot = stash.grid.first_fit(stash.catalog.value, kind_id, bag, spot) else break
-      share = bearable(stash.nesting, id, kind, min(left, kind.max_stack), edit reason)
+      share = bearable(stash.nesting, id, weight, min(left, kind.max_stack), edit reason)
       if share == 0 { break }
 
+      shares.push(Share { id: stash.nesting.next_id, count: share })
       stash = stash.added(kind_id, share, spot)
       left -= share
     }
   }
 
-  if left > 0 { fail reason }
-  stash
+  (stash, Haul { shares, left, reason })
 }
 
 pub spec fn only_tops_up(before: Stash, after: Stash, kind: KindId) -> Bool {
@@ -99,15 +133,15 @@ fn could_hold(bags: [(ItemId, Bag)], stacks: Int, squares_each: Int) -> Bool {
 }
 
 // Returns how many of `wanted` a bag can bear. If that isn't all, it makes weight the `reason`.
-fn bearable(nesting: Nesting, bag: ItemId, kind: Kind, wanted: Int, edit reason: Refusal) -> Int {
-  require 0 <= wanted <= kind.max_stack
+fn bearable(nesting: Nesting, bag: ItemId, weight: u32, wanted: Int, edit reason: Refusal) -> Int {
+  require 0 <= wanted <= i32.max_value()
   claim 0 <= result <= wanted
 
   if wanted == 0 { return 0 }
 
   allowance = nesting.allowance(bag)
-  if wanted * kind.weight <= allowance.weight { return wanted }
+  if wanted * weight <= allowance.weight { return wanted }
 
   reason = :too_heavy(allowance.bag)
-  allowance.weight / kind.weight
+  allowance.weight / weight
 }
