@@ -295,6 +295,13 @@ export fn Inventory.send(edit self, edit receiver: Inventory, id: ItemId) -> Rec
   @keep_both(edit receiver, exchange.send(@draft(), receiver.draft(), id))
 }
 
+// Sends each item that's directly in a bag, oldest first, and passes over any that's refused. If
+// they all are, so is the call, for the oldest one's reason. An empty bag succeeds with no moves.
+export fn Inventory.send_all(edit self, edit receiver: Inventory, bag: ItemId) -> Receipt
+    fails Refusal {
+  @keep_both(edit receiver, exchange.send_all(@draft(), receiver.draft(), bag))
+}
+
 fn Inventory.draft(self) -> Stash { @stash }
 
 fn Inventory.keep(edit self, take draft: Stash) -> List<Move> {

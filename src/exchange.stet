@@ -49,6 +49,24 @@ pub fn send(take giver: Stash, take receiver: Stash, id: ItemId) -> Exchange fai
   sent
 }
 
+pub fn send_all(take giver: Stash, take receiver: Stash, bag: ItemId) -> Exchange fails Refusal {
+  check_kinds(giver, receiver)
+  if giver.nesting.bag(bag) is none { fail :not_a_bag(bag) }
+
+  items = giver.nesting.contents(bag)
+  var handovers = List<Handover>(), oldest_reason: Refusal? = none
+  for item in items {
+    (sent, reason) = send_what_fits(giver, receiver, item.id)
+    giver = take sent.giver
+    receiver = take sent.receiver
+    handovers.extend(sent.handovers)
+    if oldest_reason is none { oldest_reason = reason }
+  }
+
+  if handovers.is_empty() and oldest_reason is some(reason) { fail reason }
+  Exchange { giver, receiver, handovers }
+}
+
 // Also returns the reason why any stayed behind. It doesn't fail if they all did, so a caller can
 // carry on without having kept copies of the inventories.
 fn send_what_fits(take giver: Stash, take receiver: Stash, id: ItemId) -> (Exchange, Refusal)

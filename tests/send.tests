@@ -61,4 +61,45 @@ test "different kinds refuse a send before any other reason" {
   theirs[sword].weight = 21
   var chest = full_chest(), player = new_player(100, theirs)
   expect chest.send(edit player, each(7, 99)) fails :different_kinds
+  expect chest.send_all(edit player, each(root, 99)) fails :different_kinds
+  expect player.send_all(edit chest, root) fails :different_kinds
+}
+
+test "sending all passes over what's refused, and uses the bags that have just arrived" {
+  var chest = full_chest(), player = new_player(80)
+  expect handed(chest.send_all(edit player, root))
+    == [(1, 1, 5), (2, 2, 1), (3, 3, 1), (5, 4, 7), (4, 5, 2), (7, 4, 3), (7, 6, 3)]
+  expect player.item(1)?.spot == at(0, 0) and player.item(2)?.spot == at(1, 0)
+  expect player.item(4) == Item { id: 4, kind: herb, count: 10, spot: at(1, 0, 3) }
+  expect player.item(6) == Item { id: 6, kind: herb, count: 3, spot: at(0, 0, 3) }
+  expect player.load(root) == 74
+  expect chest.items() == [Item { id: 6, kind: sword, count: 1, spot: at(3, 0) }]
+  expect chest.send_all(edit player, root) fails :too_heavy(root)
+}
+
+test "sending all from a bag leaves the bag, and all that's outside it" {
+  var chest = full_chest(), player = new_player()
+  expect handed(chest.send_all(edit player, 2)) == [(3, 1, 1), (5, 2, 7), (4, 3, 2)]
+  expect chest.items() == full_chest().items().filter(item => item.spot.bag == root)
+}
+
+test "sending all needs a bag, which may be empty" {
+  var chest = full_chest(), player = new_player()
+  id = each(6, 99)
+  expect chest.send_all(edit player, id) fails :not_a_bag(id)
+
+  receipt = player.send_all(edit chest, root)
+  expect receipt.giver_moves == [] and receipt.receiver_moves == [] and receipt.handovers == []
+}
+
+test "if every item is refused, sending all gives the oldest one's reason" {
+  var giver = new_player()
+  var herbalist = Inventory.new(kinds, Bag { width: 4, height: 3, weight_limit: 0, only_tags: 1 })
+  oldest = put(edit giver, ore, at(3, 2))
+  put(edit giver, herb, at(1, 0))
+  expect giver.send_all(edit herbalist, root) fails :not_accepted
+
+  put(edit giver, ore, at(0, 0))
+  _ = giver.remove(oldest, 1)
+  expect giver.send_all(edit herbalist, root) fails :too_heavy(root)
 }
