@@ -7,7 +7,7 @@ import ../src/catalog { Amount, Bag, Kind, KindId }
 import ../src/crafting { Recipe }
 import ../src/grid { ItemId, Spot }
 import ../src/nesting { Item }
-import ../src/outcome { Refusal }
+import ../src/outcome { Handover, Refusal }
 import ../src/shapes { Turn }
 
 pub data Model { kinds: List<Kind>, backpack: Bag, items: List<Item> = [], next_id: ItemId = 1 }
@@ -345,4 +345,104 @@ fn Model.order_of_use(self, item: Item) -> (Bool, Int) {
   } else {
     (true, -(@bags_around(item.id) else []).size)
   }
+}
+
+// Two inventories, and what has passed from the first to the second.
+pub data Trade { giver: Model, receiver: Model, handovers: List<Handover> = [] }
+
+fn Trade.check_kinds(self) {
+  if @giver.kinds != @receiver.kinds { refuse(:different_kinds) }
+}
+
+pub fn Trade.transfer(self, id: ItemId, count: Int, spot: Spot) -> Trade {
+  @check_kinds()
+  item = @giver.existing(id)
+  if not 1 <= count <= item.count { refuse(:bad_count) }
+  if @receiver.bag(spot.bag) is none { refuse(:not_a_bag(spot.bag)) }
+
+  trade = @carried(item, count, spot)
+  Trade { ..trade, receiver: trade.receiver.checked(@receiver.next_id) }
+}
+
+// Carries an item across with all that's in it, whatever rules that breaks.
+fn Trade.carried(self, item: Item, count: Int, spot: Spot) -> Trade {
+  new_id = @receiver.next_id
+  var trade = Trade {
+    giver: @giver.plus(item, -count),
+    receiver: @receiver.with_new(item.kind, count, spot),
+    handovers: @handovers + [Handover { giver_id: item.id, receiver_id: new_id, count }],
+  }
+
+  for inner in @giver.items.filter(each => each.spot.bag == item.id) {
+    trade = trade.carried(inner, inner.count, Spot { ..inner.spot, bag: new_id })
+  }
+
+  trade
+}
+
+pub fn Trade.pour(self, from: ItemId, into: ItemId) -> Trade {
+  @check_kinds()
+  (source, target) = (@giver.existing(from), @receiver.existing(into))
+  if source.kind != target.kind { refuse(:not_matching) }
+
+  count = min(source.count, @giver.kinds[target.kind].max_stack - target.count)
+  if count == 0 { refuse(:stack_full) }
+  Trade {
+    giver: @giver.plus(source, -count),
+    receiver: @receiver.plus(target, count).checked(into),
+    handovers: @handovers + [Handover { giver_id: from, receiver_id: into, count }],
+  }
+}
+
+pub fn Trade.send(self, id: ItemId) -> Trade {
+  @check_kinds()
+  item = @giver.existing(id)
+  if @giver.bag(id) is not none { return @send_bag(item) }
+
+  for count in reverse 2..=item.count {
+    return @picked_up(item, count) catch _ { continue }
+  }
+
+  @picked_up(item, 1)
+}
+
+// Finds the spot by picking up a new kind, which is like the bag's but as heavy as the full bag.
+fn Trade.send_bag(self, bag: Item) -> Trade {
+  kinds = @giver.kinds
+  laden = Kind { ..kinds[bag.kind], weight: u32(@giver.load(bag.id) + kinds[bag.kind].weight) }
+  trial =
+    Model { ..@receiver, kinds: kinds + [laden] }.pick_up(Amount { kind: kinds.size, count: 1 })
+  @carried(bag, 1, trial.existing(@receiver.next_id).spot)
+}
+
+fn Trade.picked_up(self, stack: Item, count: Int) -> Trade {
+  receiver = @receiver.pick_up(Amount { kind: stack.kind, count })
+  gains = receiver.items.map(item => Handover {
+    giver_id: stack.id,
+    receiver_id: item.id,
+    count: item.count - (@receiver.item(item.id)?.count else 0),
+  })
+
+  Trade {
+    giver: @giver.plus(stack, -count),
+    receiver,
+    handovers: @handovers + gains.filter(gain => gain.count > 0),
+  }
+}
+
+pub fn Trade.send_all(self, bag: ItemId) -> Trade {
+  @check_kinds()
+  if @giver.bag(bag) is none { refuse(:not_a_bag(bag)) }
+
+  items = @giver.items.filter(item => item.spot.bag == bag)
+  var trade = self, refusals = List<Refused>()
+  for item in items {
+    trade = trade.send(item.id) catch refused {
+      refusals.push(refused)
+      continue
+    }
+  }
+
+  if refusals.size == items.size and refusals.first() is some(oldest) { fail oldest }
+  trade
 }
