@@ -2,6 +2,7 @@
 // tests/, so this is about each call's arguments, results and memory.
 #include <stdio.h>
 #include <stdlib.h>
+#include <string.h>
 #include "backpack.h"
 
 #define EXPECT(condition) \
@@ -155,6 +156,81 @@ static void test_craft(void) {
   backpack_drop_Inventory(&inventory);
 }
 
+// Expects an action to have made `count` handovers, and returns the last of them.
+static backpack_Handover last_handed(size_t count, backpack_ReceiptOrRefusal result) {
+  EXPECT(result.kind == backpack_ReceiptOrRefusal_ok && result.ok.handovers.size == count);
+  backpack_Handover last = result.ok.handovers.data[count - 1];
+  backpack_drop_Receipt(&result.ok);
+  return last;
+}
+
+static void test_hand_over(void) {
+  backpack_Inventory chest = empty(4, 3), player = empty(3, 3);
+  int64_t herbs = put(&chest, HERB, 5, AT(backpack_root, 0, 0));
+  int64_t sword = put(&chest, SWORD, 1, AT(backpack_root, 1, 0));
+  int64_t sack = put(&chest, SACK, 1, AT(backpack_root, 2, 0));
+  int64_t packed = put(&chest, HERB, 4, AT(sack, 2, 1));
+
+  backpack_Handover last = last_handed(1, backpack_Inventory_transfer(&chest, &player, herbs, 2, AT(backpack_root, 2, 2)));
+  EXPECT(last.giver_id == herbs && last.receiver_id == 1 && last.count == 2);
+  backpack_RefusalOrNone check = backpack_Inventory_check_transfer(&chest, &player, herbs, 3, AT(backpack_root, 2, 2));
+  EXPECT(check.is_some && check.value.kind == backpack_Refusal_blocked && check.value.blocked == 1);
+  EXPECT(last_handed(1, backpack_Inventory_pour(&chest, &player, herbs, 1)).count == 3);
+
+  backpack_ReceiptOrRefusal result = backpack_Inventory_send(&chest, &player, sack);
+  EXPECT(result.kind == backpack_ReceiptOrRefusal_ok);
+  EXPECT(result.ok.giver_moves.size == 2 && result.ok.giver_moves.data[1].removed.id == sack);
+  EXPECT(result.ok.receiver_moves.size == 2 && result.ok.receiver_moves.data[0].added.kind == SACK);
+  last = last_handed(2, result);
+  EXPECT(last.giver_id == packed && last.receiver_id == 3 && last.count == 4);
+
+  EXPECT(last_handed(1, backpack_Inventory_send_all(&chest, &player, backpack_root)).giver_id == sword);
+  result = backpack_Inventory_send_all(&chest, &player, backpack_root);
+  EXPECT(result.kind == backpack_ReceiptOrRefusal_ok && result.ok.handovers.size == 0);
+  backpack_drop_Receipt(&result.ok);
+  backpack_drop_Inventory(&chest);
+  backpack_drop_Inventory(&player);
+}
+
+// Returns why an item that doesn't exist can't be sent to an inventory that has these kinds.
+static backpack_Refusal refusal_by(const backpack_Kind *theirs) {
+  backpack_Inventory giver = empty(1, 1);
+  backpack_InventoryOrBadKind made = backpack_Inventory_new((backpack_KindSlice){theirs, KIND_COUNT}, &(backpack_Bag){0});
+  EXPECT(made.kind == backpack_InventoryOrBadKind_ok);
+  backpack_ReceiptOrRefusal result = backpack_Inventory_send(&giver, &made.ok, 99);
+  EXPECT(result.kind == backpack_ReceiptOrRefusal_failed);
+  backpack_drop_Inventory(&giver);
+  backpack_drop_Inventory(&made.ok);
+  return result.failed;
+}
+
+static void test_different_kinds(void) {
+  // Where a drawing is stored doesn't matter, and nor does what's left in a `bag` that's none.
+  char drawing[] = "#/#/#";
+  backpack_Kind theirs[] = {kinds[HERB], {.shape = SHAPE(drawing), .weight = 8, .max_stack = 1}, kinds[SACK]};
+  theirs[HERB].bag.value.width = 7;
+  EXPECT(refusal_by(theirs).kind == backpack_Refusal_no_such_item);
+
+  theirs[SWORD].weight = 9;
+  EXPECT(refusal_by(theirs).kind == backpack_Refusal_different_kinds);
+}
+
+#define EXPECT_OVERLAP(call) EXPECT(backpack_TRY(NULL, call) != backpack_RETURNED && strstr(backpack_stopped(), "overlaps"))
+
+static void test_one_inventory_as_both(void) {
+  backpack_Inventory both = empty(2, 1);
+  const backpack_Spot *beside = AT(backpack_root, 1, 0);
+  put(&both, HERB, 2, AT(backpack_root, 0, 0));
+
+  EXPECT_OVERLAP(backpack_Inventory_transfer(&both, &both, 1, 1, beside));
+  EXPECT_OVERLAP(backpack_Inventory_pour(&both, &both, 1, 1));
+  EXPECT_OVERLAP(backpack_Inventory_send(&both, &both, 1));
+  EXPECT_OVERLAP(backpack_Inventory_send_all(&both, &both, backpack_root));
+  EXPECT(!backpack_Inventory_check_transfer(&both, &both, 1, 1, beside).is_some);
+  EXPECT(backpack_Inventory_count_of(&both, HERB) == 2);
+  backpack_drop_Inventory(&both);
+}
+
 int main(void) {
   test_bad_kind();
   test_place();
@@ -163,5 +239,8 @@ int main(void) {
   test_pick_up();
   test_tidy();
   test_craft();
+  test_hand_over();
+  test_different_kinds();
+  test_one_inventory_as_both();
   puts("The C tests passed.");
 }
