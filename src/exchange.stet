@@ -6,7 +6,7 @@
 import ./grid { ItemId, Spot }
 import ./nesting { Item }
 import ./outcome { Handover, Refusal }
-import ./pickup { Share, stow }
+import ./pickup { Bookmarks, Share, stow }
 import ./stacks { count_to_merge }
 import ./stash { Stash }
 
@@ -44,7 +44,8 @@ pub fn pour(take giver: Stash, take receiver: Stash, from: ItemId, into: ItemId)
 
 pub fn send(take giver: Stash, take receiver: Stash, id: ItemId) -> Exchange fails Refusal {
   check_kinds(giver, receiver)
-  (sent, reason) = send_what_fits(giver, receiver, id)
+  var bookmarks: Bookmarks = Map()
+  (sent, reason) = send_what_fits(giver, receiver, edit bookmarks, id)
   if sent.handovers.is_empty() { fail reason }
   sent
 }
@@ -54,9 +55,9 @@ pub fn send_all(take giver: Stash, take receiver: Stash, bag: ItemId) -> Exchang
   if giver.nesting.bag(bag) is none { fail :not_a_bag(bag) }
 
   items = giver.nesting.contents(bag)
-  var handovers = List<Handover>(), oldest_reason: Refusal? = none
+  var handovers = List<Handover>(), bookmarks: Bookmarks = Map(), oldest_reason: Refusal? = none
   for item in items {
-    (sent, reason) = send_what_fits(giver, receiver, item.id)
+    (sent, reason) = send_what_fits(giver, receiver, edit bookmarks, item.id)
     giver = take sent.giver
     receiver = take sent.receiver
     handovers.extend(sent.handovers)
@@ -69,10 +70,15 @@ pub fn send_all(take giver: Stash, take receiver: Stash, bag: ItemId) -> Exchang
 
 // Also returns the reason why any stayed behind. It doesn't fail if they all did, so a caller can
 // carry on without having kept copies of the inventories.
-fn send_what_fits(take giver: Stash, take receiver: Stash, id: ItemId) -> (Exchange, Refusal)
-    fails Refusal {
+fn send_what_fits(
+  take giver: Stash,
+  take receiver: Stash,
+  edit bookmarks: Bookmarks,
+  id: ItemId,
+) -> (Exchange, Refusal) fails Refusal {
   item = giver.item(id)
-  (stowed, haul) = stow(receiver, item.kind, giver.nesting.weight_of_one(id), item.count, needed: 1)
+  weight = giver.nesting.weight_of_one(id)
+  (stowed, haul) = stow(receiver, edit bookmarks, item.kind, weight, item.count, needed: 1)
   if haul.left == item.count {
     return (Exchange { giver, receiver: stowed, handovers: [] }, haul.reason)
   }

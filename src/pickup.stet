@@ -13,6 +13,10 @@ pub data Share { id: ItemId, count: Int }
 // Where a pickup's items went, in order. If any were `left` out, `reason` is why.
 pub data Haul { shares: List<Share> = [], left: Int, reason: Refusal }
 
+// The x and y where each kind last fit in each bag. As long as nothing leaves or moves, there's no
+// room before that, so a series of pickups needn't search there again.
+pub type Bookmarks = Map<(KindId, ItemId), (u16, u16)>
+
 pub fn pick_up(take stash: Stash, kind_id: KindId, count: Int) -> Stash fails Refusal {
   claim if succeeds { result.continues(old stash) }
   claim if succeeds { result.nesting.has_gained(count, kind_id, old stash.nesting) }
@@ -21,7 +25,8 @@ pub fn pick_up(take stash: Stash, kind_id: KindId, count: Int) -> Stash fails Re
   kind = stash.catalog.kinds.get(kind_id) else fail :no_such_kind(kind_id)
   if count < 1 { fail :bad_count }
 
-  (stowed, haul) = stow(stash, kind_id, kind.weight, count, count)
+  var bookmarks: Bookmarks = Map()
+  (stowed, haul) = stow(stash, edit bookmarks, kind_id, kind.weight, count, needed: count)
   if haul.left > 0 { fail haul.reason }
   stowed
 }
@@ -30,6 +35,7 @@ pub fn pick_up(take stash: Stash, kind_id: KindId, count: Int) -> Stash fails Re
 // no hope of room for `needed` of them.
 pub fn stow(
   take stash: Stash,
+  edit bookmarks: Bookmarks,
   kind_id: KindId,
   weight: u32,
   count: Int,
@@ -59,7 +65,9 @@ pub fn stow(
   }
 
   var shares = List<Share>(), left = count, reason = Refusal.no_room
-  for stack in stash.nesting.items_where(item => item.kind == kind_id) {
+  for stack in stash.nesting.items_where(
+    item => item.kind == kind_id and item.count < kind.max_stack
+  ) {
     invariant stash.continues(old stash)
     invariant only_tops_up(old stash, stash, kind_id)
     invariant left >= 0 and stash.nesting.has_gained(count - left, kind_id, old stash.nesting)
@@ -86,7 +94,8 @@ pub fn stow(
     invariant only_tops_up(old stash, stash, kind_id)
     invariant left >= 0 and stash.nesting.has_gained(count - left, kind_id, old stash.nesting)
 
-    var spot = Spot { bag: id, x: 0, y: 0 }
+    (x, y) = bookmarks.get((kind_id, id)) else (0, 0)
+    var spot = Spot { bag: id, x, y }
     while left > 0 {
       invariant stash.continues(old stash)
       invariant only_tops_up(old stash, stash, kind_id)
@@ -100,6 +109,8 @@ pub fn stow(
       stash = stash.added(kind_id, share, spot)
       left -= share
     }
+
+    if spot.x != x or spot.y != y { bookmarks[(kind_id, id)] = (u16(spot.x), u16(spot.y)) }
   }
 
   (stash, Haul { shares, left, reason })

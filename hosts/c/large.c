@@ -10,14 +10,21 @@
 // Runs an action, and expects it to make a number of moves.
 #define TIME(title, moves, action) (started = clock(), finish(title, moves, action))
 
-enum { GEM, HOOK, SACK, KIND_COUNT };
-enum { SIDE = 500, STACKS = 100000, DEPTH = 3000 };
+// Runs an action on two inventories, and expects it to make a number of handovers within 10 seconds.
+#define TIME_HANDING(title, handovers, action) (started = clock(), finish_handing(title, handovers, action))
+
+enum { GEM, HOOK, SACK, TRUNK, RUG, KIND_COUNT };
+enum { SIDE = 500, STACKS = 100000, DEPTH = 3000, PACKED = 20000, LOOT = 2000 };
 
 static const backpack_Kind kinds[KIND_COUNT] = {
   [GEM] = {.shape = SHAPE("#"), .weight = 1, .max_stack = 2},
   [HOOK] = {.shape = SHAPE("##/#."), .weight = 1, .max_stack = 1},
   [SACK] = {.shape = SHAPE("#"), .weight = 1, .max_stack = 1,
             .bag = {true, {.width = 2, .height = 1, .weight_limit = UINT32_MAX}}},
+  [TRUNK] = {.shape = SHAPE("#"), .weight = 1, .max_stack = 1,
+             .bag = {true, {.width = SIDE, .height = SIDE, .weight_limit = UINT32_MAX}}},
+  [RUG] = {.shape = SHAPE("########/########/########/########/########/########/########/########"),
+           .weight = 1, .max_stack = 1},
 };
 
 static clock_t started;
@@ -32,6 +39,14 @@ static void finish(const char *title, size_t moves, backpack_MoveListOrRefusal r
   printf("%9.2f ms  %s\n", 1000.0 * (double)(clock() - started) / CLOCKS_PER_SEC, title);
   expect(result.kind == backpack_MoveListOrRefusal_ok && result.ok.size == moves, title);
   backpack_drop_MoveList(&result.ok);
+}
+
+static void finish_handing(const char *title, size_t handovers, backpack_ReceiptOrRefusal result) {
+  double seconds = (double)(clock() - started) / CLOCKS_PER_SEC;
+  printf("%9.2f ms  %s\n", 1000.0 * seconds, title);
+  expect(result.kind == backpack_ReceiptOrRefusal_ok && result.ok.handovers.size == handovers, title);
+  expect(seconds < 10, "it takes less than 10 seconds");
+  backpack_drop_Receipt(&result.ok);
 }
 
 static backpack_Inventory empty(uint16_t side) {
@@ -74,9 +89,34 @@ static void deep_bags(void) {
   expect(check.is_some && check.value.kind == backpack_Refusal_inside_itself, "no bag goes inside itself");
   TIME("pick up a stack for each", DEPTH, backpack_Inventory_pick_up(&inventory, GEM, 2 * DEPTH));
 
+  backpack_Inventory camp = empty(1);
+  TIME_HANDING("transfer them", 2 * DEPTH, backpack_Inventory_transfer(&inventory, &camp, 1, 1, AT(backpack_root, 0, 0)));
+  TIME_HANDING("send them back", 2 * DEPTH, backpack_Inventory_send(&camp, &inventory, 1));
+  backpack_drop_Inventory(&camp);
+
   backpack_Amount everything[] = {{.kind = SACK, .count = DEPTH}, {.kind = GEM, .count = 2 * DEPTH}};
   backpack_Recipe recipe = {.ingredients = {everything, 2, 0}, .product = {.kind = GEM, .count = 1}};
   TIME("craft with all of it", 2 * DEPTH + 1, backpack_Inventory_craft(&inventory, &recipe));
+  backpack_drop_Inventory(&inventory);
+}
+
+static void full_trunk(const char *name, int64_t kind) {
+  printf("A trunk that holds %d %s:\n", PACKED, name);
+  backpack_Inventory inventory = empty(1), camp = empty(1);
+  TIME("pick it up", 1, backpack_Inventory_pick_up(&inventory, TRUNK, 1));
+  TIME("fill it", PACKED, backpack_Inventory_pick_up(&inventory, kind, PACKED * kinds[kind].max_stack));
+  TIME_HANDING("transfer it", PACKED + 1, backpack_Inventory_transfer(&inventory, &camp, 1, 1, AT(backpack_root, 0, 0)));
+  TIME_HANDING("send it back", PACKED + 1, backpack_Inventory_send(&camp, &inventory, 1));
+  backpack_drop_Inventory(&inventory);
+  backpack_drop_Inventory(&camp);
+}
+
+static void full_chest(const char *name, int64_t kind) {
+  printf("A chest that holds %d %s:\n", LOOT, name);
+  backpack_Inventory chest = empty(SIDE), inventory = empty(SIDE);
+  TIME("fill it", LOOT, backpack_Inventory_pick_up(&chest, kind, LOOT * kinds[kind].max_stack));
+  TIME_HANDING("send them all", LOOT, backpack_Inventory_send_all(&chest, &inventory, backpack_root));
+  backpack_drop_Inventory(&chest);
   backpack_drop_Inventory(&inventory);
 }
 
@@ -84,4 +124,9 @@ int main(void) {
   many_stacks(SIDE);
   many_stacks(UINT16_MAX);
   deep_bags();
+  full_trunk("stacks", GEM);
+  full_trunk("sacks", SACK);
+  full_chest("stacks", GEM);
+  full_chest("sacks", SACK);
+  full_chest("rugs", RUG);
 }
