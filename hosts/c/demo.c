@@ -1,6 +1,7 @@
 // A short adventure that shows how a game calls the library. It draws its bags in text.
 #include <inttypes.h>
 #include <stdio.h>
+#include <stdlib.h>
 #include "backpack.h"
 
 #define SHAPE(drawing) {drawing, sizeof drawing - 1, 0}
@@ -83,6 +84,32 @@ static int64_t report(const char *action, backpack_MoveListOrRefusal result) {
   return added;
 }
 
+static void print_moves(const char *whose, backpack_MoveList moves) {
+  printf(" %s:\n", whose);
+  for (size_t i = 0; i < moves.size; i++) print_move(moves.data[i]);
+}
+
+// Prints what was taken from the chest, and frees the receipt.
+static void report_loot(const char *action, backpack_ReceiptOrRefusal result) {
+  printf("%s\n", action);
+  if (result.kind == backpack_ReceiptOrRefusal_failed) {
+    print_refusal(result.failed);
+    return;
+  }
+
+  print_moves("The chest's items", result.ok.giver_moves);
+  print_moves("Your items", result.ok.receiver_moves);
+
+  // A real game would pass on each item's name and enchantment here.
+  puts(" Handed over:");
+  for (size_t i = 0; i < result.ok.handovers.size; i++) {
+    backpack_Handover handover = result.ok.handovers.data[i];
+    printf("  %" PRId64 " from its #%" PRId64 " to your #%" PRId64 "\n", handover.count, handover.giver_id,
+           handover.receiver_id);
+  }
+  backpack_drop_Receipt(&result.ok);
+}
+
 static void draw_bag(const backpack_Inventory *inventory, const char *name, int64_t id, backpack_Bag bag) {
   printf("\n    %s, holding %" PRIu32 " of %" PRIu32 "\n", name, backpack_Inventory_load(inventory, id).value,
          bag.weight_limit);
@@ -142,13 +169,54 @@ static void play(backpack_Inventory *mine) {
   draw(mine);
 }
 
-int main(void) {
-  backpack_InventoryOrBadKind made = backpack_Inventory_new((backpack_KindSlice){kinds, KIND_COUNT}, &rucksack);
+static backpack_Inventory empty(const backpack_Bag *bag) {
+  backpack_InventoryOrBadKind made = backpack_Inventory_new((backpack_KindSlice){kinds, KIND_COUNT}, bag);
   if (made.kind == backpack_InventoryOrBadKind_failed) {
     fputs("One of the kinds is invalid.\n", stderr);
-    return 1;
+    exit(1);
   }
 
-  play(&made.ok);
-  backpack_drop_Inventory(&made.ok);
+  return made.ok;
+}
+
+// Puts a stack in the chest before the player finds it, and returns its id.
+static int64_t stock(backpack_Inventory *chest, int64_t kind, int64_t count, backpack_Spot spot) {
+  backpack_MoveListOrRefusal result = backpack_Inventory_place(chest, kind, count, &spot);
+  if (result.kind == backpack_MoveListOrRefusal_failed) {
+    fputs("The loot doesn't fit in the chest.\n", stderr);
+    exit(1);
+  }
+
+  int64_t id = result.ok.data[0].added.id;
+  backpack_drop_MoveList(&result.ok);
+  return id;
+}
+
+static void loot_a_chest(backpack_Inventory *mine) {
+  backpack_Inventory chest = empty(&(backpack_Bag){.width = 6, .height = 3, .weight_limit = 500});
+  int64_t ore = stock(&chest, ORE, 3, (backpack_Spot){.x = 0});
+  int64_t pouch = stock(&chest, POUCH, 1, (backpack_Spot){.x = 1});
+  stock(&chest, HERB, 4, (backpack_Spot){.bag = pouch, .x = 1});
+  stock(&chest, SHIELD, 1, (backpack_Spot){.x = 2});
+  stock(&chest, HERB, 3, (backpack_Spot){.x = 5});
+
+  backpack_Spot corner = {.x = 4};
+  backpack_ReceiptOrRefusal drop = backpack_Inventory_transfer(&chest, mine, ore, 3, &corner);
+  report_loot("Open a chest, and drag its ore onto yours.", drop);
+  if (drop.kind == backpack_ReceiptOrRefusal_failed && drop.failed.kind == backpack_Refusal_blocked) {
+    report_loot("Pour it in instead.", backpack_Inventory_pour(&chest, mine, ore, drop.failed.blocked));
+  }
+
+  report_loot("Take its pouch of herbs.", backpack_Inventory_send(&chest, mine, pouch));
+  report_loot("Take all that fits.", backpack_Inventory_send_all(&chest, mine, backpack_root));
+  report_loot("Try again for the shield that's left.", backpack_Inventory_send_all(&chest, mine, backpack_root));
+  draw(mine);
+  backpack_drop_Inventory(&chest);
+}
+
+int main(void) {
+  backpack_Inventory mine = empty(&rucksack);
+  play(&mine);
+  loot_a_chest(&mine);
+  backpack_drop_Inventory(&mine);
 }

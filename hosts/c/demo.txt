@@ -65,3 +65,53 @@ Brew 2 potions.
     pouch, holding 6 of 8
     | herb   5 | herb     |
 
+Open a chest, and drag its ore onto yours.
+  #7 is in the way.
+Pour it in instead.
+ The chest's items:
+  #1 goes from 3 to 1
+ Your items:
+  #7 goes from 1 to 3
+ Handed over:
+  2 from its #1 to your #7
+Take its pouch of herbs.
+ The chest's items:
+  #3 is gone
+  #2 is gone
+ Your items:
+  #11 is 1 pouch, in the backpack at 3,0
+  #12 is 4 herb, in bag #11 at 1,0
+ Handed over:
+  1 from its #2 to your #11
+  4 from its #3 to your #12
+Take all that fits.
+ The chest's items:
+  #1 is gone
+  #5 is gone
+ Your items:
+  #13 is 1 ore, in the backpack at 0,3
+  #4 goes from 1 to 3
+  #12 goes from 4 to 5
+ Handed over:
+  1 from its #1 to your #13
+  2 from its #5 to your #4
+  1 from its #5 to your #12
+Try again for the shield that's left.
+  There's no room.
+
+    backpack, holding 57 of 60
+    | sword    | sack     | sack     | pouch    | ore    3 |
+    | sword    | shield   | shield   | shield   | potion 2 |
+    | sword    | shield   | shield   | shield   | potion 2 |
+    | ore      |          | shield   |          |          |
+
+    sack, holding 9 of 15
+    | pouch    |          |
+    |          |          |
+
+    pouch, holding 8 of 8
+    | herb   5 | herb   3 |
+
+    pouch, holding 5 of 8
+    |          | herb   5 |
+
