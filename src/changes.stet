@@ -4,6 +4,8 @@ import ./catalog { KindId }
 import ./grid { ItemId, Spot }
 import ./nesting { Item }
 
+pub spec fn count_in(item: Item?) -> Int { item?.count else 0 }
+
 // Whether an item is now at `to`, and is otherwise as it was.
 pub spec fn has_moved(before: Item?, after: Item?, to: Spot) -> Bool {
   before is some(was) and after == Item { ..was, spot: to }

@@ -137,6 +137,11 @@ pub fn Nesting.items_where(self, is_wanted: pure fn(Item) -> Bool) -> List<Item>
 
 // Returns what's directly in a bag, oldest first. For any other item, it doesn't have to search.
 pub fn Nesting.contents(self, id: ItemId) -> List<Item> {
+  claim every item in result { @item(item.id) == item and item.spot.bag == id }
+  claim every each: ItemId {
+    if @item(each) is some(item) and item.spot.bag == id { result.has(item) }
+  }
+
   if @bag(id) is none { [] } else { @items_where(item => item.spot.bag == id) }
 }
 

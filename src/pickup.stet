@@ -1,7 +1,7 @@
 // Finding room for what the player picks up.
 
 import ./catalog { Bag, Kind, KindId }
-import ./changes { is_topped_up }
+import ./changes { count_in, is_topped_up }
 import ./grid { ItemId, Spot }
 import ./nesting { Nesting, backpack_id }
 import ./outcome { Refusal }
@@ -49,6 +49,9 @@ pub fn stow(
   }
 
   claim if succeeds { only_tops_up(old stash, result.0, kind_id) }
+  claim if succeeds {
+    are_shared_out(old stash, result.0, result.1.shares, kind_id, count - result.1.left)
+  }
 
   kind = stash.catalog.kinds[kind_id]
   bags = suitable_bags(stash.nesting, kind)
@@ -71,6 +74,7 @@ pub fn stow(
     invariant stash.continues(old stash)
     invariant only_tops_up(old stash, stash, kind_id)
     invariant left >= 0 and stash.nesting.has_gained(count - left, kind_id, old stash.nesting)
+    invariant are_shared_out(old stash, stash, shares, kind_id, count - left)
     invariant every id: ItemId { stash.kind_of(id) == (old stash).kind_of(id) }
 
     prove stash.kind_of(stack.id) == kind_id
@@ -84,8 +88,11 @@ pub fn stow(
     )
     if share == 0 { continue }
 
-    shares.push(Share { id: stack.id, count: share })
+    spec before = stash
+    taken = Share { id: stack.id, count: share }
     stash = stash.increased(stack.id, share)
+    proof one_more_share(old stash, before, stash, shares, taken, kind_id, count - left)
+    shares.push(taken)
     left -= share
   }
 
@@ -93,6 +100,7 @@ pub fn stow(
     invariant stash.continues(old stash)
     invariant only_tops_up(old stash, stash, kind_id)
     invariant left >= 0 and stash.nesting.has_gained(count - left, kind_id, old stash.nesting)
+    invariant are_shared_out(old stash, stash, shares, kind_id, count - left)
 
     (x, y) = bookmarks.get((kind_id, id)) else (0, 0)
     var spot = Spot { bag: id, x, y }
@@ -100,13 +108,17 @@ pub fn stow(
       invariant stash.continues(old stash)
       invariant only_tops_up(old stash, stash, kind_id)
       invariant left >= 0 and stash.nesting.has_gained(count - left, kind_id, old stash.nesting)
+      invariant are_shared_out(old stash, stash, shares, kind_id, count - left)
 
       spot = stash.grid.first_fit(stash.catalog.value, kind_id, bag, spot) else break
       share = bearable(stash.nesting, id, weight, min(left, kind.max_stack), edit reason)
       if share == 0 { break }
 
-      shares.push(Share { id: stash.nesting.next_id, count: share })
+      spec before = stash
+      taken = Share { id: stash.nesting.next_id, count: share }
       stash = stash.added(kind_id, share, spot)
+      proof one_more_share(old stash, before, stash, shares, taken, kind_id, count - left)
+      shares.push(taken)
       left -= share
     }
 
@@ -118,6 +130,43 @@ pub fn stow(
 
 pub spec fn only_tops_up(before: Stash, after: Stash, kind: KindId) -> Bool {
   every id: ItemId { is_topped_up(before.get(id), after.get(id), kind) }
+}
+
+// Whether the shares come to `count` of a kind, and are just what each stack has gained.
+pub spec fn are_shared_out(
+  before: Stash,
+  after: Stash,
+  shares: [Share],
+  kind: KindId,
+  count: Int,
+) -> Bool {
+  opaque
+
+  shares.sum(share => share.count) == count
+    and (every share in shares { share.count >= 1 and after.kind_of(share.id) == kind })
+    and every id: ItemId {
+      count_in(after.get(id)) == count_in(before.get(id)) + share_of(shares, id)
+    }
+}
+
+pub spec fn share_of(shares: [Share], id: ItemId) -> Int {
+  shares.sum(share => if share.id == id { share.count } else { 0 })
+}
+
+pub proof fn one_more_share(
+  first: Stash,
+  before: Stash,
+  after: Stash,
+  shares: [Share],
+  share: Share,
+  kind: KindId,
+  count: Int,
+) {
+  require are_shared_out(first, before, shares, kind, count)
+  require after.nesting.differs_only_at(share.id, before.nesting)
+  require share.count >= 1 and after.kind_of(share.id) == kind
+  require count_in(after.get(share.id)) == count_in(before.get(share.id)) + share.count
+  claim are_shared_out(first, after, shares + [share], kind, count + share.count)
 }
 
 // Returns the bags that take a kind. Those that are made for it come first, so that arrows go in

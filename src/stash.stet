@@ -141,6 +141,7 @@ pub fn Stash.added(take self, kind: KindId, count: Int, spot: Spot) -> Stash fai
   claim if succeeds { result.nesting.has_gained(count, kind, old @nesting) }
   spec id = old @nesting.next_id
   claim if succeeds { result.get(id) == Item { id, kind, count, spot } }
+  claim if succeeds { result.nesting.next_id == id + 1 }
   claim if succeeds { result.nesting.differs_only_at(id, old @nesting) }
 
   if not @catalog.has(kind) { fail :no_such_kind(kind) }

@@ -1,0 +1,70 @@
+// What a list of handovers says about two inventories, for claims to use.
+
+import ./changes { count_in, is_depleted }
+import ./grid { ItemId, Spot }
+import ./nesting { Item, backpack_id }
+import ./outcome { Handover }
+import ./stash { Stash }
+
+pub spec fn given_by(handovers: [Handover], id: ItemId) -> Int {
+  handovers.sum(each => if each.giver_id == id { each.count } else { 0 })
+}
+
+pub spec fn received_by(handovers: [Handover], id: ItemId) -> Int {
+  handovers.sum(each => if each.receiver_id == id { each.count } else { 0 })
+}
+
+// Whether each of the giver's items has lost just what the handovers say, and is otherwise as it
+// was.
+pub spec fn has_given(before: Stash, after: Stash, handovers: [Handover]) -> Bool {
+  every id: ItemId {
+    is_depleted(before.get(id), after.get(id))
+      and count_in(after.get(id)) == count_in(before.get(id)) - given_by(handovers, id)
+  }
+}
+
+// Whether each of the receiver's items has gained just what the handovers say, and is new or is
+// otherwise as it was.
+pub spec fn has_received(before: Stash, after: Stash, handovers: [Handover]) -> Bool {
+  every id: ItemId {
+    is_depleted(after.get(id), before.get(id))
+      and count_in(after.get(id)) == count_in(before.get(id)) + received_by(handovers, id)
+  }
+}
+
+// Whether each handover took at least one from an item that the giver had, to an item of the same
+// kind that the receiver now has.
+pub spec fn match_in_kind(handovers: [Handover], giver: Stash, receiver: Stash) -> Bool {
+  every each in handovers {
+    each.count >= 1
+      and giver.kind_of(each.giver_id) is some(kind)
+      and receiver.kind_of(each.receiver_id) == kind
+  }
+}
+
+// Whether each bag that was handed over brought all that the giver had in it. An inner bag is then
+// among the handovers too, so this reaches every depth.
+pub spec fn bring_all_contents(handovers: [Handover], giver: Stash, receiver: Stash) -> Bool {
+  every bag in handovers, id: ItemId {
+    if giver.get(id) is some(item) and item.spot.bag == bag.giver_id {
+      has_arrived(item, bag.receiver_id, handovers, receiver)
+    }
+  }
+}
+
+// Whether all of an item was handed over in one piece, to the same position and turn in `bag`.
+pub spec fn has_arrived(item: Item, bag: ItemId, handovers: [Handover], receiver: Stash) -> Bool {
+  any each in handovers {
+    each.giver_id == item.id
+      and each.count == item.count
+      and receiver.get(each.receiver_id)?.spot == Spot { ..item.spot, bag }
+  }
+}
+
+// Whether one of the giver's items is untouched, or else the bag that it was in has gone.
+pub spec fn stays_with_its_bag(before: Stash, after: Stash, id: ItemId) -> Bool {
+  after.get(id) == before.get(id)
+    or (before.get(id) is some(was)
+      and was.spot.bag != backpack_id
+      and after.get(was.spot.bag) is none)
+}
