@@ -10,6 +10,7 @@ import ./src/changes { has_grown, has_moved, is_kept_to, is_topped_up }
 import ./src/crafting { Recipe }
 import ./src/exchange { Exchange }
 import ./src/grid { ItemId, Spot, Square }
+import ./src/ledger { has_given, has_received, match_in_kind }
 import ./src/nesting { Item, backpack_id, weight_in }
 import ./src/outcome { Move, Receipt, Refusal }
 import ./src/pickup
@@ -256,6 +257,21 @@ export fn Inventory.check_craft(self, recipe: Recipe) -> Refusal? {
   none
 }
 
+// Whether both lists of moves, and the handovers, are exactly what happened to the two inventories.
+spec fn is_true_receipt(
+  receipt: Receipt,
+  giver_before: Inventory,
+  giver: Inventory,
+  receiver_before: Inventory,
+  receiver: Inventory,
+) -> Bool {
+  giver.is_told_by(receipt.giver_moves, giver_before)
+    and receiver.is_told_by(receipt.receiver_moves, receiver_before)
+    and has_given(giver_before.stash, giver.stash, receipt.handovers)
+    and has_received(receiver_before.stash, receiver.stash, receipt.handovers)
+    and match_in_kind(receipt.handovers, giver_before.stash, receiver.stash)
+}
+
 // Hands `count` of an item over to another inventory, and puts them exactly at `to` there. A bag
 // goes with everything in it. The giver and the receiver mustn't be the same inventory.
 export fn Inventory.transfer(
@@ -265,6 +281,20 @@ export fn Inventory.transfer(
   count: Int,
   to: Spot,
 ) -> Receipt fails Refusal {
+  claim if fails {
+    identical(self, old self) and identical(receiver, old receiver)
+  }
+
+  claim every kind: KindId {
+    @owned(kind) + receiver.owned(kind) == (old self).owned(kind) + (old receiver).owned(kind)
+  }
+
+  claim if succeeds {
+    is_true_receipt(result, old self, self, old receiver, receiver)
+  }
+
+  claim receiver.stash.follows(old receiver.stash)
+
   @keep_both(edit receiver, exchange.transfer(@draft(), receiver.draft(), id, count, to))
 }
 
@@ -285,6 +315,20 @@ export fn Inventory.check_transfer(
 // removed if that leaves none.
 export fn Inventory.pour(edit self, edit receiver: Inventory, from: ItemId, into: ItemId) -> Receipt
     fails Refusal {
+  claim if fails {
+    identical(self, old self) and identical(receiver, old receiver)
+  }
+
+  claim every kind: KindId {
+    @owned(kind) + receiver.owned(kind) == (old self).owned(kind) + (old receiver).owned(kind)
+  }
+
+  claim if succeeds {
+    is_true_receipt(result, old self, self, old receiver, receiver)
+  }
+
+  claim receiver.stash.follows(old receiver.stash)
+
   @keep_both(edit receiver, exchange.pour(@draft(), receiver.draft(), from, into))
 }
 
@@ -292,6 +336,20 @@ export fn Inventory.pour(edit self, edit receiver: Inventory, from: ItemId, into
 // them. The rest stay. If none fit, it's refused as a pickup of one would be. A bag weighs as much
 // as it does with its contents.
 export fn Inventory.send(edit self, edit receiver: Inventory, id: ItemId) -> Receipt fails Refusal {
+  claim if fails {
+    identical(self, old self) and identical(receiver, old receiver)
+  }
+
+  claim every kind: KindId {
+    @owned(kind) + receiver.owned(kind) == (old self).owned(kind) + (old receiver).owned(kind)
+  }
+
+  claim if succeeds {
+    is_true_receipt(result, old self, self, old receiver, receiver)
+  }
+
+  claim receiver.stash.follows(old receiver.stash)
+
   @keep_both(edit receiver, exchange.send(@draft(), receiver.draft(), id))
 }
 
@@ -299,6 +357,20 @@ export fn Inventory.send(edit self, edit receiver: Inventory, id: ItemId) -> Rec
 // they all are, so is the call, for the oldest one's reason. An empty bag succeeds with no moves.
 export fn Inventory.send_all(edit self, edit receiver: Inventory, bag: ItemId) -> Receipt
     fails Refusal {
+  claim if fails {
+    identical(self, old self) and identical(receiver, old receiver)
+  }
+
+  claim every kind: KindId {
+    @owned(kind) + receiver.owned(kind) == (old self).owned(kind) + (old receiver).owned(kind)
+  }
+
+  claim if succeeds {
+    is_true_receipt(result, old self, self, old receiver, receiver)
+  }
+
+  claim receiver.stash.follows(old receiver.stash)
+
   @keep_both(edit receiver, exchange.send_all(@draft(), receiver.draft(), bag))
 }
 

@@ -1,5 +1,6 @@
 // What a list of handovers says about two inventories, for claims to use.
 
+import ./catalog { KindId }
 import ./changes { count_in, is_depleted }
 import ./grid { ItemId, Spot }
 import ./nesting { Item, backpack_id }
@@ -12,6 +13,11 @@ pub spec fn given_by(handovers: [Handover], id: ItemId) -> Int {
 
 pub spec fn received_by(handovers: [Handover], id: ItemId) -> Int {
   handovers.sum(each => if each.receiver_id == id { each.count } else { 0 })
+}
+
+// How many of a kind were handed over.
+pub spec fn total_in(handovers: [Handover], giver: Stash, kind: KindId) -> Int {
+  handovers.sum(each => if giver.kind_of(each.giver_id) == kind { each.count } else { 0 })
 }
 
 // Whether each of the giver's items has lost just what the handovers say, and is otherwise as it
