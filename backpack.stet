@@ -10,7 +10,9 @@ import ./src/changes { has_grown, has_moved, is_kept_to, is_topped_up }
 import ./src/crafting { Recipe }
 import ./src/exchange { Exchange }
 import ./src/grid { ItemId, Spot, Square }
-import ./src/ledger { has_given, has_received, match_in_kind }
+import ./src/ledger {
+  bring_all_contents, has_given, has_received, match_in_kind, only_gives, only_gives_from,
+}
 import ./src/nesting { Item, backpack_id, weight_in }
 import ./src/outcome { Move, Receipt, Refusal }
 import ./src/pickup
@@ -294,6 +296,11 @@ export fn Inventory.transfer(
   }
 
   claim receiver.stash.follows(old receiver.stash)
+  claim if succeeds {
+    bring_all_contents(result.handovers, old @stash, receiver.stash)
+  }
+
+  claim only_gives(old @stash, @stash, id)
 
   @keep_both(edit receiver, exchange.transfer(@draft(), receiver.draft(), id, count, to))
 }
@@ -328,6 +335,7 @@ export fn Inventory.pour(edit self, edit receiver: Inventory, from: ItemId, into
   }
 
   claim receiver.stash.follows(old receiver.stash)
+  claim only_gives(old @stash, @stash, from)
 
   @keep_both(edit receiver, exchange.pour(@draft(), receiver.draft(), from, into))
 }
@@ -349,6 +357,11 @@ export fn Inventory.send(edit self, edit receiver: Inventory, id: ItemId) -> Rec
   }
 
   claim receiver.stash.follows(old receiver.stash)
+  claim if succeeds {
+    bring_all_contents(result.handovers, old @stash, receiver.stash)
+  }
+
+  claim only_gives(old @stash, @stash, id)
 
   @keep_both(edit receiver, exchange.send(@draft(), receiver.draft(), id))
 }
@@ -370,6 +383,11 @@ export fn Inventory.send_all(edit self, edit receiver: Inventory, bag: ItemId) -
   }
 
   claim receiver.stash.follows(old receiver.stash)
+  claim if succeeds {
+    bring_all_contents(result.handovers, old @stash, receiver.stash)
+  }
+
+  claim only_gives_from(old @stash, @stash, bag)
 
   @keep_both(edit receiver, exchange.send_all(@draft(), receiver.draft(), bag))
 }

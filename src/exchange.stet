@@ -3,11 +3,16 @@
 // Each action first puts the item itself in the receiver. `complete` then brings anything that's
 // inside it, and takes it all from the giver.
 
+part exchange_proofs
+
 import ./catalog { KindId }
 import ./changes { has_grown }
 import ./grid { ItemId, Spot }
-import ./ledger { given_by, has_given, has_received, match_in_kind, received_by, total_in }
-import ./nesting { Item }
+import ./ledger {
+  arrivals_last, bring_all_contents, given_by, has_arrived, has_given, has_received, keeps_spots,
+  match_in_kind, only_gives, only_gives_from, received_by, the_rest_is_untouched, total_in,
+}
+import ./nesting { Item, no_bag_is_inside_itself }
 import ./outcome { Handover, Refusal }
 import ./pickup { Bookmarks, Share, are_shared_out, only_tops_up, share_of, stow }
 import ./stacks { count_to_merge }
@@ -35,6 +40,7 @@ spec fn Exchange.is_fair(self, giver: Stash, receiver: Stash) -> Bool {
     and @receiver.continues(receiver)
     and @conserves(giver, receiver)
     and @is_accounted_for(giver, receiver)
+    and bring_all_contents(@handovers, giver, @receiver)
 }
 
 pub fn transfer(
@@ -45,6 +51,7 @@ pub fn transfer(
   to: Spot,
 ) -> Exchange fails Refusal {
   claim if succeeds { result.is_fair(old giver, old receiver) }
+  claim if succeeds { only_gives(old giver, result.giver, id) }
 
   check_kinds(giver, receiver)
   item = giver.item(id)
@@ -53,10 +60,16 @@ pub fn transfer(
   // A bag's contents arrive one by one, so the first limit that they break may not be the
   // innermost.
   innermost = receiver.nesting.first_overloaded(to.bag, count * giver.nesting.weight_of_one(id))
-  share = Share { id: receiver.nesting.next_id, count }
-  complete(giver, receiver.added(item.kind, count, to), proof_only(old receiver), id, count, [
-    share,
-  ]) catch :too_heavy(bag) {
+  shares = [Share { id: receiver.nesting.next_id, count }]
+  before: ProofOnly<Stash> = proof_only(receiver)
+  complete(
+    giver,
+    receiver.added(item.kind, count, to),
+    before,
+    id,
+    count,
+    shares,
+  ) catch :too_heavy(bag) {
     fail :too_heavy(innermost else bag)
   }
 }
@@ -64,18 +77,19 @@ pub fn transfer(
 pub fn pour(take giver: Stash, take receiver: Stash, from: ItemId, into: ItemId) -> Exchange
     fails Refusal {
   claim if succeeds { result.is_fair(old giver, old receiver) }
+  claim if succeeds { only_gives(old giver, result.giver, from) }
 
   check_kinds(giver, receiver)
   source = giver.item(from)
   target = receiver.item(into)
   count = count_to_merge(receiver, source, target)
-  complete(giver, receiver.increased(into, count), proof_only(old receiver), from, count, [
-    Share { id: into, count },
-  ])
+  shares = [Share { id: into, count }]
+  complete(giver, receiver.increased(into, count), proof_only(old receiver), from, count, shares)
 }
 
 pub fn send(take giver: Stash, take receiver: Stash, id: ItemId) -> Exchange fails Refusal {
   claim if succeeds { result.is_fair(old giver, old receiver) }
+  claim if succeeds { only_gives(old giver, result.giver, id) }
 
   check_kinds(giver, receiver)
   var bookmarks: Bookmarks = Map()
@@ -86,6 +100,7 @@ pub fn send(take giver: Stash, take receiver: Stash, id: ItemId) -> Exchange fai
 
 pub fn send_all(take giver: Stash, take receiver: Stash, bag: ItemId) -> Exchange fails Refusal {
   claim if succeeds { result.is_fair(old giver, old receiver) }
+  claim if succeeds { only_gives_from(old giver, result.giver, bag) }
 
   check_kinds(giver, receiver)
   if giver.nesting.bag(bag) is none { fail :not_a_bag(bag) }
@@ -94,7 +109,7 @@ pub fn send_all(take giver: Stash, take receiver: Stash, bag: ItemId) -> Exchang
   var done = Exchange { giver, receiver, handovers: [] }
   var bookmarks: Bookmarks = Map(), oldest_reason: Refusal? = none
   for item in items {
-    invariant done.is_fair(old giver, old receiver)
+    invariant done.is_fair(old giver, old receiver) and only_gives_from(old giver, done.giver, bag)
 
     spec before = done
     (sent, reason) = send_what_fits(take done.giver, take done.receiver, edit bookmarks, item.id)
@@ -105,44 +120,12 @@ pub fn send_all(take giver: Stash, take receiver: Stash, bag: ItemId) -> Exchang
       handovers: take done.handovers + sent.handovers,
     }
 
-    proof fair_in_turn(old giver, old receiver, before, step, done)
+    proof fair_in_turn(old giver, old receiver, before, step, done, item)
     if oldest_reason is none { oldest_reason = reason }
   }
 
   if done.handovers.is_empty() and oldest_reason is some(reason) { fail reason }
   done
-}
-
-spec fn Exchange.joins(self, first: Exchange, second: Exchange) -> Bool {
-  identical(@giver, second.giver)
-    and identical(@receiver, second.receiver)
-    and @handovers == first.handovers + second.handovers
-}
-
-proof fn fair_in_turn(
-  giver: Stash,
-  receiver: Stash,
-  first: Exchange,
-  second: Exchange,
-  both: Exchange,
-) {
-  require first.is_fair(giver, receiver) and second.is_fair(first.giver, first.receiver)
-  require both.joins(first, second)
-  claim both.is_fair(giver, receiver)
-
-  prove every id: ItemId {
-    given_by(both.handovers, id) == given_by(first.handovers, id) + given_by(second.handovers, id)
-  }
-
-  prove every id: ItemId {
-    received_by(both.handovers, id)
-      == received_by(first.handovers, id) + received_by(second.handovers, id)
-  }
-
-  prove has_given(giver, both.giver, both.handovers)
-  prove has_received(receiver, both.receiver, both.handovers)
-  prove match_in_kind(first.handovers, giver, both.receiver)
-  prove match_in_kind(second.handovers, giver, both.receiver)
 }
 
 // Also returns the reason why any stayed behind. It doesn't fail if they all did, so a caller can
@@ -155,6 +138,7 @@ fn send_what_fits(
 ) -> (Exchange, Refusal) fails Refusal {
   proved require giver.catalog.kinds == receiver.catalog.kinds
   claim if succeeds { result.0.is_fair(old giver, old receiver) }
+  claim if succeeds { only_gives(old giver, result.0.giver, id) }
 
   item = giver.item(id)
   weight = giver.nesting.weight_of_one(id)
@@ -189,6 +173,7 @@ fn complete(
     and only_tops_up(before, receiver, kind)
     and are_shared_out(before, receiver, shares, kind, count)
   claim if succeeds { result.is_fair(old giver, before) }
+  claim if succeeds { only_gives(old giver, result.giver, id) }
 
   outer = as_handovers(shares, id)
   prove has_received(before, receiver, outer) and match_in_kind(outer, giver, receiver)
@@ -208,6 +193,7 @@ fn complete(
   prove has_received(before, filled, handovers)
   prove match_in_kind(outer, old giver, filled)
   prove match_in_kind(handovers, old giver, filled)
+  proof contents_leave_with_their_bag(old giver, emptied, id, outer, inner)
   Exchange { giver: emptied, receiver: filled, handovers: outer + inner }
 }
 
@@ -228,18 +214,24 @@ data Parcel { item: Item, bag: ItemId }
 fn copy_contents(giver: Stash, take receiver: Stash, arrived: [Handover]) -> (Stash, List<Handover>)
     fails Refusal {
   claim if succeeds { has_copies(old receiver, result.0, result.1, giver) }
+  claim if succeeds { are_carried_whole(result.1, giver, arrived + result.1) }
+  claim if succeeds { bring_all_contents(arrived + result.1, giver, result.0) }
 
   var waiting = List<Parcel>(), handovers = List<Handover>()
-  for handover in arrived {
-    invariant every parcel in waiting { giver.get(parcel.item.id) == parcel.item }
+  for at, handover in arrived {
+    invariant every parcel in waiting { is_carried(parcel.item, giver, arrived) }
+    invariant none_is_forgotten(arrived[..at], waiting, giver, receiver)
 
     queue_contents(edit waiting, giver, handover)
   }
 
   while waiting.pop() is some(Parcel { item, bag }) {
-    invariant every parcel in waiting { giver.get(parcel.item.id) == parcel.item }
     invariant has_copies(old receiver, receiver, handovers, giver)
+    invariant every parcel in waiting { is_carried(parcel.item, giver, arrived + handovers) }
+    invariant are_carried_whole(handovers, giver, arrived + handovers)
+    invariant none_is_forgotten(arrived + handovers, waiting, giver, receiver)
 
+    spec before = receiver
     handover = Handover {
       giver_id: item.id,
       receiver_id: receiver.nesting.next_id,
@@ -247,27 +239,27 @@ fn copy_contents(giver: Stash, take receiver: Stash, arrived: [Handover]) -> (St
     }
 
     receiver = receiver.added(item.kind, item.count, Spot { ..item.spot, bag })
+    proof arrivals_last(arrived + handovers, [handover], before, receiver)
     handovers.push(handover)
+    prove has_arrived(item, bag, arrived + handovers, receiver)
     queue_contents(edit waiting, giver, handover)
   }
 
   (receiver, handovers)
 }
 
-spec fn has_copies(before: Stash, after: Stash, handovers: [Handover], giver: Stash) -> Bool {
-  after.continues(before)
-    and has_received(before, after, handovers)
-    and match_in_kind(handovers, giver, after)
-    and every kind: KindId {
-      after.total(kind) == before.total(kind) + total_in(handovers, giver, kind)
-    }
-}
-
 // Pushes what's directly in an item that has arrived, so that the oldest is popped first.
 fn queue_contents(edit waiting: List<Parcel>, giver: Stash, arrived: Handover) {
-  for item in reverse giver.nesting.contents(arrived.giver_id) {
-    waiting.push(Parcel { item, bag: arrived.receiver_id })
+  claim every parcel: Parcel {
+    waiting.has(parcel)
+      == ((old waiting).has(parcel)
+        or (giver.get(parcel.item.id) == parcel.item
+          and parcel.item.spot.bag == arrived.giver_id
+          and parcel.bag == arrived.receiver_id))
   }
+
+  items = giver.nesting.contents(arrived.giver_id).reversed()
+  waiting.append(items.map(item => Parcel { item, bag: arrived.receiver_id }))
 }
 
 // Takes what was handed over from the giver. Going backward empties each bag before it's removed.

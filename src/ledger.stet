@@ -60,6 +60,8 @@ pub spec fn bring_all_contents(handovers: [Handover], giver: Stash, receiver: St
 
 // Whether all of an item was handed over in one piece, to the same position and turn in `bag`.
 pub spec fn has_arrived(item: Item, bag: ItemId, handovers: [Handover], receiver: Stash) -> Bool {
+  opaque
+
   any each in handovers {
     each.giver_id == item.id
       and each.count == item.count
@@ -68,9 +70,49 @@ pub spec fn has_arrived(item: Item, bag: ItemId, handovers: [Handover], receiver
 }
 
 // Whether one of the giver's items is untouched, or else the bag that it was in has gone.
-pub spec fn stays_with_its_bag(before: Stash, after: Stash, id: ItemId) -> Bool {
+spec fn stays_with_its_bag(before: Stash, after: Stash, id: ItemId) -> Bool {
   after.get(id) == before.get(id)
     or (before.get(id) is some(was)
       and was.spot.bag != backpack_id
       and after.get(was.spot.bag) is none)
+}
+
+// Whether the giver has lost nothing but some of one item, and what was in a bag that has gone.
+pub spec fn only_gives(before: Stash, after: Stash, id: ItemId) -> Bool {
+  every other: ItemId { other == id or stays_with_its_bag(before, after, other) }
+}
+
+// The same, for all the items that are directly in one bag.
+pub spec fn only_gives_from(before: Stash, after: Stash, bag: ItemId) -> Bool {
+  every id: ItemId {
+    before.get(id)?.spot.bag == bag or stays_with_its_bag(before, after, id)
+  }
+}
+
+pub proof fn the_rest_is_untouched(before: Stash, after: Stash, id: ItemId, other: ItemId) {
+  require only_gives(before, after, id)
+  decreases before.nesting.rank(other)
+  claim before.nesting.lies_in(other, id) or after.get(other) == before.get(other)
+
+  if before.nesting.item(other) is some(item) {
+    the_rest_is_untouched(before, after, id, item.spot.bag)
+  }
+}
+
+// Whether every item is still where it was.
+pub spec fn keeps_spots(before: Stash, after: Stash) -> Bool {
+  every id: ItemId {
+    if before.get(id) is some(was) { after.get(id)?.spot == was.spot }
+  }
+}
+
+pub proof fn arrivals_last(first: [Handover], second: [Handover], before: Stash, after: Stash) {
+  require keeps_spots(before, after)
+  claim every item: Item, bag: ItemId {
+    if has_arrived(item, bag, first, before) { has_arrived(item, bag, first + second, after) }
+  }
+
+  claim every item: Item, bag: ItemId {
+    if has_arrived(item, bag, second, after) { has_arrived(item, bag, first + second, after) }
+  }
 }

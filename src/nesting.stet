@@ -38,7 +38,7 @@ pub type Nesting {
 // No kind's stacks are larger than this, so the weight of any stack fits in an Int.
 pub spec fn is_stack_size(count: Int) -> Bool { 1 <= count <= i32.max_value() }
 
-spec fn Nesting.rank(self, id: ItemId) -> Int {
+pub spec fn Nesting.rank(self, id: ItemId) -> Int {
   if 0 <= id < @ranks.size { @ranks[id].value } else { 0 }
 }
 
