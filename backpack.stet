@@ -11,7 +11,8 @@ import ./src/crafting { Recipe }
 import ./src/exchange { Exchange }
 import ./src/grid { ItemId, Spot, Square }
 import ./src/ledger {
-  bring_all_contents, has_given, has_received, match_in_kind, only_gives, only_gives_from,
+  are_numbered_from, bring_all_contents, has_given, has_received, is_one_pour, match_in_kind,
+  only_gives, only_gives_from,
 }
 import ./src/nesting { Item, backpack_id, weight_in }
 import ./src/outcome { Move, Receipt, Refusal }
@@ -301,6 +302,17 @@ export fn Inventory.transfer(
   }
 
   claim only_gives(old @stash, @stash, id)
+  spec new_id = (old receiver).next_id()
+  claim if succeeds {
+    (old self).item(id) is some(was)
+      and has_grown(was, @item(id), -count)
+      and receiver.item(new_id) == Item { id: new_id, kind: was.kind, count, spot: to }
+      and result.handovers.first()?.giver_id == id
+  }
+
+  claim if succeeds { are_numbered_from(result.handovers, new_id) }
+  spec preview = (old self).check_transfer(old receiver, id, count, to)
+  claim if fails reason { preview == reason } else { preview is none }
 
   @keep_both(edit receiver, exchange.transfer(@draft(), receiver.draft(), id, count, to))
 }
@@ -336,6 +348,9 @@ export fn Inventory.pour(edit self, edit receiver: Inventory, from: ItemId, into
 
   claim receiver.stash.follows(old receiver.stash)
   claim only_gives(old @stash, @stash, from)
+  claim if succeeds {
+    is_one_pour(result.handovers, old @stash, from, old receiver.stash, into)
+  }
 
   @keep_both(edit receiver, exchange.pour(@draft(), receiver.draft(), from, into))
 }
@@ -362,6 +377,7 @@ export fn Inventory.send(edit self, edit receiver: Inventory, id: ItemId) -> Rec
   }
 
   claim only_gives(old @stash, @stash, id)
+  claim if succeeds { result.handovers.first()?.giver_id == id }
 
   @keep_both(edit receiver, exchange.send(@draft(), receiver.draft(), id))
 }

@@ -9,8 +9,9 @@ import ./catalog { KindId }
 import ./changes { has_grown }
 import ./grid { ItemId, Spot }
 import ./ledger {
-  arrivals_last, bring_all_contents, given_by, has_arrived, has_given, has_received, keeps_spots,
-  match_in_kind, only_gives, only_gives_from, received_by, the_rest_is_untouched, total_in,
+  are_numbered_from, arrivals_last, bring_all_contents, given_by, has_arrived, has_given,
+  has_received, is_one_pour, match_in_kind, only_gives, only_gives_from, received_by,
+  the_rest_is_untouched, total_in,
 }
 import ./nesting { Item, no_bag_is_inside_itself }
 import ./outcome { Handover, Refusal }
@@ -52,6 +53,15 @@ pub fn transfer(
 ) -> Exchange fails Refusal {
   claim if succeeds { result.is_fair(old giver, old receiver) }
   claim if succeeds { only_gives(old giver, result.giver, id) }
+  spec new_id = (old receiver).nesting.next_id
+  claim if succeeds {
+    (old giver).get(id) is some(was)
+      and has_grown(was, result.giver.get(id), -count)
+      and result.receiver.get(new_id) == Item { id: new_id, kind: was.kind, count, spot: to }
+      and result.handovers.first()?.giver_id == id
+  }
+
+  claim if succeeds { are_numbered_from(result.handovers, new_id) }
 
   check_kinds(giver, receiver)
   item = giver.item(id)
@@ -78,6 +88,9 @@ pub fn pour(take giver: Stash, take receiver: Stash, from: ItemId, into: ItemId)
     fails Refusal {
   claim if succeeds { result.is_fair(old giver, old receiver) }
   claim if succeeds { only_gives(old giver, result.giver, from) }
+  claim if succeeds {
+    is_one_pour(result.handovers, old giver, from, old receiver, into)
+  }
 
   check_kinds(giver, receiver)
   source = giver.item(from)
@@ -90,6 +103,7 @@ pub fn pour(take giver: Stash, take receiver: Stash, from: ItemId, into: ItemId)
 pub fn send(take giver: Stash, take receiver: Stash, id: ItemId) -> Exchange fails Refusal {
   claim if succeeds { result.is_fair(old giver, old receiver) }
   claim if succeeds { only_gives(old giver, result.giver, id) }
+  claim if succeeds { result.handovers.first()?.giver_id == id }
 
   check_kinds(giver, receiver)
   var bookmarks: Bookmarks = Map()
@@ -139,6 +153,9 @@ fn send_what_fits(
   proved require giver.catalog.kinds == receiver.catalog.kinds
   claim if succeeds { result.0.is_fair(old giver, old receiver) }
   claim if succeeds { only_gives(old giver, result.0.giver, id) }
+  claim if succeeds {
+    result.0.handovers.is_empty() or result.0.handovers[0].giver_id == id
+  }
 
   item = giver.item(id)
   weight = giver.nesting.weight_of_one(id)
@@ -174,6 +191,16 @@ fn complete(
     and are_shared_out(before, receiver, shares, kind, count)
   claim if succeeds { result.is_fair(old giver, before) }
   claim if succeeds { only_gives(old giver, result.giver, id) }
+  claim if succeeds { has_grown((old giver).get(id), result.giver.get(id), -count) }
+  claim if succeeds {
+    result.handovers.size >= shares.size
+      and (every at, share in shares {
+        result.handovers[at] == Handover { giver_id: id, receiver_id: share.id, count: share.count }
+      })
+      and are_numbered_from(result.handovers[shares.size..], (old receiver).nesting.next_id)
+  }
+
+  claim if succeeds and (old giver).nesting.bag(id) is none { result.handovers.size == shares.size }
 
   outer = as_handovers(shares, id)
   prove has_received(before, receiver, outer) and match_in_kind(outer, giver, receiver)
@@ -193,6 +220,8 @@ fn complete(
   prove has_received(before, filled, handovers)
   prove match_in_kind(outer, old giver, filled)
   prove match_in_kind(handovers, old giver, filled)
+  prove every each in inner { each.count <= given_by(inner, each.giver_id) }
+  prove every each in inner { each.giver_id != id }
   proof contents_leave_with_their_bag(old giver, emptied, id, outer, inner)
   Exchange { giver: emptied, receiver: filled, handovers: outer + inner }
 }
@@ -216,6 +245,9 @@ fn copy_contents(giver: Stash, take receiver: Stash, arrived: [Handover]) -> (St
   claim if succeeds { has_copies(old receiver, result.0, result.1, giver) }
   claim if succeeds { are_carried_whole(result.1, giver, arrived + result.1) }
   claim if succeeds { bring_all_contents(arrived + result.1, giver, result.0) }
+  claim if succeeds { are_numbered_from(result.1, (old receiver).nesting.next_id) }
+  spec has_no_bag = every each in arrived { giver.nesting.bag(each.giver_id) is none }
+  claim if succeeds and has_no_bag { result.1.is_empty() }
 
   var waiting = List<Parcel>(), handovers = List<Handover>()
   for at, handover in arrived {
@@ -230,6 +262,9 @@ fn copy_contents(giver: Stash, take receiver: Stash, arrived: [Handover]) -> (St
     invariant every parcel in waiting { is_carried(parcel.item, giver, arrived + handovers) }
     invariant are_carried_whole(handovers, giver, arrived + handovers)
     invariant none_is_forgotten(arrived + handovers, waiting, giver, receiver)
+    invariant are_numbered_from(handovers, (old receiver).nesting.next_id)
+    invariant receiver.nesting.next_id == (old receiver).nesting.next_id + handovers.size
+    invariant if has_no_bag { waiting.is_empty() and handovers.is_empty() }
 
     spec before = receiver
     handover = Handover {

@@ -48,6 +48,27 @@ pub spec fn match_in_kind(handovers: [Handover], giver: Stash, receiver: Stash) 
   }
 }
 
+// Whether there's just one handover, of as much of `from` as `into` had room for.
+pub spec fn is_one_pour(
+  handovers: [Handover],
+  giver: Stash,
+  from: ItemId,
+  receiver: Stash,
+  into: ItemId,
+) -> Bool {
+  [poured] = handovers else return false
+  target = receiver.get(into) else return false
+  kind = receiver.catalog.kinds.get(target.kind) else return false
+  poured.giver_id == from
+    and poured.receiver_id == into
+    and poured.count == min(count_in(giver.get(from)), kind.max_stack - target.count)
+}
+
+// Whether the receiver's ids count up from `first`.
+pub spec fn are_numbered_from(handovers: [Handover], first: ItemId) -> Bool {
+  every at, each in handovers { each.receiver_id == first + at }
+}
+
 // Whether each bag that was handed over brought all that the giver had in it. An inner bag is then
 // among the handovers too, so this reaches every depth.
 pub spec fn bring_all_contents(handovers: [Handover], giver: Stash, receiver: Stash) -> Bool {
