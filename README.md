@@ -1,8 +1,8 @@
 # backpack
 
 A grid inventory for a game written in C, with shaped items, stacks, bags within bags, automatic
-placement and crafting. The game keeps the art and the dragging. It asks the library for an action,
-and gets back the moves that were made, or the reason why nothing was.
+placement, crafting and looting. The game keeps the art and the dragging. It asks the library for an
+action, and gets back the moves that were made, or the reason why nothing was.
 
 ## Build it, and run the demo
 
@@ -10,7 +10,8 @@ and gets back the moves that were made, or the reason why nothing was.
     cc -O2 -iquote dist/c hosts/c/demo.c dist/c/libbackpack.a -pthread -o dist/demo
     dist/demo
 
-The demo, hosts/c/demo.c, plays a short adventure and draws its bags. The smallest caller is:
+The demo, hosts/c/demo.c, plays a short adventure, loots a chest and draws its bags. The smallest
+caller is:
 
 ```c
 #include <stdio.h>
@@ -76,6 +77,38 @@ A pickup that wouldn't fit by area in empty bags, or is over the backpack's limi
 at once. Any other takes about 250 bytes for each one-square stack that it tries, even if it's then
 refused. So limit the count yourself if your bags have millions of squares.
 
+## Handing items over
+A chest, a corpse or a camp is an inventory too. These calls take the giver and then the receiver.
+
+| Call | What it does |
+|-|-|
+| `transfer` | Puts some or all of an item at an exact spot in the receiver |
+| `check_transfer` | Says whether that would be refused, and why, without doing it |
+| `pour` | Merges one of the giver's stacks into one of the receiver's |
+| `send` | Hands over as many of an item as a pickup would accept, to where it would put them |
+| `send_all` | Sends each item that's directly in one bag, oldest first, passing over any that's refused |
+
+A bag goes with everything in it, just as it was packed. What arrives gets the receiver's next ids.
+A success returns a `backpack_Receipt`, which has `giver_moves`, `receiver_moves` and `handovers`, and
+`backpack_drop_Receipt` frees all three. A handover is a `giver_id`, a `receiver_id` and the `count`
+that went from one to the other, so the game can keep a sword's name and enchantment with it.
+
+The backpacks may differ, but the two lists of kinds have to be equal, in order and in every detail.
+Otherwise each call is refused as `different_kinds`. If you use heaps with `backpack_TRY`, make both
+inventories with the same one.
+
+**Don't pass one inventory as both the giver and the receiver.** That isn't a refusal: `transfer`,
+`pour`, `send` and `send_all` stop with "an edited argument overlaps another" before they change
+anything. As with a bad turn, that ends the process unless the call is in `backpack_TRY`, where it
+loses that heap's inventories. `check_transfer` only reads, and answers as if the receiver were a copy
+of the giver. Within one inventory, use `move`, `split` or `merge`.
+
+Transferring a bag of 20,000 stacks took under 20 ms, one of 20,000 bags 0.6 s, and bags nested 3,000
+deep 0.3 s. The last two grow with the square of the number. `send_all` copies the inventories once,
+but looks through the receiver for each item. Sending 2,000 stacks took 4 ms to an empty receiver, and
+1.5 s to one with 100,000. Its worst case is a deeply nested receiver with space in every bag but no
+weight to spare: at 3,000 deep, each item took 70 ms.
+
 ## What's proved, and what's tested
 These are proved, for every list of kinds and every series of actions.
 
@@ -103,17 +136,32 @@ What an action does:
   about the spot or the count that it starts from, and changes something.
 - `check_move` and `check_craft` give the answer that the action would, with the same reason.
 
+What handing over does:
+- It never changes how many of any kind the two own together, and a refusal changes neither. All that
+  always holds still does in both.
+- Each list of moves is right for its inventory, as above.
+- Each handover is between items of one kind. Every item loses or gains just what the handovers say,
+  and none that was already there moves.
+- A bag brings all of its contents, at any depth, each in one piece and at its old position and turn.
+  The giver loses nothing but what was named, and the contents of bags that have gone.
+- A transfer that succeeds puts the count at the spot, and its arrivals get consecutive new ids. A pour
+  that succeeds moves all that the other stack has room for, and a send at least one.
+- `check_transfer` gives the answer that `transfer` would, with the same reason.
+
 The proofs don't show that an action succeeds when it should: a library that refused everything would
 meet them. So these are only tested:
 - When an action or a list of kinds is refused, for what reason, and which item, bag or amount is named.
 - That a pickup or a craft tops up stacks before it starts new ones, which stacks and spots it chooses,
   and which stacks and bags a craft uses up.
 - How a tidy packs, which stacks it pours into which, and that tidying again changes nothing.
+- How many a send hands over and where they go, that `send_all` does what a series of sends would, and
+  the order in which a bag's contents arrive and are reported.
 
 tests/ has examples, and compares random games with a slow, plain model after every action: the items,
 the squares, the loads, the moves and the reason for a refusal. Half of the games have invented kinds,
 with lopsided and ragged shapes, weights in the billions and tags in the high bits. Their bags are at
-most 5 squares by 4. Another test compares `missing` with a search through every way to pay.
+most 5 squares by 4. In some, two players hand items back and forth, and the handovers are compared too.
+Other tests compare `missing` with a search through every way to pay, and a send with the largest pickup.
 test/hosts.sh runs the C callers, one of them on very large inventories, and checks the tests and the
 demo for leaks.
 
@@ -128,7 +176,8 @@ NOTES.md has the smaller rules, and the questions that the specification left op
 ## Where things are
 backpack.stet has the calls. In src/, stash.stet has the few changes that every action is made of,
 on top of grid.stet (squares) and nesting.stet (bags and weights). pickup.stet, stacks.stet,
-tidy.stet and crafting.stet can only change an inventory through those.
+tidy.stet, crafting.stet and exchange.stet (handing over) can only change an inventory through those.
 
-changes.stet and screen.stet have no code that runs. They define the terms that the claims use: what
-can become of one item, and what a game would draw from the moves.
+changes.stet, screen.stet and ledger.stet have no code that runs. They define the terms that the claims
+use: what can become of one item, what a game would draw from the moves, and what the handovers say.
+exchange_proofs.stet has the lemmas for exchange.stet.
