@@ -114,9 +114,8 @@ pub fn Nesting.weight_of_one(self, id: ItemId) -> u32 {
 
   entry = @entries[id]
 
-  // The backpack bears both parts, so their sum can't overflow.
+  // The bag that it's in bears both parts, so their sum can't overflow.
   proof a_bag_bears_each_item(self, id)
-  proof outer_bags_hold_more(self, entry.item.spot.bag)
   entry.unit_weight + entry.load
 }
 
