@@ -104,10 +104,10 @@ loses that heap's inventories. `check_transfer` only reads, and answers as if th
 of the giver. Within one inventory, use `move`, `split` or `merge`.
 
 Transferring a bag of 20,000 stacks took under 20 ms, one of 20,000 bags 0.6 s, and bags nested 3,000
-deep 0.3 s. The last two grow with the square of the number. `send_all` copies the inventories once,
+deep 0.4 s. The last two grow with the square of the number. `send_all` copies the inventories once,
 but looks through the receiver for each item. Sending 2,000 stacks took 4 ms to an empty receiver, and
-1.5 s to one with 100,000. Its worst case is a deeply nested receiver with space in every bag but no
-weight to spare: at 3,000 deep, each item took 70 ms.
+1.5 s to one with 100,000. It's far slower if the receiver is deeply nested, with space in every bag but
+no weight to spare: at 3,000 deep, each item took 70 ms.
 
 ## What's proved, and what's tested
 These are proved, for every list of kinds and every series of actions.
@@ -171,7 +171,7 @@ records fails. Three numbers are checked at run time instead, and would end the 
 claims of Stet's standard library as given, including ten that Stet itself only assumes. They're about
 calls that return, and don't limit a call's time or memory.
 
-NOTES.md has the smaller rules, and the questions that the specification left open.
+NOTES.md has the smaller rules.
 
 ## Where things are
 backpack.stet has the calls. In src/, stash.stet has the few changes that every action is made of,

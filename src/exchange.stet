@@ -23,14 +23,14 @@ import ./stash { Stash }
 pub data Exchange { giver: Stash, receiver: Stash, handovers: List<Handover> }
 
 // Whether nothing was made or lost since the two were `giver` and `receiver`.
-pub spec fn Exchange.conserves(self, giver: Stash, receiver: Stash) -> Bool {
+spec fn Exchange.conserves(self, giver: Stash, receiver: Stash) -> Bool {
   every kind: KindId {
     @giver.total(kind) + @receiver.total(kind) == giver.total(kind) + receiver.total(kind)
   }
 }
 
 // Whether the handovers are exactly what has happened since then.
-pub spec fn Exchange.is_accounted_for(self, giver: Stash, receiver: Stash) -> Bool {
+spec fn Exchange.is_accounted_for(self, giver: Stash, receiver: Stash) -> Bool {
   has_given(giver, @giver, @handovers)
     and has_received(receiver, @receiver, @handovers)
     and match_in_kind(@handovers, giver, @receiver)
