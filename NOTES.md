@@ -1,7 +1,11 @@
 # Notes
 
 ## Open questions
-None.
+- **What should happen when the new backpack can't hold what I carry?** The ticket lets each number go
+  down, and moves nothing, but doesn't say what becomes of an item that's then outside the grid, over
+  the limit or without the right tag. Rules 2 and 6 forbid all three, so `set_backpack` is refused.
+  That means **a strength potion can't wear off while I carry more than my usual limit**: the game has
+  to make me drop something first, or try again later. Letting me be overloaded would change rule 6.
 
 ## Rules that must always hold
 1. Moving, rotating, splitting, merging and tidying never change how many of anything I own.
@@ -17,6 +21,10 @@ None.
    changes neither. The rules above hold in each of them.
 9. A bag is handed over with all of its contents, or not at all.
 10. The handovers are exactly what happened, so my sword keeps its name and its enchantment.
+11. Changing the backpack never adds, loses or moves an item, and uses up no ids.
+12. After a change, every call answers just as it would for an inventory that was made with the new
+    backpack and has the same items and ids.
+13. No other call changes the backpack.
 
 ## Other rules
 - Ids count up from 1 and are never used again. "Oldest" means the lowest id.
@@ -29,7 +37,7 @@ None.
   directly in it, and not what's in the bags inside it.
 - A bag that's placed or picked up arrives empty, and only an empty bag can be removed.
 - Saving is left to the game. It can store `items`, and `place` them again with each bag before its
-  contents. They get new ids.
+  contents. They get new ids. It has to store the backpack that it last set, too.
 - Rotating is a quarter turn clockwise that keeps the top left of the box around the item in place.
   The item isn't nudged to make it fit.
 - Moving onto a matching stack is refused as `blocked`, which names that stack, so the game can `merge`.
@@ -81,3 +89,7 @@ None.
 - `send_all` is a series of sends, oldest first, so a later item may go into a bag that has just arrived.
   It passes over those that are refused. If all are, it's refused for the oldest one's reason, but an
   empty bag succeeds with no moves.
+- A new backpack is refused for the first of these, whichever items are at fault: `not_accepted` if it
+  doesn't take something that's directly in it, `out_of_bounds` if something would stick out, and
+  `too_heavy` for the backpack if its load is over the new limit. A load that's exactly the limit is fine.
+- Nothing is moved to fit a smaller backpack, even if there's room. The game can move or tidy first.
