@@ -30,8 +30,8 @@ export const root: ItemId = backpack_id
 pub type Inventory { stash: Stash }
   // No move is left over, to be reported with the next action.
   claim @stash.is_between_actions()
-  // The kinds and the backpack never change, and no id is used again.
-  claim every pub method { @stash.follows(old @stash) }
+  // The kinds never change, no id is used again, and only `set_backpack` changes the backpack.
+  claim every pub method except [set_backpack] { @stash.follows(old @stash) }
 
 // Makes an empty inventory, which keeps its own copy of the kinds. From then on, a kind is named by
 // its position in `kinds`.
@@ -258,6 +258,18 @@ export fn Inventory.craft(edit self, recipe: Recipe) -> List<Move> fails Refusal
 export fn Inventory.check_craft(self, recipe: Recipe) -> Refusal? {
   _ = crafting.craft(@draft(), recipe) catch refusal { return refusal }
   none
+}
+
+// Gives the inventory another backpack, and leaves every item just as it is, so there are no moves.
+// It's refused if the new one can't hold them like that: as `not_accepted` for its tags, or else
+// `out_of_bounds` for its size, or else `too_heavy` for its limit.
+export fn Inventory.set_backpack(edit self, backpack: Bag) -> List<Move> fails Refusal {
+  claim if fails { identical(self, old self) } else { result.is_empty() }
+  claim if succeeds { @stash.nesting.backpack == backpack }
+  claim every id: ItemId { @item(id) == (old self).item(id) }
+  claim identical(@stash.catalog, old @stash.catalog) and @next_id() == (old self).next_id()
+
+  @keep(@draft().with_backpack(backpack))
 }
 
 // Whether both lists of moves, and the handovers, are exactly what happened to the two inventories.

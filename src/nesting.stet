@@ -399,6 +399,13 @@ pub fn Nesting.without(take self, id: ItemId) -> Nesting fails Refusal {
   self
 }
 
+pub fn Nesting.with_backpack(take self, backpack: Bag) -> Nesting fails Refusal {
+  if @backpack_load > backpack.weight_limit { fail :too_heavy(backpack_id) }
+
+  @backpack = backpack
+  self
+}
+
 // Adds to the load of `bag` and of every bag around it. A negative weight lightens them. `tree` is
 // the nesting before the change, in which the way out from `bag` was the same.
 fn add_load(

@@ -37,9 +37,10 @@ pub type Refusal =
   | bad_count
   // The bag would end up inside itself.
   | inside_itself
-  // The bag doesn't take that kind. For a pickup, no bag does.
+  // The bag doesn't take that kind. For a pickup, no bag does. A new backpack doesn't take
+  // something that's directly in the old one.
   | not_accepted
-  // The item would stick out of the bag.
+  // The item would stick out of the bag, or some item would stick out of a new backpack.
   | out_of_bounds
   // The item would overlap this one. If it would overlap stacks of its own kind, it's the smallest.
   | blocked(ItemId)

@@ -7,7 +7,7 @@
 import ./catalog { Bag, Catalog, KindId }
 import ./changes { has_grown, has_moved }
 import ./grid { Grid, ItemId, Spot, Square, covers, covers_as_drawn, is_within }
-import ./nesting { Entry, Item, Nesting, follows_in_turn }
+import ./nesting { Entry, Item, Nesting, backpack_id, follows_in_turn }
 import ./outcome { Journey, Move, Recount, Refusal }
 import ./screen { tell_the_story }
 import ./shapes { fills }
@@ -102,7 +102,8 @@ pub spec fn Stash.total(self, kind: KindId) -> Int { @nesting.total(kind) }
 
 pub spec fn Stash.get(self, id: ItemId) -> Item? { @nesting.record(id)?.item }
 
-// What every change keeps: the game's kinds, the backpack, and the rule that ids aren't used again.
+// What every change to the items keeps: the game's kinds, the backpack, and the rule that ids
+// aren't used again.
 pub spec fn Stash.follows(self, before: Stash) -> Bool {
   identical(@catalog, before.catalog) and @nesting.follows(before.nesting)
 }
@@ -287,6 +288,20 @@ pub fn Stash.reduced(take self, id: ItemId, count: Int) -> Stash fails Refusal {
   lift(edit @grid, @catalog.value, item)
   @nesting = @nesting.without(id)
   @moves.push(:removed(item))
+  self
+}
+
+// Replaces the backpack, if the new one can hold everything just where it lies.
+pub fn Stash.with_backpack(take self, backpack: Bag) -> Stash fails Refusal {
+  items = @nesting.contents(backpack_id)
+  if not items.all(item => backpack.accepts(@catalog.kinds[item.kind])) { fail :not_accepted }
+
+  for item in items {
+    shape = @catalog.value.shape(item.kind, item.spot.turn)
+    if not is_within(shape, item.spot, backpack) { fail :out_of_bounds }
+  }
+
+  @nesting = @nesting.with_backpack(backpack)
   self
 }
 
