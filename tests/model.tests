@@ -347,6 +347,15 @@ fn Model.order_of_use(self, item: Item) -> (Bool, Int) {
   }
 }
 
+// The model has no past, so this is just one that was made with the new backpack.
+pub fn Model.set_backpack(self, backpack: Bag) -> Model {
+  model = Model { ..self, backpack }
+  if @items.any(item => not model.takes(item.spot.bag, item.kind)) { refuse(:not_accepted) }
+  for item in @items { model.check_spot(item) }
+  if model.load(0) > backpack.weight_limit { refuse(:too_heavy(0)) }
+  model
+}
+
 // Two inventories, and what has passed from the first to the second.
 pub data Trade { giver: Model, receiver: Model, handovers: List<Handover> = [] }
 

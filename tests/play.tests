@@ -11,19 +11,19 @@ import ../src/shapes { Turn }
 import ./model { Model, Trade }
 import ./worlds { World }
 
-type Action = place | pick_up | move | rotate | split | merge | remove | tidy | craft
+type Action = place | pick_up | move | rotate | split | merge | remove | tidy | craft | set_backpack
 
 type Outcome = done(Action) | refused(Text)
 
 fn name_of(refusal: Refusal) -> Text { "{refusal}".cut('(').0 }
 
-type Player { rng: random.Rng, inventory: Inventory, model: Model }
+type Player { rng: random.Rng, inventory: Inventory, model: Model, first_backpack: Bag }
 
 fn Player.new(world: World, seed: u64) -> Player {
   var rng = random.new(seed)
   (kinds, backpack) = world.make(edit rng)
   inventory = Inventory.new(kinds, backpack) catch _ { panic("the kinds are valid") }
-  Player { rng, inventory, model: Model { kinds, backpack } }
+  Player { rng, inventory, model: Model { kinds, backpack }, first_backpack: backpack }
 }
 
 // Each of these is usually a sensible choice, and sometimes a bad one.
@@ -82,10 +82,28 @@ fn Player.any_recipe(edit self) -> Recipe {
   Recipe { ingredients, product: @any_amount() }
 }
 
+// This differs in a few ways from the first backpack, so that a game doesn't stay cramped for long.
+fn Player.any_backpack(edit self) -> Bag {
+  var backpack = @first_backpack
+  if @rng.below(3) == 0 { backpack.width = u16(@rng.below(6)) }
+  if @rng.below(3) == 0 { backpack.height = u16(@rng.below(5)) }
+  if @rng.below(4) == 0 {
+    backpack.only_tags = @model.kinds[@rng.below(@model.kinds.size)].tags
+  }
+
+  load = @model.load(root)
+  if @rng.below(3) == 0 {
+    backpack.weight_limit = u32([max(load - 1, 0), load, u32.max_value()][@rng.below(3)])
+  }
+
+  backpack
+}
+
 // Takes one action in both. Returns none if it changed nothing and wasn't refused.
 fn Player.act(edit self, action: Action) -> Outcome? {
   (id, bag, spot) = (@any_id(), @any_bag(), @any_spot())
-  (amount, recipe) = (@any_amount(), @any_recipe())
+  (amount, recipe, backpack) = (@any_amount(), @any_recipe(), @any_backpack())
+  backpack_before = @model.backpack
   stack_size = @any_stack_size(amount.kind)
   other = @model.items.first_where(item => item.id != id and item.kind == @model.item(id)?.kind)?.id
     else bag
@@ -107,6 +125,7 @@ fn Player.act(edit self, action: Action) -> Outcome? {
     :remove => @inventory.remove(id, amount.count)
     :tidy => @inventory.tidy(bag)
     :craft => @inventory.craft(recipe)
+    :set_backpack => @inventory.set_backpack(backpack)
   } catch reason {
     refusal = reason
     []
@@ -123,6 +142,7 @@ fn Player.act(edit self, action: Action) -> Outcome? {
     :remove => @model.remove(id, amount.count)
     :tidy => @model.tidy(bag)
     :craft => @model.craft(recipe)
+    :set_backpack => @model.set_backpack(backpack)
   } catch refused {
     true_reasons = refused.reasons
     @model
@@ -134,7 +154,7 @@ fn Player.act(edit self, action: Action) -> Outcome? {
   @expect_change(moves, wanted)
 
   if refusal is some(reason) { return :refused(name_of(reason)) }
-  if moves.is_empty() { none } else { :done(action) }
+  if moves.is_empty() and @model.backpack == backpack_before { none } else { :done(action) }
 }
 
 // What a player would expect of any tidy, however it packs. The model is still as it was before.
@@ -250,6 +270,24 @@ test "in long games, every kind of action gets to succeed, and every reason gets
   }
 }
 
+test "new backpacks get to succeed, and to be refused for each of their reasons" {
+  set_time_limit(120s)
+  world = each(World.all)
+  var outcomes = List<Outcome>()
+  for seed in 0..24 {
+    var player = Player.new(world, u64(seed))
+    for _ in 0..30 {
+      _ = player.act([Action.place, :pick_up, :rotate, :remove][player.rng.below(4)])
+      if player.act(:set_backpack) is some(outcome) { outcomes.push(outcome) }
+    }
+  }
+
+  expect outcomes.count(each => each == :done(:set_backpack)) >= 10
+  for reason in "not_accepted out_of_bounds too_heavy".words() {
+    expect outcomes.count(each => each == :refused(reason)) >= 10
+  }
+}
+
 type Deal = transfer | pour | send | send_all
 
 // Returns another player who has the same kinds, and nothing yet in a different backpack.
@@ -262,7 +300,8 @@ fn Player.partner(edit self) -> Player {
   }
 
   inventory = Inventory.new(kinds, backpack) catch _ { panic("the kinds are valid") }
-  Player { rng: random.new(u64(@rng.below(1 << 32))), inventory, model: Model { kinds, backpack } }
+  rng = random.new(u64(@rng.below(1 << 32)))
+  Player { rng, inventory, model: Model { kinds, backpack }, first_backpack: backpack }
 }
 
 // Hands something over in both the library and the model. Returns a word for how it ended, or none
@@ -311,14 +350,15 @@ fn Player.hand_over(edit self, edit other: Player, deal: Deal) -> Text? {
   if receipt.handovers.is_empty() { none } else { "done" }
 }
 
-// Two players find and rearrange things, and hand them back and forth. They never `place`, since
-// the model would send a stack of billions one at a time.
+// Two players find and rearrange things, change their backpacks, and hand things back and forth.
+// They never `place`, since the model would send a stack of billions one at a time.
 fn play_together(world: World, seed: u64, steps: Int) -> List<Text> {
   var giver = Player.new(world, seed), outcomes = List<Text>()
   var receiver = giver.partner()
   for _ in 0..steps {
     if giver.rng.below(3) == 0 { swap(edit giver, edit receiver) }
     _ = giver.act([Action.pick_up, :pick_up, :move, :split, :remove][giver.rng.below(5)])
+    if giver.rng.below(8) == 0 { _ = giver.act(:set_backpack) }
     deal = [Deal.transfer, :transfer, :transfer, :pour, :send, :send_all][giver.rng.below(6)]
     if giver.hand_over(edit receiver, deal) is some(outcome) {
       outcomes.push("{deal.name} {outcome}")
