@@ -13,7 +13,7 @@
 // Runs an action on two inventories, and expects it to make a number of handovers within 10 seconds.
 #define TIME_HANDING(title, handovers, action) (started = clock(), finish_handing(title, handovers, action))
 
-enum { GEM, HOOK, SACK, TRUNK, RUG, KIND_COUNT };
+enum { GEM, HOOK, SACK, TRUNK, RUG, HERB, KIND_COUNT };
 enum { SIDE = 500, STACKS = 100000, DEPTH = 3000, PACKED = 20000, LOOT = 2000 };
 
 static const backpack_Kind kinds[KIND_COUNT] = {
@@ -25,6 +25,7 @@ static const backpack_Kind kinds[KIND_COUNT] = {
              .bag = {true, {.width = SIDE, .height = SIDE, .weight_limit = UINT32_MAX}}},
   [RUG] = {.shape = SHAPE("########/########/########/########/########/########/########/########"),
            .weight = 1, .max_stack = 1},
+  [HERB] = {.shape = SHAPE("#"), .weight = 1, .max_stack = 10, .tags = 1},
 };
 
 static clock_t started;
@@ -49,11 +50,14 @@ static void finish_handing(const char *title, size_t handovers, backpack_Receipt
   backpack_drop_Receipt(&result.ok);
 }
 
-static backpack_Inventory empty(uint16_t side) {
-  backpack_Bag bag = {.width = side, .height = side, .weight_limit = UINT32_MAX};
+static backpack_Inventory made_with(backpack_Bag bag) {
   backpack_InventoryOrBadKind made = backpack_Inventory_new((backpack_KindSlice){kinds, KIND_COUNT}, &bag);
   expect(made.kind == backpack_InventoryOrBadKind_ok, "the kinds are valid");
   return made.ok;
+}
+
+static backpack_Inventory empty(uint16_t side) {
+  return made_with((backpack_Bag){.width = side, .height = side, .weight_limit = UINT32_MAX});
 }
 
 static void many_stacks(uint16_t side) {
@@ -71,6 +75,23 @@ static void many_stacks(uint16_t side) {
   backpack_Amount gems = {.kind = GEM, .count = STACKS};
   backpack_Recipe recipe = {.ingredients = {&gems, 1, 0}, .product = {.kind = HOOK, .count = STACKS / 4}};
   TIME("craft with half of them", STACKS / 2 + STACKS / 4, backpack_Inventory_craft(&inventory, &recipe));
+  backpack_drop_Inventory(&inventory);
+}
+
+static void time_setting(const char *title, backpack_Inventory *inventory, backpack_Bag bag) {
+  TIME(title, 0, backpack_Inventory_set_backpack(inventory, &bag));
+  expect(clock() - started < CLOCKS_PER_SEC, "it takes less than a second");
+}
+
+static void new_backpacks(void) {
+  printf("%d stacks in a backpack of 400 by 400:\n", STACKS);
+  backpack_Inventory inventory = made_with((backpack_Bag){.width = 400, .height = 400, .weight_limit = 1000000});
+  TIME("pick them up", STACKS, backpack_Inventory_pick_up(&inventory, HERB, 10 * STACKS));
+  time_setting("set a larger one", &inventory, (backpack_Bag){.width = 500, .height = 500, .weight_limit = 2000000});
+  time_setting("set the largest", &inventory,
+               (backpack_Bag){.width = UINT16_MAX, .height = UINT16_MAX, .weight_limit = UINT32_MAX});
+  time_setting("set one that just holds them", &inventory,
+               (backpack_Bag){.width = 400, .height = 250, .weight_limit = 1000000, .only_tags = 1});
   backpack_drop_Inventory(&inventory);
 }
 
@@ -123,6 +144,7 @@ static void full_chest(const char *name, int64_t kind) {
 int main(void) {
   many_stacks(SIDE);
   many_stacks(UINT16_MAX);
+  new_backpacks();
   deep_bags();
   full_trunk("stacks", GEM);
   full_trunk("sacks", SACK);

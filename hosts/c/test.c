@@ -156,6 +156,29 @@ static void test_craft(void) {
   backpack_drop_Inventory(&inventory);
 }
 
+static void test_set_backpack(void) {
+  backpack_Inventory inventory = empty(1, 3);
+  put(&inventory, SWORD, 1, AT(backpack_root, 0, 0));
+
+  backpack_Bag bag = {.width = 2, .height = 2, .weight_limit = 7, .only_tags = UINT64_C(1) << 63};
+  EXPECT(refusal(backpack_Inventory_set_backpack(&inventory, &bag)).kind == backpack_Refusal_not_accepted);
+  bag.only_tags = 0;
+  EXPECT(refusal(backpack_Inventory_set_backpack(&inventory, &bag)).kind == backpack_Refusal_out_of_bounds);
+  bag.height = 3;
+  backpack_Refusal why = refusal(backpack_Inventory_set_backpack(&inventory, &bag));
+  EXPECT(why.kind == backpack_Refusal_too_heavy && why.too_heavy == backpack_root);
+
+  bag.weight_limit = UINT32_MAX;
+  backpack_MoveListOrRefusal result = backpack_Inventory_set_backpack(&inventory, &bag);
+  EXPECT(result.kind == backpack_MoveListOrRefusal_ok && result.ok.size == 0);
+  backpack_drop_MoveList(&result.ok);
+
+  // The inventory has its own copy.
+  bag.width = 0;
+  EXPECT(put(&inventory, SWORD, 1, AT(backpack_root, 1, 0)) == 2);
+  backpack_drop_Inventory(&inventory);
+}
+
 // Expects an action to have made `count` handovers, and returns the last of them.
 static backpack_Handover last_handed(size_t count, backpack_ReceiptOrRefusal result) {
   EXPECT(result.kind == backpack_ReceiptOrRefusal_ok && result.ok.handovers.size == count);
@@ -239,6 +262,7 @@ int main(void) {
   test_pick_up();
   test_tidy();
   test_craft();
+  test_set_backpack();
   test_hand_over();
   test_different_kinds();
   test_one_inventory_as_both();
