@@ -10,6 +10,7 @@ enum { PLANT = 1 << 0 };
 enum { HERB, ORE, SWORD, POTION, SHIELD, POUCH, SACK, KIND_COUNT };
 
 static const backpack_Bag rucksack = {.width = 5, .height = 4, .weight_limit = 60};
+static const backpack_Bag travel_pack = {.width = 8, .height = 4, .weight_limit = 90};
 
 static const backpack_Kind kinds[KIND_COUNT] = {
   [HERB] = {.shape = SHAPE("#"), .weight = 1, .max_stack = 5, .tags = PLANT},
@@ -58,6 +59,7 @@ static void print_refusal(backpack_Refusal why) {
   switch (why.kind) {
   case backpack_Refusal_no_room: puts("  There's no room."); break;
   case backpack_Refusal_too_heavy: puts("  That's too heavy."); break;
+  case backpack_Refusal_out_of_bounds: puts("  Something would stick out."); break;
   case backpack_Refusal_inside_itself: puts("  A bag can't go inside itself."); break;
   case backpack_Refusal_blocked: printf("  #%" PRId64 " is in the way.\n", why.blocked); break;
   case backpack_Refusal_missing:
@@ -130,8 +132,8 @@ static void draw_bag(const backpack_Inventory *inventory, const char *name, int6
   }
 }
 
-static void draw(const backpack_Inventory *inventory) {
-  draw_bag(inventory, "backpack", backpack_root, rucksack);
+static void draw(const backpack_Inventory *inventory, backpack_Bag worn) {
+  draw_bag(inventory, "backpack", backpack_root, worn);
 
   backpack_ItemList items = backpack_Inventory_items(inventory);
   for (size_t i = 0; i < items.size; i++) {
@@ -154,7 +156,7 @@ static void play(backpack_Inventory *mine) {
   int64_t ore = report("Mine 3 ore.", backpack_Inventory_pick_up(mine, ORE, 3));
   report("Split the ore.", backpack_Inventory_split(mine, ore, 1, &(backpack_Spot){.x = 4, .y = 1}));
   report("Rotate the sword.", backpack_Inventory_rotate(mine, sword));
-  draw(mine);
+  draw(mine, rucksack);
 
   backpack_Amount for_shield[] = {{.kind = ORE, .count = 2}};
   backpack_Recipe shield = {.ingredients = {for_shield, 1, 0}, .product = {.kind = SHIELD, .count = 1}};
@@ -166,7 +168,7 @@ static void play(backpack_Inventory *mine) {
   backpack_Amount for_potions[] = {{.kind = HERB, .count = 4}};
   backpack_Recipe potions = {.ingredients = {for_potions, 1, 0}, .product = {.kind = POTION, .count = 2}};
   report("Brew 2 potions.", backpack_Inventory_craft(mine, &potions));
-  draw(mine);
+  draw(mine, rucksack);
 }
 
 static backpack_Inventory empty(const backpack_Bag *bag) {
@@ -210,13 +212,22 @@ static void loot_a_chest(backpack_Inventory *mine) {
   report_loot("Take its pouch of herbs.", backpack_Inventory_send(&chest, mine, pouch));
   report_loot("Take all that fits.", backpack_Inventory_send_all(&chest, mine, backpack_root));
   report_loot("Try again for the shield that's left.", backpack_Inventory_send_all(&chest, mine, backpack_root));
-  draw(mine);
+  draw(mine, rucksack);
   backpack_drop_Inventory(&chest);
+}
+
+static void go_shopping(backpack_Inventory *mine) {
+  report("Find a shield by the road.", backpack_Inventory_pick_up(mine, SHIELD, 1));
+  report("Buy a larger backpack.", backpack_Inventory_set_backpack(mine, &travel_pack));
+  report("Go back for the shield.", backpack_Inventory_pick_up(mine, SHIELD, 1));
+  report("Try the old backpack on again.", backpack_Inventory_set_backpack(mine, &rucksack));
+  draw(mine, travel_pack);
 }
 
 int main(void) {
   backpack_Inventory mine = empty(&rucksack);
   play(&mine);
   loot_a_chest(&mine);
+  go_shopping(&mine);
   backpack_drop_Inventory(&mine);
 }

@@ -115,3 +115,27 @@ Try again for the shield that's left.
     pouch, holding 5 of 8
     |          | herb   5 |
 
+Find a shield by the road.
+  There's no room.
+Buy a larger backpack.
+Go back for the shield.
+  #14 is 1 shield, in the backpack at 5,0
+Try the old backpack on again.
+  Something would stick out.
+
+    backpack, holding 69 of 90
+    | sword    | sack     | sack     | pouch    | ore    3 | shield   | shield   | shield   |
+    | sword    | shield   | shield   | shield   | potion 2 | shield   | shield   | shield   |
+    | sword    | shield   | shield   | shield   | potion 2 |          | shield   |          |
+    | ore      |          | shield   |          |          |          |          |          |
+
+    sack, holding 9 of 15
+    | pouch    |          |
+    |          |          |
+
+    pouch, holding 8 of 8
+    | herb   5 | herb   3 |
+
+    pouch, holding 5 of 8
+    |          | herb   5 |
+
