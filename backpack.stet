@@ -269,7 +269,22 @@ export fn Inventory.set_backpack(edit self, backpack: Bag) -> List<Move> fails R
   claim every id: ItemId { @item(id) == (old self).item(id) }
   claim identical(@stash.catalog, old @stash.catalog) and @next_id() == (old self).next_id()
 
+  // Nothing else is kept of either backpack, so later calls can't tell that there was a change.
+  claim @stash.differs_only_in_backpack(old @stash)
+  claim succeeds == (old @stash).would_suit(backpack)
+
+  // A player is never refused the backpack that they have, or a better one.
+  claim if is_at_least(backpack, old @stash.nesting.backpack) { succeeds }
+
   @keep(@draft().with_backpack(backpack))
+}
+
+// Whether a bag is as large and as strong as another, and has the same tags or takes anything.
+spec fn is_at_least(bag: Bag, other: Bag) -> Bool {
+  bag.width >= other.width
+    and bag.height >= other.height
+    and bag.weight_limit >= other.weight_limit
+    and (bag.only_tags == 0 or bag.only_tags == other.only_tags)
 }
 
 // Whether both lists of moves, and the handovers, are exactly what happened to the two inventories.

@@ -223,6 +223,11 @@ pub spec fn Nesting.follows(self, before: Nesting) -> Bool {
   }
 }
 
+// Whether every field but the backpack is just as it was `before`.
+pub spec fn Nesting.differs_only_in_backpack(self, before: Nesting) -> Bool {
+  identical(before, Nesting { ..self, backpack: before.backpack })
+}
+
 pub proof fn follows_in_turn(first: Nesting, second: Nesting, third: Nesting) {
   require second.follows(first) and third.follows(second)
   claim third.follows(first)

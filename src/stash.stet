@@ -7,7 +7,7 @@
 import ./catalog { Bag, Catalog, KindId }
 import ./changes { has_grown, has_moved }
 import ./grid { Grid, ItemId, Spot, Square, covers, covers_as_drawn, is_within }
-import ./nesting { Entry, Item, Nesting, backpack_id, follows_in_turn }
+import ./nesting { Entry, Item, Nesting, backpack_id, follows_in_turn, weight_in }
 import ./outcome { Journey, Move, Recount, Refusal }
 import ./screen { tell_the_story }
 import ./shapes { fills }
@@ -111,6 +111,21 @@ pub spec fn Stash.follows(self, before: Stash) -> Bool {
 // Whether this is a later state in the same action.
 pub spec fn Stash.continues(self, before: Stash) -> Bool {
   @follows(before) and identical(@start, before.start)
+}
+
+// Whether every field but the backpack is just as it was `before`.
+pub spec fn Stash.differs_only_in_backpack(self, before: Stash) -> Bool {
+  @nesting.differs_only_in_backpack(before.nesting)
+    and identical(before, Stash { ..self, nesting: before.nesting })
+}
+
+// Whether everything could stay where it is in this backpack, with no rule broken.
+pub spec fn Stash.would_suit(self, backpack: Bag) -> Bool {
+  weight_in(@nesting.entries, backpack_id) <= backpack.weight_limit and every id: ItemId {
+    if @get(id) is some(item) and item.spot.bag == backpack_id {
+      suits(@catalog.value, item.kind, item.spot, backpack)
+    }
+  }
 }
 
 pub spec fn Stash.is_between_actions(self) -> Bool {
@@ -293,6 +308,11 @@ pub fn Stash.reduced(take self, id: ItemId, count: Int) -> Stash fails Refusal {
 
 // Replaces the backpack, if the new one can hold everything just where it lies.
 pub fn Stash.with_backpack(take self, backpack: Bag) -> Stash fails Refusal {
+  claim succeeds == (old self).would_suit(backpack)
+  claim if succeeds {
+    result.nesting.backpack == backpack and result.differs_only_in_backpack(old self)
+  }
+
   items = @nesting.contents(backpack_id)
   if not items.all(item => backpack.accepts(@catalog.kinds[item.kind])) { fail :not_accepted }
 
