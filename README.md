@@ -10,8 +10,8 @@ action, and gets back the moves that were made, or the reason why nothing was.
     cc -O2 -iquote dist/c hosts/c/demo.c dist/c/libbackpack.a -pthread -o dist/demo
     dist/demo
 
-The demo, hosts/c/demo.c, plays a short adventure, loots a chest and draws its bags. The smallest
-caller is:
+The demo, hosts/c/demo.c, plays a short adventure, loots a chest, buys a larger backpack and draws its
+bags. The smallest caller is:
 
 ```c
 #include <stdio.h>
@@ -57,6 +57,7 @@ Each name begins with `backpack_Inventory_`, and dist/c/backpack.h describes the
 | `split`, `merge` | Starts a new stack from part of one, or pours one into another |
 | `tidy` | Merges one bag's stacks, and packs it with the largest items first |
 | `craft` | Trades ingredients from any bags for a product, or changes nothing |
+| `set_backpack` | Changes the backpack's size, weight limit and tags, and leaves every item as it is |
 | `check_move`, `check_craft` | Says whether the action would be refused, and why, without doing it |
 | `items`, `item`, `item_at`, `count_of`, `load` | Reads the inventory |
 
@@ -76,6 +77,16 @@ with the square of a number, which only shows in the thousands: a craft that use
 A pickup that wouldn't fit by area in empty bags, or is over the backpack's limit by itself, is refused
 at once. Any other takes about 250 bytes for each one-square stack that it tries, even if it's then
 refused. So limit the count yourself if your bags have millions of squares.
+
+## Changing the backpack
+`set_backpack` takes a `backpack_Bag`, as `new` does, and a success has no moves. Every item keeps its
+id and its spot, so columns come and go at the right, and rows at the bottom. No call reads the backpack
+back, so keep the one that you last set. Among 100,000 stacks, a change took about 10 ms.
+
+**It's refused if the new backpack can't hold everything where it lies:** as `not_accepted` for its
+tags, `out_of_bounds` for its size or `too_heavy` for its limit. The old backpack then stays. So check
+the result when a strength potion wears off. If it's `too_heavy`, have the player drop something, and
+call again. `load` of `backpack_root` says how much they carry.
 
 ## Handing items over
 A chest, a corpse or a camp is an inventory too. These calls take the giver and then the receiver.
@@ -117,7 +128,7 @@ What always holds:
   drawing that the game gave, in the item's turn.
 - Every item is in a bag that exists and whose tags accept it, and no bag is inside itself at any depth.
 - No bag is over its weight limit, counting the bags inside it, and no stack is over its kind's size.
-- The kinds and the backpack stay as the game gave them, and no id is used twice.
+- The kinds stay as the game gave them, only `set_backpack` changes the backpack, and no id is used twice.
 - `items`, `item_at`, `count_of` and `load` agree with `item`, and `items` lists each item once,
   oldest first.
 
@@ -136,6 +147,13 @@ What an action does:
   about the spot or the count that it starts from, and changes something.
 - `check_move` and `check_craft` give the answer that the action would, with the same reason.
 
+What changing the backpack does:
+- A success has no moves, and the backpack is then the one given. Nothing else that the inventory stores
+  changes, so every item is as it was, no id is used up, and nothing is left of the old backpack.
+- It succeeds exactly when the new backpack takes all that's directly in it, has each of those within
+  its edges, and bears the load. So the same backpack is never refused, and nor is one with the same tags
+  and no smaller number.
+
 What handing over does:
 - It never changes how many of any kind the two own together, and a refusal changes neither. All that
   always holds still does in both.
@@ -148,9 +166,11 @@ What handing over does:
   that succeeds moves all that the other stack has room for, and a send at least one.
 - `check_transfer` gives the answer that `transfer` would, with the same reason.
 
-The proofs don't show that an action succeeds when it should: a library that refused everything would
-meet them. So these are only tested:
+The proofs don't show that any other action succeeds when it should: a library that refused them all
+would meet them. So these are only tested:
 - When an action or a list of kinds is refused, for what reason, and which item, bag or amount is named.
+  For `set_backpack`, that's just the reason and the bag that it names.
+- That after a change of backpack, each call answers as it would in an inventory made with the new one.
 - That a pickup or a craft tops up stacks before it starts new ones, which stacks and spots it chooses,
   and which stacks and bags a craft uses up.
 - How a tidy packs, which stacks it pours into which, and that tidying again changes nothing.
@@ -160,7 +180,8 @@ meet them. So these are only tested:
 tests/ has examples, and compares random games with a slow, plain model after every action: the items,
 the squares, the loads, the moves and the reason for a refusal. Half of the games have invented kinds,
 with lopsided and ragged shapes, weights in the billions and tags in the high bits. Their bags are at
-most 5 squares by 4. In some, two players hand items back and forth, and the handovers are compared too.
+most 5 squares by 4, and the backpack changes during play. In some, two players hand items back and
+forth, and the handovers are compared too.
 Other tests compare `missing` with a search through every way to pay, and a send with the largest pickup.
 test/hosts.sh runs the C callers, one of them on very large inventories, and checks the tests and the
 demo for leaks.
