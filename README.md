@@ -150,9 +150,11 @@ What an action does:
 What changing the backpack does:
 - A success has no moves, and the backpack is then the one given. Nothing else that the inventory stores
   changes, so every item is as it was, no id is used up, and nothing is left of the old backpack.
-- It succeeds exactly when the new backpack takes all that's directly in it, has each of those within
-  its edges, and bears the load. So the same backpack is never refused, and nor is one with the same tags
-  and no smaller number.
+- It succeeds exactly when the new backpack bears the load, and accepts and has space for each item
+  that's directly in it, where that item lies. "Has space" is the library's own check of the edges.
+  That check is proved to let nothing stick out, but only tested to allow everything that fits.
+- The same backpack is never refused. Nor is one with the same tags that's at least as wide, as high and
+  as strong.
 
 What handing over does:
 - It never changes how many of any kind the two own together, and a refusal changes neither. All that
@@ -166,10 +168,10 @@ What handing over does:
   that succeeds moves all that the other stack has room for, and a send at least one.
 - `check_transfer` gives the answer that `transfer` would, with the same reason.
 
-The proofs don't show that any other action succeeds when it should: a library that refused them all
-would meet them. So these are only tested:
-- When an action or a list of kinds is refused, for what reason, and which item, bag or amount is named.
-  For `set_backpack`, that's just the reason and the bag that it names.
+Apart from `set_backpack`, no action is proved to succeed when it should. A library that refused them
+all would meet the proofs, and so would a `send_all` that sent nothing. These are only tested:
+- When a list of kinds, or an action other than `set_backpack`, is refused.
+- The reason for any refusal, and which item, bag or amount it names.
 - That after a change of backpack, each call answers as it would in an inventory made with the new one.
 - That a pickup or a craft tops up stacks before it starts new ones, which stacks and spots it chooses,
   and which stacks and bags a craft uses up.
@@ -191,6 +193,9 @@ records fails. Three numbers are checked at run time instead, and would end the 
 2^63: the next id, the total that `count_of` adds up, and the depth of a bag. The proofs take the
 claims of Stet's standard library as given, including ten that Stet itself only assumes. They're about
 calls that return, and don't limit a call's time or memory.
+
+dist/c/backpack.h lists one claim as "not proved": that the kinds stay the same, no id is used twice and
+only `set_backpack` changes the backpack. `stet prove` does prove it, for each call.
 
 NOTES.md has the smaller rules.
 
