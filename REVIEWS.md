@@ -50,3 +50,70 @@ I tried each of these known gaps. They behave as README.md or NOTES.md says, but
 Two things only read wrongly. NOTES.md says that a tidy pours newer stacks into the oldest with room, but
 it leaves full ones alone, so 7 and then 10 stay 7 and 10. And the generated backpack.h lists the claim
 that only `set_backpack` changes the backpack as "not proved", though the prover refuses a call that breaks it.
+
+## 2027-01-07, of 45e1f40
+I called the release build from C, and looked where the review above didn't. The code hasn't changed
+since then. I found three more bugs, and only the first shows at an ordinary size. None loses or
+duplicates an item.
+
+The kinds below are all `#`: a herb (weight 1, stacks of 10, a plant), a gem (weight 1, stacks of 10),
+a pouch (weight 1, 2 by 2 inside, limit 30, plants only) and a sack (weight 4, 3 by 3 inside, limit 80).
+
+### Bugs
+**1. `missing` can name a kind that the player has enough of.** In a backpack of 5 by 5 with a limit of
+100, place a sack, a pouch in that sack, 1 herb in that pouch, and then an empty pouch in the backpack.
+Craft something from 1 sack, 1 pouch, 1 herb and 1 gem, listed in that order.
+- Right: `missing` 1 gem. NOTES.md says that it names the first kind that's short. Add just a gem, and
+  the craft succeeds, so this isn't a way to pay that the library overlooks.
+- Seen: `craft` and `check_craft` say `missing` 1 **sack**. The player who fetches a sack is only then
+  told about the gem.
+
+This is akin to bug 2 above, where only the count was wrong, but it needs no weightless items.
+
+**2. Loading a large saved game takes minutes.** In a backpack of 400 by 400, pick up 1,000,000 herbs,
+which is the ticket's 100,000 stacks. Store `items`, and `place` each one in a new inventory, as NOTES.md
+says to. No other call restores the spots.
+- Right: a few seconds at most. Picking up the same stacks takes 0.03 s.
+- Seen: **358 s**, on a machine that was running other trials. 20,000 stacks took 8 s, and 2,000 took
+  0.05 s. README.md says that each action's time grows with the items, but not what that does to loading.
+
+**3. Refusing a craft that needs one bag is very slow among many full bags.** Give the sack a weight of 1
+and an inside of 1 by 1. In a backpack of 500 by 100 with weight to spare, pick up 50,000 sacks and then
+500,000 herbs, which fill them. Craft a herb from 1 sack.
+- Right: `missing` 1 sack, within a second or so. Filling the sacks takes 0.06 s.
+- Seen: that answer, after **28 to 32 s**. With 20,000 sacks it took 4 s, and with 1,000 it took 4 ms.
+  README.md warns only of a craft that uses up many bags, and gives 0.3 s for 20,000. That figure holds,
+  though using up 100,000 took 37 s.
+
+### For the owner to decide
+README.md or NOTES.md allows each of these, but they could hurt a player.
+- **Looting across two heaps can silently lose the player's items.** README.md says to use one heap, but
+  nothing checks it. I made a chest with heap A and a player with heap B, and sent all of the chest's 30
+  herbs in `backpack_TRY` with A. That succeeded. A later call on the chest, with a bad turn, lost A.
+  Calls on the player still returned normally, but read freed memory, as the address sanitizer showed.
+  Once the game had reused that memory, `count_of` gave 0 herbs.
+- **Carrying more can make a craft fail.** Take bug 1's items, with 4 herbs in the inner pouch. A recipe
+  for 1 sack, 1 pouch and 4 herbs succeeds. With one more herb loose in the backpack, it's `missing` a
+  sack. NOTES.md's example of this gap has weightless coins, but ordinary items meet it too.
+- **A craft can say `no_room` when its ingredients would make room.** A backpack of 2 by 1 holds a pouch
+  with 3 herbs, and a newer stack of 3 herbs beside it. Crafting a one-square potion from 3 herbs is
+  `no_room`. If the loose stack is the older one, it succeeds, and the player can't see which is older.
+- **Placing saved items in the order of `items` can fail.** If herbs were moved into a pouch that's newer
+  than they are, placing them is `not_a_bag`. NOTES.md says to place bags first, but the game has to sort
+  them and map the ids itself, and README.md doesn't mention saving.
+- **Every chest has its own copy of the kinds.** With 2,000 kinds of 2 by 3 squares, 1,000 empty chests
+  took 1.5 GB.
+- **Transferring from an inventory to itself ends the process,** just after `check_transfer` has allowed it.
+
+### What I tried without finding a bug
+- 2.4 million previews of crafts among nested pouches and sacks, compared with a search through every way
+  to pay. None was allowed that couldn't be paid for, and no recipe for at most one bag was wrongly
+  refused. 125 that needed several bags overlooked a way to pay. Adding an ingredient that the player
+  lacked to a recipe that worked gave bug 1 in 64 cases.
+- A short game of pickups, crafts, tidies and handovers under 6,000 heap limits, with the address
+  sanitizer. Each run either stopped cleanly or gave the same outcomes as with no limit.
+- Four threads with their own inventories, a coroutine with a 16 KB stack, and 1.2 million placements and
+  removals, over which neither time nor memory grew.
+- A backpack of 2 by 65,535, a tidy of 86,000 items of three shapes, and recipes of no lines and of a million.
+- README.md's example as C99, with link-time optimization and linked statically, the header as C++, and
+  the demo against the release.
