@@ -1,0 +1,114 @@
+// Crafts that need several bags, where it matters which ones are emptied.
+
+import ../backpack { Inventory }
+import ../src/catalog { Amount, Bag, Kind, KindId }
+import ../src/crafting { Recipe }
+import ../src/grid { ItemId, Spot }
+import ../src/nesting { Item }
+import ./game { at, put }
+
+const plant: u64 = 1
+
+const herb = 0
+const gem = 1
+const coin = 2
+const potion = 3
+const pouch = 4
+const sack = 5
+
+const kinds: List<Kind> = [
+  Kind { shape: "#", weight: 1, max_stack: 10, tags: plant },
+  Kind { shape: "#", weight: 1, max_stack: 10 },
+  Kind { shape: "#", weight: 0, max_stack: 100 },
+  Kind { shape: "#", weight: 1 },
+  Kind {
+    shape: "#",
+    weight: 1,
+    bag: Bag { width: 2, height: 2, weight_limit: 30, only_tags: plant },
+  },
+  Kind { shape: "#", weight: 4, bag: Bag { width: 3, height: 3, weight_limit: 80 } },
+]
+
+fn new_player() -> Inventory {
+  Inventory.new(kinds, Bag { width: 5, height: 5, weight_limit: 100 })
+}
+
+fn potion_from(ingredients: [(KindId, Int)]) -> Recipe {
+  Recipe {
+    ingredients: ingredients.map(((kind, count)) => Amount { kind, count }),
+    product: Amount { kind: potion, count: 1 },
+  }
+}
+
+fn expect_missing(take player: Inventory, ingredients: [(KindId, Int)], kind: KindId, count: Int) {
+  before = player.items()
+  expect player.check_craft(potion_from(ingredients)) == :missing(Amount { kind, count })
+  expect player.craft(potion_from(ingredients)) fails :missing(Amount { kind, count })
+  expect player.items() == before
+}
+
+// Expects a craft to remove these items, to add a potion at a spot, and to change nothing else.
+fn expect_potion(take player: Inventory, ingredients: [(KindId, Int)], used: [ItemId], spot: Spot) {
+  before = player.items()
+  made = Item { id: before.size + 1, kind: potion, count: 1, spot }
+  expect player.check_craft(potion_from(ingredients)) is none
+  expect player.craft(potion_from(ingredients)) succeeds
+  expect player.items() == before.filter(item => not used.has(item.id)) + [made]
+}
+
+// A sack holds a pouch of herbs, and an empty pouch lies beside it.
+fn with_nested_pouch(herbs: Int) -> Inventory {
+  var player = new_player()
+  outer = put(edit player, sack, at(0, 0))
+  inner = put(edit player, pouch, at(0, 0, outer))
+  put(edit player, herb, at(0, 0, inner), herbs)
+  put(edit player, pouch, at(1, 0))
+  player
+}
+
+// The sacks come first, in reading order, and then the coins in each.
+fn with_sacks_of(coins: [Int]) -> Inventory {
+  var player = new_player()
+  for index in 0..coins.size { put(edit player, sack, at(index % 5, index / 5)) }
+  for index, count in coins { put(edit player, coin, at(0, 0, index + 1), count) }
+  player
+}
+
+test "carrying one more herb doesn't make a craft fail" {
+  var player = with_nested_pouch(4)
+  expect_potion(player, [(sack, 1), (pouch, 1), (herb, 4)], [1, 2, 3], at(0, 0))
+
+  put(edit player, herb, at(2, 0))
+  expect_potion(player, [(sack, 1), (pouch, 1), (herb, 4)], [1, 2, 3], at(0, 0))
+}
+
+test "missing doesn't name a kind that the player has enough of" {
+  player = with_nested_pouch(1)
+  expect_missing(player, [(sack, 1), (pouch, 1), (herb, 1), (gem, 1)], gem, 1)
+  expect_missing(player, [(sack, 2), (pouch, 1), (herb, 1), (gem, 1)], sack, 1)
+}
+
+test "missing doesn't ask for too many" {
+  var player = with_sacks_of([4, 2, 2])
+  expect_missing(player, [(sack, 3), (coin, 4)], sack, 1)
+
+  put(edit player, coin, at(3, 0))
+  expect_potion(player, [(sack, 2), (coin, 4)], [2, 3, 5, 6], at(1, 0))
+}
+
+test "if only one of two bags can be emptied, the one that the recipe lists later is missing" {
+  var player = new_player()
+  bags = [put(edit player, sack, at(0, 0)), put(edit player, pouch, at(1, 0))]
+  for bag in bags { put(edit player, herb, at(0, 0, bag), 4) }
+  expect_missing(player, [(sack, 1), (pouch, 1), (herb, 4)], pouch, 1)
+  expect_missing(player, [(pouch, 1), (sack, 1), (herb, 4)], sack, 1)
+}
+
+test "a craft finds the one way to pay among twelve filled sacks" {
+  var player = with_sacks_of([9, 9, 9, 9, 9, 9, 2, 2, 2, 2, 2, 2])
+  put(edit player, coin, at(2, 2))
+  expect_missing(player, [(sack, 7), (coin, 12)], sack, 1)
+
+  used = [7, 8, 9, 10, 11, 12, 19, 20, 21, 22, 23, 24]
+  expect_potion(player, [(sack, 6), (coin, 12)], used, at(1, 1))
+}
