@@ -1,5 +1,5 @@
-// Compares `missing` with a search through every set of bags that could be given up. Unlike the
-// model, this knows nothing of the order in which a craft uses things.
+// Checks what a craft says is `missing`. Unlike the model, this knows nothing of the order in which
+// a craft uses things.
 
 import random { Rng }
 import ../backpack { Inventory, root }
@@ -16,49 +16,124 @@ fn total(items: [Item], kind: KindId) -> Int {
   items.sum(item => if item.kind == kind { item.count } else { 0 })
 }
 
-fn any_inventory(edit rng: Rng) -> Inventory {
-  var inventory = empty(4, 4), bags = List.filled(1, root)
-  for _ in 0..10 {
-    kind = in_play[rng.below(in_play.size)]
-    spot = at(rng.below(3), rng.below(2), bags[rng.below(bags.size)])
-    count = if is_bag(kind) { 1 } else { rng.between(1, 4) }
-    id = put(edit inventory, kind, spot, count) catch _ { continue }
-    if is_bag(kind) { bags.push(id) }
+fn needed(recipe: Recipe, kind: KindId) -> Int {
+  recipe.ingredients.sum(amount => if amount.kind == kind { amount.count } else { 0 })
+}
+
+// It has at most `most_bags` bags, and the backpack's lower half is left empty.
+fn any_inventory(edit rng: Rng, most_bags: Int) -> Inventory {
+  var inventory = empty(6, 12), bags = List.filled(1, root)
+  for _ in 0..most_bags {
+    spot = if rng.below(3) > 0 {
+      at(rng.below(6), rng.below(6))
+    } else {
+      at(rng.below(3), rng.below(2), bags[rng.below(bags.size)])
+    }
+
+    bags.push(put(edit inventory, [sack, pouch][rng.below(2)], spot) catch _ { continue })
+  }
+
+  for _ in 0..rng.between(most_bags, 4 * most_bags) {
+    spot = at(rng.below(2), 0, bags[rng.below(bags.size)])
+    _ = put(edit inventory, [herb, coin][rng.below(2)], spot, rng.between(1, 4)) catch _ {
+      continue
+    }
   }
 
   inventory
 }
 
-// Whether the player could hand over exactly these amounts, if a bag goes with all that it holds.
-fn can_pay(items: [Item], needs: [Amount]) -> Bool {
-  var choices: List<List<Item>> = [[]]
-  for bag in items.filter(item => is_bag(item.kind)) {
-    choices.append(choices.map(choice => choice + [bag]))
+// It lists its kinds in any order, and some of them twice.
+fn any_recipe(edit rng: Rng, bags: Int) -> Recipe {
+  var ingredients = List<Amount>()
+  for _ in 0..bags {
+    ingredients.push(Amount { kind: [sack, pouch][rng.below(2)], count: 1 })
   }
 
-  choices.any(bags => {
-    contents = items.filter(item => bags.any(bag => bag.id == item.spot.bag))
-    usable = bags + items.filter(item => not is_bag(item.kind))
-    contents.all(item => usable.has(item))
-      and needs.all(need => total(bags, need.kind) <= need.count)
-      and needs.all(need => total(contents, need.kind) <= need.count <= total(usable, need.kind))
-  })
+  for _ in 0..rng.below(4) {
+    ingredients.push(Amount { kind: [herb, coin][rng.below(2)], count: rng.between(1, 6) })
+  }
+
+  rng.shuffle(edit ingredients)
+  Recipe { ingredients, product: Amount { kind: coin, count: 1 } }
 }
 
-test "a recipe that needs one bag is only missing something if there's no way to pay" (seed: u64) {
-  var rng = random.new(seed)
-  inventory = any_inventory(edit rng)
-  for _ in 0..20 {
-    needs = in_play.map(kind => Amount { kind, count: rng.below(if is_bag(kind) { 3 } else { 7 }) })
-    recipe = Recipe {
-      ingredients: needs.filter(need => need.count > 0),
-      product: Amount { kind: coin, count: 1 },
-    }
+// The product always fits, so there's no other reason for a refusal.
+fn missing(inventory: Inventory, recipe: Recipe) -> Amount? {
+  :missing(amount) = (try inventory.check_craft(recipe)) else panic("it can only be missing")
+  amount
+}
 
-    if not can_pay(inventory.items(), needs) {
-      expect inventory.check_craft(recipe) is some(:missing(_))
-    } else if needs.filter(need => is_bag(need.kind)).sum(need => need.count) <= 1 {
-      expect inventory.check_craft(recipe) is none
+// Tries every set of bags that could be given up with all that they hold. Returns what's first left
+// short by the one that pays most of the first kind, then most of the second, and so on.
+fn truly_missing(items: [Item], recipe: Recipe) -> Amount? {
+  var choices: List<List<Item>> = [[]]
+  for bag in items.filter(item => is_bag(item.kind)) {
+    with_room = choices.filter(choice => total(choice, bag.kind) < needed(recipe, bag.kind))
+    choices.append(with_room.map(choice => choice + [bag]))
+  }
+
+  listed = recipe.ingredients.map(amount => amount.kind)
+  shortfalls = choices.filter_map(bags => {
+    contents = items.filter(item => bags.any(bag => bag.id == item.spot.bag))
+    usable = bags + items.filter(item => not is_bag(item.kind))
+    if contents.any(item => not usable.has(item)) { return none }
+    if in_play.any(kind => total(contents, kind) > needed(recipe, kind)) { return none }
+    listed.map(kind => max(needed(recipe, kind) - total(usable, kind), 0))
+  })
+
+  least = shortfalls.min() else panic("giving up no bags is always a choice")
+  first = try least.find_where(count => count > 0)
+  Amount { kind: listed[first], count: least[first] }
+}
+
+// Returns the inventory with more of a kind, loose in the lower half of the backpack.
+fn with_more(take inventory: Inventory, kind: KindId, count: Int) -> Inventory {
+  for index in 0..count { put(edit inventory, kind, at(index % 6, 6 + index / 6)) }
+  inventory
+}
+
+test "among twelve bags, a craft is missing just what the best part payment leaves" (seed: u64) {
+  set_time_limit(120s)
+  var rng = random.new(seed)
+  inventory = any_inventory(edit rng, each(5, 12))
+  for _ in 0..20 {
+    recipe = any_recipe(edit rng, rng.below(7))
+    expect missing(inventory, recipe) == truly_missing(inventory.items(), recipe)
+  }
+}
+
+test "among any number of bags, that holds for a recipe that needs one" (seed: u64) {
+  set_time_limit(120s)
+  var rng = random.new(seed)
+  inventory = any_inventory(edit rng, each(3, 60))
+  for _ in 0..20 {
+    recipe = any_recipe(edit rng, 1)
+    expect missing(inventory, recipe) == truly_missing(inventory.items(), recipe)
+  }
+}
+
+test "a player has to fetch all of what's missing, and no more" (seed: u64) {
+  set_time_limit(120s)
+  var rng = random.new(seed)
+  inventory = any_inventory(edit rng, each(5, 12))
+  for _ in 0..20 {
+    recipe = any_recipe(edit rng, rng.below(7))
+    Amount { kind, count } = missing(inventory, recipe) else continue
+    expect missing(with_more(inventory, kind, count - 1), recipe) == Amount { kind, count: 1 }
+    expect missing(with_more(inventory, kind, count), recipe)?.kind != kind
+  }
+}
+
+test "carrying more never leaves a craft missing something" (seed: u64) {
+  set_time_limit(120s)
+  var rng = random.new(seed)
+  inventory = any_inventory(edit rng, each(5, 12))
+  for _ in 0..100 {
+    recipe = any_recipe(edit rng, rng.below(7))
+    if missing(inventory, recipe) is not none { continue }
+    for kind in in_play {
+      expect missing(with_more(inventory, kind, 1), recipe) is none
     }
   }
 }
