@@ -25,6 +25,8 @@
 12. After a change, every call answers just as it would for an inventory that was made with the new
     backpack and has the same items and ids.
 13. No other call changes the backpack.
+14. Within the limit that README.md gives, a craft is `missing` something only if there's no way to pay
+    for it, and never asks for more than I lack.
 
 ## Other rules
 - Ids count up from 1 and are never used again. "Oldest" means the lowest id.
@@ -67,11 +69,13 @@
   the product then has no room. It uses a bag only if that's empty once the other ingredients are gone,
   and uses the innermost bags first.
 - If that leaves a craft short, it starts again with the bags that the recipe needs along with all that's
-  in them, the least loaded first. So a recipe that needs at most one bag is only `missing` something if
-  there's no way to pay for it.
-- A craft doesn't try every choice of bags. With sacks of 4, 2 and 2 weightless coins and one loose coin,
-  a recipe for 2 sacks and 4 coins is `missing` a sack.
-- `missing` names the first kind in the recipe that's short.
+  in them, the least loaded first. Of equal loads, the innermost comes first, and then the oldest.
+- If it's still short, it tries every choice of the filled bags. Going through them in that same order,
+  it gives up each one if there's then still a way to pay. It uses those and their contents first, and
+  pays the rest as usual. It skips this if more than twelve filled bags are of the recipe's kinds.
+- If there's no way to pay, `missing` goes by the part payment that pays most of the recipe's first kind,
+  then most of its second, and so on. It names the first kind that this leaves short, and by how many.
+  A kind that's listed twice counts at its first place.
 - A recipe may have no ingredients, and may list a kind twice. Its product can't be one of the
   ingredients that pay for it.
 - Handing over is refused first for `different_kinds`, then for the giver's id, then for the count, and

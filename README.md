@@ -78,6 +78,14 @@ A pickup that wouldn't fit by area in empty bags, or is over the backpack's limi
 at once. Any other takes about 250 bytes for each one-square stack that it tries, even if it's then
 refused. So limit the count yourself if your bags have millions of squares.
 
+## Crafting with bags
+A bag can pay for a craft only if the same recipe uses up everything in it. A craft and its preview are
+`missing` something only if there's no way to pay, and never ask for more than the player lacks.
+
+**That holds if the recipe needs at most one bag, or if at most twelve of the player's bags are of the
+recipe's kinds and have something in them.** Empty bags and other items don't count toward the twelve.
+Beyond that, a craft may overlook a way to pay, and so ask for too much.
+
 ## Changing the backpack
 `set_backpack` takes a `backpack_Bag`, as `new` does, and a success has no moves. Every item keeps its
 id and its spot, so columns come and go at the right, and rows at the bottom. No call reads the backpack
@@ -203,6 +211,7 @@ NOTES.md has the smaller rules.
 backpack.stet has the calls. In src/, stash.stet has the few changes that every action is made of,
 on top of grid.stet (squares) and nesting.stet (bags and weights). pickup.stet, stacks.stet,
 tidy.stet, crafting.stet and exchange.stet (handing over) can only change an inventory through those.
+whole_bags.stet chooses the bags that a craft empties.
 
 changes.stet, screen.stet and ledger.stet have no code that runs. They define the terms that the claims
 use: what can become of one item, what a game would draw from the moves, and what the handovers say.

@@ -250,13 +250,13 @@ export fn Inventory.craft(edit self, recipe: Recipe) -> List<Move> fails Refusal
   spec preview = (old self).check_craft(recipe)
   claim if fails reason { preview == reason } else { preview is none }
 
-  @keep(crafting.craft(@draft(), recipe))
+  @keep(crafting.craft(@stash, recipe))
 }
 
 // Returns the reason why `craft` would be refused, or none if it would succeed. This changes
 // nothing.
 export fn Inventory.check_craft(self, recipe: Recipe) -> Refusal? {
-  _ = crafting.craft(@draft(), recipe) catch refusal { return refusal }
+  _ = crafting.craft(@stash, recipe) catch refusal { return refusal }
   none
 }
 

@@ -7,6 +7,7 @@ import ./nesting { Item, Nesting }
 import ./outcome { Refusal }
 import ./pickup { pick_up }
 import ./stash { Stash }
+import ./whole_bags
 
 // A kind that's listed twice among the ingredients is needed twice.
 pub data Recipe { ingredients: List<Amount>, product: Amount }
@@ -32,31 +33,36 @@ spec fn total_of(amounts: [Amount], kind: KindId) -> Int {
   amounts.sum(amount => if amount.kind == kind { amount.count } else { 0 })
 }
 
-pub fn craft(take stash: Stash, recipe: Recipe) -> Stash fails Refusal {
-  claim if succeeds { result.continues(old stash) }
+pub fn craft(stash: Stash, recipe: Recipe) -> Stash fails Refusal {
+  claim if succeeds { result.continues(stash) }
   claim if succeeds {
     every kind: KindId {
-      result.total(kind) == (old stash).total(kind) - recipe.uses_up(kind) + recipe.makes(kind)
+      result.total(kind) == stash.total(kind) - recipe.uses_up(kind) + recipe.makes(kind)
     }
   }
 
   claim if succeeds {
-    every kind: KindId { (old stash).total(kind) >= recipe.uses_up(kind) }
+    every kind: KindId { stash.total(kind) >= recipe.uses_up(kind) }
   }
 
   claim if succeeds {
-    every id: ItemId { recipe.allows((old stash).get(id), result.get(id)) }
+    every id: ItemId { recipe.allows(stash.get(id), result.get(id)) }
   }
 
   // A mistake in the recipe is reported whatever the player holds.
   needs = add_up(stash.catalog.value, recipe.ingredients)
   check_amount(stash.catalog.value, recipe.product)
 
-  // The usual order can leave something in a bag that the recipe needs and could have emptied.
+  // The usual order can leave something in a bag that the recipe needs and could have emptied, and
+  // emptying the least loaded bags can use up what another one needs. Each try has its own copy.
   usual = candidates(stash.nesting, needs)
   paid = use_up(stash, needs, usual) catch :missing(_) {
-    order = whole_bags_first(stash.nesting, needs, usual)
-    use_up(stash, needs, order)
+    bags = whole_bags.among(stash.nesting, usual)
+    least_loaded = whole_bags.least_loaded(stash.nesting, needs, bags)
+    use_up(stash, needs, chosen_first(usual, least_loaded)) catch :missing(short) {
+      best = whole_bags.best(needs, bags, short.kind) else fail :missing(short)
+      use_up(stash, needs, chosen_first(usual, best))
+    }
   }
 
   pick_up(paid, recipe.product.kind, recipe.product.count)
@@ -141,34 +147,7 @@ fn candidates(nesting: Nesting, needs: Map<KindId, Int>) -> List<Item> {
   })
 }
 
-// Chooses bags that the recipe needs along with all that's in them, and puts those and their
-// contents first. The least loaded are tried first, and so each bag comes before the ones around
-// it.
-fn whole_bags_first(nesting: Nesting, needs: Map<KindId, Int>, usual: [Item]) -> List<Item> {
-  bags = usual.filter_map(item => (item, try nesting.load(item.id)))
-  if bags.is_empty() { return copy usual }
-
-  contents = nesting.items_where(_ => true).group_by(item => item.spot.bag)
-  var left = needs, chosen = Set<ItemId>()
-  for (bag, _) in bags.sorted_by(((_, load)) => load) {
-    inside = (contents.get(bag.id) else []).filter(item => not chosen.has(item.id))
-    if inside.any(item => nesting.bag(item.id) is not none) { continue }
-
-    whole = inside + [bag]
-    left = still_needed(copy left, whole) else continue
-    for item in whole { chosen.add(item.id) }
-  }
-
+// Keeps the usual order among the chosen items, and among the rest.
+fn chosen_first(usual: [Item], chosen: Set<ItemId>) -> List<Item> {
   usual.sorted_by(item => not chosen.has(item.id))
-}
-
-// Returns what's needed once these items are used up, or none if they're more than is needed.
-fn still_needed(take needs: Map<KindId, Int>, items: [Item]) -> Map<KindId, Int>? {
-  for item in items {
-    wanted = try needs.get(item.kind)
-    if not 1 <= item.count <= wanted { return none }
-    needs[item.kind] = wanted - item.count
-  }
-
-  needs
 }

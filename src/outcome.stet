@@ -54,7 +54,7 @@ pub type Refusal =
   | stack_full
   // No bag that takes the kind has space for it.
   | no_room
-  // The recipe needs this many more of a kind. A bag with something in it doesn't count.
+  // The recipe needs this many more of a kind. A bag only counts if the recipe empties it.
   | missing(Amount)
   // The giver and the receiver weren't made with equal lists of kinds.
   | different_kinds

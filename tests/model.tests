@@ -303,6 +303,7 @@ pub fn Model.craft(self, recipe: Recipe) -> Model {
   unpaid = Payment { model: self, needed: all }
   var payment = unpaid.using(_ => true)
   if not payment.needed.is_empty() { payment = unpaid.using_whole_bags().using(_ => true) }
+  if not payment.needed.is_empty() { payment = unpaid.best(recipe) else payment }
 
   needed = payment.needed
   if recipe.ingredients.first_where(amount => needed.has(amount.kind)) is some(short) {
@@ -329,13 +330,38 @@ fn Payment.using(take self, is_allowed: fn(Item) -> Bool) -> Payment {
 // Tries paying with each bag and its contents, and keeps the result if that used the bag up.
 fn Payment.using_whole_bags(self) -> Payment {
   var payment = self
-  bags = @model.items.filter(item => @model.bag(item.id) is not none)
-  for bag in bags.sorted_by(item => (@model.load(item.id), @model.order_of_use(item))) {
+  for bag in @model.least_loaded_bags() {
     next = payment.using(item => item.id == bag.id or item.spot.bag == bag.id)
     if next.model.item(bag.id) is none { payment = next }
   }
 
   payment
+}
+
+// Tries giving up each set of the filled bags that the recipe could use, unless there are more than
+// twelve. Returns the first payment that's best for the recipe's first kind, then its second, and
+// so on.
+fn Payment.best(self, recipe: Recipe) -> Payment? {
+  filled =
+    @model.least_loaded_bags().filter(bag => @needed.has(bag.kind) and not @model.is_empty(bag.id))
+  if filled.size > 12 { return none }
+
+  var sets: List<List<ItemId>> = [[]]
+  for bag in filled { sets = sets.flat_map(set => [set + [bag.id], set]) }
+
+  payments = sets.filter_map(set => {
+    begun = @using(item => set.has(item.id) or set.has(item.spot.bag))
+    if set.all(id => begun.model.item(id) is none) { begun.using(_ => true) } else { none }
+  })
+
+  copy payments.min_by(
+    payment => recipe.ingredients.map(amount => payment.needed.count(kind => kind == amount.kind))
+  )
+}
+
+fn Model.least_loaded_bags(self) -> List<Item> {
+  bags = @items.filter(item => @bag(item.id) is not none)
+  bags.sorted_by(item => (@load(item.id), @order_of_use(item)))
 }
 
 // The smallest stacks are used first, and then the innermost bags.

@@ -1,14 +1,16 @@
-// Checks what a craft says is `missing`. Unlike the model, this knows nothing of the order in which
-// a craft uses things.
+// Crafts among many filled bags. Unlike the model, the checks of `missing` know nothing of the
+// order in which a craft uses things.
 
 import random { Rng }
 import ../backpack { Inventory, root }
-import ../src/catalog { Amount, KindId }
+import ../src/catalog { Amount, Bag, KindId }
 import ../src/crafting { Recipe }
 import ../src/nesting { Item }
-import ./game { at, coin, empty, herb, kinds, pouch, put, sack }
+import ./game { at, coin, herb, kinds, pouch, put, sack }
+import ./model { Model }
 
 const in_play = [sack, pouch, herb, coin]
+const roomy = Bag { width: 6, height: 12, weight_limit: 1000 }
 
 fn is_bag(kind: KindId) -> Bool { kinds[kind].bag is not none }
 
@@ -22,7 +24,7 @@ fn needed(recipe: Recipe, kind: KindId) -> Int {
 
 // It has at most `most_bags` bags, and the backpack's lower half is left empty.
 fn any_inventory(edit rng: Rng, most_bags: Int) -> Inventory {
-  var inventory = empty(6, 12), bags = List.filled(1, root)
+  var inventory = Inventory.new(kinds, roomy), bags = List.filled(1, root)
   for _ in 0..most_bags {
     spot = if rng.below(3) > 0 {
       at(rng.below(6), rng.below(6))
@@ -135,5 +137,24 @@ test "carrying more never leaves a craft missing something" (seed: u64) {
     for kind in in_play {
       expect missing(with_more(inventory, kind, 1), recipe) is none
     }
+  }
+}
+
+test "a craft that can be paid uses the items that the model does" (seed: u64) {
+  set_time_limit(120s)
+  var rng = random.new(seed)
+  inventory = any_inventory(edit rng, 9)
+  model = Model {
+    kinds,
+    backpack: roomy,
+    items: inventory.items(),
+    next_id: inventory.items().size + 1,
+  }
+
+  for _ in 0..40 {
+    recipe = any_recipe(edit rng, rng.between(2, 5))
+    var crafter = copy inventory
+    _ = crafter.craft(recipe) catch :missing(_) { continue }
+    expect crafter.items() == model.craft(recipe).items
   }
 }

@@ -112,3 +112,24 @@ test "a craft finds the one way to pay among twelve filled sacks" {
   used = [7, 8, 9, 10, 11, 12, 19, 20, 21, 22, 23, 24]
   expect_potion(player, [(sack, 6), (coin, 12)], used, at(1, 1))
 }
+
+test "empty bags, and filled bags of other kinds, don't count toward the twelve" {
+  var player = with_sacks_of([9, 9, 9, 9, 9, 9, 2, 2, 2, 2, 2, 2])
+  put(edit player, coin, at(2, 2))
+  put(edit player, sack, at(3, 2))
+  other = put(edit player, pouch, at(4, 2))
+  put(edit player, herb, at(0, 0, other))
+  expect_missing(player, [(sack, 8), (coin, 12)], sack, 1)
+}
+
+test "of several ways to pay that only the search finds, the earliest bags are given up" {
+  var player = with_sacks_of([4, 2, 2, 2])
+  put(edit player, coin, at(0, 1))
+  expect_potion(player, [(sack, 2), (coin, 4)], [2, 3, 6, 7], at(1, 0))
+}
+
+test "among thirteen filled sacks, a craft only tries the usual order and the least loaded" {
+  var player = with_sacks_of([4, 2, 2, 9, 9, 9, 9, 9, 9, 9, 9, 9, 9])
+  put(edit player, coin, at(3, 2))
+  expect_missing(player, [(sack, 2), (coin, 4)], sack, 1)
+}
