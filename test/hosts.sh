@@ -22,3 +22,6 @@ diff hosts/c/demo.txt dist/demo.txt
 
 compile large -O2
 dist/large
+
+compile freezes -O2
+dist/freezes
