@@ -9,13 +9,42 @@
 #include "backpack.h"
 
 #define SHAPE(drawing) {drawing, sizeof drawing - 1, 0}
+#define BAG(columns, rows, limit, tags) {true, {.width = columns, .height = rows, .weight_limit = limit, .only_tags = tags}}
 
-enum { HERB, KIND_COUNT };
-enum { PLANT = 1, STACKS = 100000, SECONDS = 5 };
+// The last thousand kinds are all like a herb, and `main` fills them in.
+enum { HERB, HOOK, BOX, POUCH, BASKET, SACK, FIRST_SEED, SEEDS = 1000, KIND_COUNT = FIRST_SEED + SEEDS };
+enum { PLANT = 1, STACKS = 100000, SIDE = 400, SECONDS = 5 };
 
 static backpack_Kind kinds[KIND_COUNT] = {
   [HERB] = {.shape = SHAPE("#"), .weight = 1, .max_stack = 10, .tags = PLANT},
+  [HOOK] = {.shape = SHAPE("##/#."), .weight = 1, .max_stack = 1},
+  [BOX] = {.shape = SHAPE("#"), .weight = 1, .max_stack = 1, .bag = BAG(200, 100, 4000000, PLANT)},
+  [POUCH] = {.shape = SHAPE("#"), .weight = 1, .max_stack = 1, .bag = BAG(2, 2, 100, PLANT)},
+  [BASKET] = {.shape = SHAPE("#"), .weight = 1, .max_stack = 1, .bag = BAG(2, 2, 9, 0)},
+  [SACK] = {.shape = SHAPE("#"), .weight = 1, .max_stack = 1, .bag = BAG(3, 3, 4000000, 0)},
 };
+
+// One way to lay out any number of items.
+typedef struct {
+  const char *name;
+  // The stacks take turns among `kinds` kinds, and are `step` squares apart.
+  int64_t first_kind, kinds, count, step;
+  // Unless this is 0, they're in bags that each hold this many. Each bag may be inside the last.
+  int64_t per_bag, bag_kind, depth;
+} Layout;
+
+static const Layout layouts[] = {
+  {"full stacks", HERB, 1, 10, 1, 0, 0, 0},
+  {"single herbs", HERB, 1, 1, 1, 0, 0, 0},
+  {"a thousand kinds", FIRST_SEED, SEEDS, 7, 1, 0, 0, 0},
+  {"hooks with gaps", HOOK, 1, 1, 2, 0, 0, 0},
+  {"a few full boxes", HERB, 1, 10, 1, 20000, BOX, 1},
+  {"many full pouches", HERB, 1, 10, 1, 4, POUCH, 1},
+  {"many baskets at their limit", HERB, 1, 9, 1, 1, BASKET, 1},
+  {"sacks nested 100 deep", HERB, 1, 10, 1, 3, SACK, 100},
+};
+
+enum { LAYOUT_COUNT = sizeof layouts / sizeof layouts[0] };
 
 static char title[200];
 static clock_t started;
@@ -77,8 +106,6 @@ static void expect_items(const backpack_Inventory *inventory, backpack_ItemList 
   backpack_drop_ItemList(&items);
 }
 
-static backpack_Inventory loose_stacks(void) { return with(empty(400, 400), HERB, 10 * STACKS); }
-
 // Places each item of an inventory in a new one, oldest first, as a game does to load a save.
 static void load(const char *name, backpack_Inventory saved) {
   backpack_ItemList items = backpack_Inventory_items(&saved);
@@ -96,6 +123,49 @@ static void load(const char *name, backpack_Inventory saved) {
   backpack_drop_Inventory(&saved);
 }
 
+// Places an item at the nth position of a bag in reading order, and returns its id. A game that
+// loads a damaged save may be refused as often, so this tries the same spot again.
+static int64_t put(backpack_Inventory *inventory, int64_t kind, int64_t count, int64_t bag, int64_t width,
+                   int64_t step, int64_t nth) {
+  backpack_Spot spot = {.bag = bag, .x = nth % width * step, .y = nth / width * step};
+  backpack_MoveListOrRefusal result = backpack_Inventory_place(inventory, kind, count, &spot);
+  expect_done(result);
+  result = backpack_Inventory_place(inventory, kind, count, &spot);
+  expect(result.kind == backpack_MoveListOrRefusal_failed, "a spot can't be taken twice");
+  return backpack_Inventory_item_at(inventory, bag, spot.x, spot.y).value;
+}
+
+// Places about `size` items, one at a time.
+static backpack_Inventory laid_out(Layout layout, int64_t size) {
+  backpack_Inventory inventory = empty(SIDE * layout.step, SIDE * layout.step);
+  int64_t bag = backpack_root, bags = 0, width = SIDE, nth = 0;
+  for (int64_t stacks = 0; stacks + bags < size; stacks++) {
+    if (layout.per_bag > 0 && stacks % layout.per_bag == 0) {
+      bag = bags % layout.depth == 0 ? put(&inventory, layout.bag_kind, 1, backpack_root, SIDE, 1, bags / layout.depth)
+                                     : put(&inventory, layout.bag_kind, 1, bag, width, 1, nth);
+      bags++;
+      width = kinds[layout.bag_kind].bag.value.width;
+      nth = 0;
+    }
+
+    put(&inventory, layout.first_kind + stacks % layout.kinds, layout.count, bag, width, layout.step, nth++);
+  }
+
+  return inventory;
+}
+
+static void load_every_layout(void) {
+  for (size_t at = 0; at < LAYOUT_COUNT; at++) {
+    start("load", layouts[at].name);
+    backpack_Inventory inventory = laid_out(layouts[at], STACKS);
+    stop();
+    backpack_drop_Inventory(&inventory);
+  }
+}
+
 int main(void) {
-  load("loose stacks", loose_stacks());
+  for (size_t kind = FIRST_SEED; kind < KIND_COUNT; kind++) kinds[kind] = kinds[HERB];
+
+  load_every_layout();
+  load("what was picked up", with(empty(400, 400), HERB, 10 * STACKS));
 }
