@@ -65,6 +65,7 @@ pub fn craft(stash: Stash, recipe: Recipe) -> Stash fails Refusal {
     }
   }
 
+  prove every kind: KindId { paid.total(kind) >= 0 }
   pick_up(paid, recipe.product.kind, recipe.product.count)
 }
 
