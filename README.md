@@ -69,10 +69,14 @@ A bad id, kind, count or position is an ordinary refusal. A turn that isn't one 
 that isn't UTF-8, or running out of memory ends the process, unless the call is in `backpack_TRY`.
 Even then, every inventory that was made with that call's heap is lost.
 
-Each action works on a copy of the inventory, so its time grows with the number of items. Among
+Each action but `place` works on a copy of the inventory, so its time grows with the number of items. Among
 100,000 stacks, one move took under 15 ms and a tidy under 100 ms (hosts/c/large.c). Some things grow
 with the square of a number, which only shows in the thousands: a craft that used up 20,000 bags took
 0.3 s, a tidy of 5,000 different kinds 0.4 s, and a pickup into bags nested 3,000 deep 0.15 s.
+
+`place` takes no longer in a large inventory, apart from a step for each bag around the spot. So a game
+can load a save by placing each item again, with each bag before its contents. Loading 100,000 stacks
+took under 0.1 s (hosts/c/freezes.c).
 
 A pickup that wouldn't fit by area in empty bags, or is over the backpack's limit by itself, is refused
 at once. Any other takes about 250 bytes for each one-square stack that it tries, even if it's then

@@ -120,7 +120,8 @@ export fn Inventory.place(edit self, kind: KindId, count: Int, spot: Spot) -> Li
 
   claim @differs_only_at([id], old self)
 
-  @keep(@draft().added(kind, count, spot))
+  @stash.place(kind, count, spot)
+  @stash.take_moves()
 }
 
 // Finds room for `count` of a kind, and takes all of them or none. It tops up matching stacks,

@@ -95,10 +95,21 @@ pub fn Nesting.allowance(self, bag: ItemId) -> Allowance {
   least
 }
 
+// Whether `bag` and the bags around it could all take this much more weight.
+pub spec fn Nesting.can_bear(self, bag: ItemId, weight: Int) -> Bool {
+  @backpack_load + weight <= @backpack.weight_limit and have_to_spare(@entries, self, bag, weight)
+}
+
 // Returns the innermost of `bag` and the bags around it that couldn't take this much more weight.
 pub fn Nesting.first_overloaded(self, bag: ItemId, weight: Int) -> ItemId? {
+  claim if result is none { @can_bear(bag, weight) }
+
   var at = bag
   while @entries.get(at) is some(entry) {
+    invariant every outer: ItemId {
+      if @lies_in(bag, outer) { @lies_in(at, outer) or has_to_spare(@entries, outer, weight) }
+    }
+
     decreases @rank(at)
 
     if entry.bag is some(inside) and weight > inside.weight_limit - entry.load { return at }
@@ -247,6 +258,7 @@ pub fn Nesting.with_item(take self, item: Item, kind: Kind) -> Nesting fails Ref
 
   claim if succeeds { result.differs_only_at(item.id, old self) }
   claim if succeeds { result.has_gained(item.count, item.kind, old self) }
+  claim if (old self).can_bear(item.spot.bag, item.count * kind.weight) { succeeds }
 
   proof outer_bags_hold_more(self, item.spot.bag)
 
@@ -424,6 +436,8 @@ fn add_load(
   proved require are_within_limits(entries)
   proved require can_pass_out(entries, backpack_load, tree, bag, weight)
   claim terminates
+  spec is_light = have_to_spare(old entries, tree, bag, weight)
+  claim if is_light and old backpack_load + weight <= backpack.weight_limit { succeeds }
   claim if succeeds {
     backpack_load <= backpack.weight_limit and are_within_limits(entries)
   }
@@ -442,6 +456,7 @@ fn add_load(
     invariant are_within_limits(entries) and differ_only_in_load(entries, old entries)
     invariant every kind: KindId { total_in(entries, kind) == total_in(old entries, kind) }
     invariant can_pass_out(entries, backpack_load, tree, at, weight)
+    invariant if is_light { have_to_spare(entries, tree, at, weight) }
 
     spec steps_left = tree.rank(at)
 
@@ -480,6 +495,28 @@ spec fn can_pass_out(
         and entry.item.spot.bag == tree.item(outer)?.spot.bag
         and entry.load + weight >= 0
     }
+  }
+}
+
+// Whether `bag` and the items around it in `tree` could each hold this much more.
+spec fn have_to_spare(
+  entries: Map<ItemId, Entry>,
+  tree: Nesting,
+  bag: ItemId,
+  weight: Int,
+) -> Bool {
+  opaque
+
+  every outer: ItemId {
+    if tree.lies_in(bag, outer) { has_to_spare(entries, outer, weight) }
+  }
+}
+
+spec fn has_to_spare(entries: Map<ItemId, Entry>, id: ItemId, weight: Int) -> Bool {
+  if entries.get(id) is some(entry) and entry.bag is some(inside) {
+    entry.load + weight <= inside.weight_limit
+  } else {
+    true
   }
 }
 

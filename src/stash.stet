@@ -2,7 +2,7 @@
 //
 // A change takes the stash and returns the new one, so one that's refused can't leave a
 // half-changed stash behind. An action makes its changes to a copy, which is only kept if they all
-// succeed.
+// succeed. Only `place` works on the original.
 
 import ./catalog { Bag, Catalog, KindId }
 import ./changes { has_grown, has_moved }
@@ -160,13 +160,62 @@ pub fn Stash.added(take self, kind: KindId, count: Int, spot: Spot) -> Stash fai
   claim if succeeds { result.nesting.next_id == id + 1 }
   claim if succeeds { result.nesting.differs_only_at(id, old @nesting) }
 
+  item = @new_item(kind, count, spot)
+  @with_item(item)
+}
+
+// Does what `added` does, but finds any reason to refuse before it changes anything. So it needs no
+// copy, and a game can load a save with one call for each item.
+pub fn Stash.place(edit self, kind: KindId, count: Int, spot: Spot) fails Refusal {
+  claim if fails { identical(self, old self) }
+
+  item = @new_item(kind, count, spot)
+  weight = count * @catalog.kinds[kind].weight
+  if @nesting.first_overloaded(spot.bag, weight) is some(bag) { fail :too_heavy(bag) }
+
+  self = @with_item(item) catch _ { never }
+}
+
+// Returns the item that would be added, unless it's refused for something other than its weight.
+fn Stash.new_item(self, kind: KindId, count: Int, spot: Spot) -> Item fails Refusal {
+  claim if succeeds {
+    result == Item { id: @nesting.next_id, kind, count, spot } and @has_place_for(result)
+  }
+
   if not @catalog.has(kind) { fail :no_such_kind(kind) }
   if not 1 <= count <= @catalog.kinds[kind].max_stack { fail :bad_count }
 
   item = Item { id: @nesting.next_id, kind, count, spot }
   bag = @nesting.bag(spot.bag) else fail :not_a_bag(spot.bag)
-  put_down(edit @grid, @catalog.value, @nesting, item, bag)
-  @nesting = @nesting.with_item(item, @catalog.kinds[kind])
+  check_spot(@grid, @catalog.value, @nesting, item, bag)
+  item
+}
+
+spec fn Stash.has_place_for(self, item: Item) -> Bool {
+  @catalog.kinds.get(item.kind) is some(kind)
+    and 1 <= item.count <= kind.max_stack
+    and @nesting.bag(item.spot.bag) is some(bag)
+    and suits(@catalog.value, item.kind, item.spot, bag)
+    and is_clear_for(@grid, @catalog.value, item)
+}
+
+fn Stash.with_item(take self, item: Item) -> Stash fails Refusal {
+  proved require item.id == @nesting.next_id and @has_place_for(item)
+  spec weight = item.count * (old @catalog).kinds[item.kind].weight
+  claim if (old @nesting).can_bear(item.spot.bag, weight) { succeeds }
+  claim if succeeds { result.continues(old self) }
+  claim if succeeds {
+    result.nesting.has_gained(item.count, item.kind, old @nesting)
+  }
+
+  claim if succeeds {
+    result.get(item.id) == item and result.nesting.next_id == item.id + 1
+  }
+
+  claim if succeeds { result.nesting.differs_only_at(item.id, old @nesting) }
+
+  put_down(edit @grid, @catalog.value, item)
+  @nesting = @nesting.with_item(item, @catalog.kinds[item.kind])
   @moves.push(:added(item))
   self
 }
@@ -219,7 +268,8 @@ pub fn Stash.rearranged(take self, layout: Map<ItemId, Spot>) -> Stash fails Ref
     bag = @nesting.bag(to.bag) else fail :not_a_bag(to.bag)
     if @nesting.is_in(to.bag, id) { fail :inside_itself }
 
-    put_down(edit @grid, @catalog.value, @nesting, Item { ..item, spot: to }, bag)
+    check_spot(@grid, @catalog.value, @nesting, Item { ..item, spot: to }, bag)
+    put_down(edit @grid, @catalog.value, Item { ..item, spot: to })
     spec before = @nesting
     @nesting = @nesting.with_item_at(id, to)
 
@@ -336,20 +386,28 @@ fn lift(edit grid: Grid, catalog: Catalog, item: Item) {
   grid.clear(catalog.shape(item.kind, item.spot.turn), item.spot)
 }
 
-// Gives an item its squares, if the bag takes it and they're free.
-fn put_down(edit grid: Grid, catalog: Catalog, nesting: Nesting, item: Item, bag: Bag)
-    fails Refusal {
+// Gives an item its squares.
+fn put_down(edit grid: Grid, catalog: Catalog, item: Item) {
+  require catalog.has(item.kind) and item.spot.is_in_reach()
+  claim every square: Square {
+    grid.owners.get(square)
+      == if is_on(catalog, item, square) { item.id } else { (old grid).owners.get(square) }
+  }
+
+  grid.fill(catalog.shape(item.kind, item.spot.turn), item.spot, item.id)
+}
+
+spec fn is_clear_for(grid: Grid, catalog: Catalog, item: Item) -> Bool {
+  every square: Square {
+    if is_on(catalog, item, square) { grid.owners.get(square) is none }
+  }
+}
+
+// Refuses an item unless the bag takes it and its squares are free.
+fn check_spot(grid: Grid, catalog: Catalog, nesting: Nesting, item: Item, bag: Bag) fails Refusal {
   require catalog.has(item.kind)
   claim if succeeds { suits(catalog, item.kind, item.spot, bag) }
-  claim if succeeds {
-    every square: Square {
-      if is_on(catalog, item, square) {
-        (old grid).owners.get(square) is none and grid.owners.get(square) == item.id
-      } else {
-        grid.owners.get(square) == (old grid).owners.get(square)
-      }
-    }
-  }
+  claim if succeeds { is_clear_for(grid, catalog, item) }
 
   shape = catalog.shape(item.kind, item.spot.turn)
   if not bag.accepts(catalog.kinds[item.kind]) { fail :not_accepted }
@@ -358,8 +416,6 @@ fn put_down(edit grid: Grid, catalog: Catalog, nesting: Nesting, item: Item, bag
     in_the_way = grid.owners_under(shape, item.spot)
     fail :blocked(smallest_stack(nesting, in_the_way, item.kind) else other)
   }
-
-  grid.fill(shape, item.spot, item.id)
 }
 
 // Returns the smallest of these that's of a kind. If a game can merge into any, it can into this.
