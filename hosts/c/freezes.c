@@ -163,9 +163,52 @@ static void load_every_layout(void) {
   }
 }
 
+static backpack_Inventory large_chest(void) { return with(empty(400, 400), HERB, 200000); }
+
+// Expects each of the chest's 20,000 stacks to arrive whole, in the backpack from `first_spot` on.
+static void loot(const char *name, backpack_Inventory player, int64_t first_id, backpack_Spot first_spot) {
+  backpack_Inventory chest = large_chest();
+  start("loot for a player with", name);
+  backpack_ReceiptOrRefusal result = backpack_Inventory_send_all(&chest, &player, backpack_root);
+  stop();
+  expect(result.kind == backpack_ReceiptOrRefusal_ok && result.ok.handovers.size == 20000, "all are sent");
+  for (int64_t at = 0; at < 20000; at++) {
+    backpack_Handover handover = result.ok.handovers.data[at];
+    expect(handover.giver_id == 1 + at && handover.receiver_id == first_id + at && handover.count == 10,
+           "they arrive in order");
+    int64_t square = first_spot.y * 400 + first_spot.x + at;
+    expect(backpack_Inventory_item_at(&player, backpack_root, square % 400, square / 400).value == first_id + at,
+           "each takes the first free square");
+  }
+
+  backpack_drop_Receipt(&result.ok);
+  backpack_drop_Inventory(&chest);
+  backpack_drop_Inventory(&player);
+}
+
+static void loot_with_no_room(void) {
+  backpack_Inventory chest = large_chest(), player = with(empty(400, 250), HERB, 10 * STACKS);
+  backpack_ItemList in_chest = backpack_Inventory_items(&chest), carried = backpack_Inventory_items(&player);
+  start("loot for a player with", "no room");
+  backpack_ReceiptOrRefusal result = backpack_Inventory_send_all(&chest, &player, backpack_root);
+  stop();
+  expect(result.kind == backpack_ReceiptOrRefusal_failed && result.failed.kind == backpack_Refusal_no_room,
+         "it's refused as no_room");
+  expect_items(&chest, in_chest);
+  expect_items(&player, carried);
+  backpack_drop_ItemList(&in_chest);
+  backpack_drop_ItemList(&carried);
+  backpack_drop_Inventory(&chest);
+  backpack_drop_Inventory(&player);
+}
+
 int main(void) {
   for (size_t kind = FIRST_SEED; kind < KIND_COUNT; kind++) kinds[kind] = kinds[HERB];
 
   load_every_layout();
   load("what was picked up", with(empty(400, 400), HERB, 10 * STACKS));
+
+  loot("five full boxes", with(with(empty(400, 400), BOX, 5), HERB, 10 * STACKS), STACKS + 6, (backpack_Spot){.x = 5});
+  loot("loose stacks", with(empty(400, 400), HERB, 10 * STACKS), STACKS + 1, (backpack_Spot){.y = 250});
+  loot_with_no_room();
 }
