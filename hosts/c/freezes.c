@@ -63,16 +63,24 @@ static void give_up(int signal) {
 }
 
 // The limit is on the processor's time, so other work on the machine doesn't count.
-static void start(const char *job, const char *subject) {
-  snprintf(title, sizeof title, "%s %s", job, subject);
+static void start_timer(void) {
   signal(SIGPROF, give_up);
   setitimer(ITIMER_PROF, &(struct itimerval){.it_value = {.tv_sec = SECONDS}}, NULL);
   started = clock();
 }
 
-static void stop(void) {
+static double stop_timer(void) {
   setitimer(ITIMER_PROF, &(struct itimerval){0}, NULL);
-  printf("%9.2f ms  %s\n", 1000.0 * (double)(clock() - started) / CLOCKS_PER_SEC, title);
+  return 1000.0 * (double)(clock() - started) / CLOCKS_PER_SEC;
+}
+
+static void start(const char *job, const char *subject) {
+  snprintf(title, sizeof title, "%s %s", job, subject);
+  start_timer();
+}
+
+static void stop(void) {
+  printf("%9.2f ms  %s\n", stop_timer(), title);
   fflush(stdout);
 }
 
@@ -202,12 +210,62 @@ static void loot_with_no_room(void) {
   backpack_drop_Inventory(&player);
 }
 
+typedef enum { PLENTY, NO_SQUARES, NO_WEIGHT } Spare;
+
+// Leaves the backpack with nothing beyond its items' last row and column, or with no weight to spare.
+static void leave(backpack_Inventory *inventory, Layout layout, Spare spare) {
+  backpack_Bag bag = {.width = SIDE * layout.step, .height = SIDE * layout.step, .weight_limit = 2000000};
+  if (spare == NO_WEIGHT) bag.weight_limit = backpack_Inventory_load(inventory, backpack_root).value;
+  if (spare == NO_SQUARES) {
+    bag.width = bag.height = 0;
+    while (backpack_Inventory_item_at(inventory, backpack_root, bag.width, 0).is_some) bag.width += layout.step;
+    while (backpack_Inventory_item_at(inventory, backpack_root, 0, bag.height).is_some) bag.height += layout.step;
+  }
+
+  expect_done(backpack_Inventory_set_backpack(inventory, &bag));
+}
+
+// Returns the time that it took to send 20,000 items of one layout to 100,000 of another.
+static double loot_layout(Layout found, Layout carried, Spare spare) {
+  const char *spares[] = {[PLENTY] = "plenty", [NO_SQUARES] = "no squares", [NO_WEIGHT] = "no weight"};
+  backpack_Inventory chest = laid_out(found, STACKS / 5), player = laid_out(carried, STACKS);
+  leave(&player, carried, spare);
+
+  snprintf(title, sizeof title, "loot %s for a player with %s, and %s to spare", found.name, carried.name, spares[spare]);
+  start_timer();
+  backpack_ReceiptOrRefusal result = backpack_Inventory_send_all(&chest, &player, backpack_root);
+  double milliseconds = stop_timer();
+
+  bool is_sent = result.kind == backpack_ReceiptOrRefusal_ok;
+  if (spare == PLENTY) expect(is_sent && backpack_Inventory_load(&chest, backpack_root).value == 0, "all are sent");
+  if (spare == NO_WEIGHT) expect(!is_sent, "none are sent");
+  if (is_sent) backpack_drop_Receipt(&result.ok);
+  backpack_drop_Inventory(&chest);
+  backpack_drop_Inventory(&player);
+  return milliseconds;
+}
+
+static void loot_every_layout(void) {
+  for (size_t carried = 0; carried < LAYOUT_COUNT; carried++) {
+    double slowest = 0;
+    for (size_t found = 0; found < LAYOUT_COUNT; found++) {
+      for (Spare spare = PLENTY; spare <= NO_WEIGHT; spare++) {
+        double milliseconds = loot_layout(layouts[found], layouts[carried], spare);
+        if (milliseconds > slowest) slowest = milliseconds;
+      }
+    }
+
+    printf("%9.2f ms  the slowest loot for a player with %s\n", slowest, layouts[carried].name);
+  }
+}
+
 int main(void) {
   for (size_t kind = FIRST_SEED; kind < KIND_COUNT; kind++) kinds[kind] = kinds[HERB];
 
   load_every_layout();
   load("what was picked up", with(empty(400, 400), HERB, 10 * STACKS));
 
+  loot_every_layout();
   loot("five full boxes", with(with(empty(400, 400), BOX, 5), HERB, 10 * STACKS), STACKS + 6, (backpack_Spot){.x = 5});
   loot("loose stacks", with(empty(400, 400), HERB, 10 * STACKS), STACKS + 1, (backpack_Spot){.y = 250});
   loot_with_no_room();
