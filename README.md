@@ -127,10 +127,12 @@ loses that heap's inventories. `check_transfer` only reads, and answers as if th
 of the giver. Within one inventory, use `move`, `split` or `merge`.
 
 Transferring a bag of 20,000 stacks took under 20 ms, one of 20,000 bags 0.6 s, and bags nested 3,000
-deep 0.4 s. The last two grow with the square of the number. `send_all` copies the inventories once,
-but looks through the receiver for each item. Sending 2,000 stacks took 4 ms to an empty receiver, and
-1.5 s to one with 100,000. It's far slower if the receiver is deeply nested, with space in every bag but
-no weight to spare: at 3,000 deep, each item took 70 ms.
+deep 0.4 s. The last two grow with the square of the number.
+
+`send_all` copies the inventories once, and remembers where it has found no room. Sending 20,000 stacks
+to a receiver with 100,000 took under 0.1 s, whether or not they fit (hosts/c/freezes.c). It goes through
+the receiver's squares once for each shape, and through its bags once for each mix of shape, tags and
+weight, so thousands of those are slower.
 
 ## What's proved, and what's tested
 These are proved, for every list of kinds and every series of actions.
@@ -215,7 +217,7 @@ NOTES.md has the smaller rules.
 backpack.stet has the calls. In src/, stash.stet has the few changes that every action is made of,
 on top of grid.stet (squares) and nesting.stet (bags and weights). pickup.stet, stacks.stet,
 tidy.stet, crafting.stet and exchange.stet (handing over) can only change an inventory through those.
-whole_bags.stet chooses the bags that a craft empties.
+whole_bags.stet chooses the bags that a craft empties, and openings.stet where a pickup looks for room.
 
 changes.stet, screen.stet and ledger.stet have no code that runs. They define the terms that the claims
 use: what can become of one item, what a game would draw from the moves, and what the handovers say.

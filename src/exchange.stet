@@ -14,8 +14,9 @@ import ./ledger {
   the_rest_is_untouched, total_in,
 }
 import ./nesting { Item, no_bag_is_inside_itself }
+import ./openings { Openings }
 import ./outcome { Handover, Refusal }
-import ./pickup { Bookmarks, Share, are_shared_out, only_tops_up, share_of, stow }
+import ./pickup { Share, are_shared_out, hopeless, only_tops_up, share_of, stow }
 import ./stacks { count_to_merge }
 import ./stash { Stash }
 
@@ -106,8 +107,12 @@ pub fn send(take giver: Stash, take receiver: Stash, id: ItemId) -> Exchange fai
   claim if succeeds { result.handovers.first()?.giver_id == id }
 
   check_kinds(giver, receiver)
-  var bookmarks: Bookmarks = Map()
-  (sent, reason) = send_what_fits(giver, receiver, edit bookmarks, id)
+  item = giver.item(id)
+  weight = giver.nesting.weight_of_one(id)
+  if hopeless(receiver, item.kind, weight, 1) is some(refusal) { fail refusal }
+
+  var openings = Openings.new(receiver, item.kind, weight)
+  (sent, reason) = send_what_fits(giver, receiver, edit openings, id)
   if sent.handovers.is_empty() { fail reason }
   sent
 }
@@ -120,13 +125,17 @@ pub fn send_all(take giver: Stash, take receiver: Stash, bag: ItemId) -> Exchang
   if giver.nesting.bag(bag) is none { fail :not_a_bag(bag) }
 
   items = giver.nesting.contents(bag)
+  oldest = items.first() else return Exchange { giver, receiver, handovers: [] }
+  weight = giver.nesting.weight_of_one(oldest.id)
+  var oldest_reason = hopeless(receiver, oldest.kind, weight, 1)
+  var openings = Openings.new(receiver, oldest.kind, weight, is_series: true)
   var done = Exchange { giver, receiver, handovers: [] }
-  var bookmarks: Bookmarks = Map(), oldest_reason: Refusal? = none
   for item in items {
     invariant done.is_fair(old giver, old receiver) and only_gives_from(old giver, done.giver, bag)
+    invariant (old receiver).catalog.has(openings.kind)
 
     spec before = done
-    (sent, reason) = send_what_fits(take done.giver, take done.receiver, edit bookmarks, item.id)
+    (sent, reason) = send_what_fits(take done.giver, take done.receiver, edit openings, item.id)
     spec step = sent
     done = Exchange {
       giver: take sent.giver,
@@ -147,10 +156,12 @@ pub fn send_all(take giver: Stash, take receiver: Stash, bag: ItemId) -> Exchang
 fn send_what_fits(
   take giver: Stash,
   take receiver: Stash,
-  edit bookmarks: Bookmarks,
+  edit openings: Openings,
   id: ItemId,
 ) -> (Exchange, Refusal) fails Refusal {
   proved require giver.catalog.kinds == receiver.catalog.kinds
+  proved require receiver.catalog.has(openings.kind)
+  claim (old receiver).catalog.has(openings.kind)
   claim if succeeds { result.0.is_fair(old giver, old receiver) }
   claim if succeeds { only_gives(old giver, result.0.giver, id) }
   claim if succeeds {
@@ -159,7 +170,7 @@ fn send_what_fits(
 
   item = giver.item(id)
   weight = giver.nesting.weight_of_one(id)
-  (stowed, haul) = stow(receiver, edit bookmarks, item.kind, weight, item.count, needed: 1)
+  (stowed, haul) = stow(receiver, edit openings, item.kind, weight, item.count)
   if haul.left == item.count {
     return (Exchange { giver, receiver: stowed, handovers: [] }, haul.reason)
   }

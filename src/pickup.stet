@@ -2,8 +2,9 @@
 
 import ./catalog { Bag, Kind, KindId }
 import ./changes { count_in, is_topped_up }
-import ./grid { ItemId, Spot }
+import ./grid { ItemId }
 import ./nesting { Nesting, backpack_id }
+import ./openings { Openings }
 import ./outcome { Refusal }
 import ./stash { Stash }
 
@@ -13,10 +14,6 @@ pub data Share { id: ItemId, count: Int }
 // Where a pickup's items went, in order. If any were `left` out, `reason` is why.
 pub data Haul { shares: List<Share> = [], left: Int, reason: Refusal }
 
-// The x and y where each kind last fit in each bag. As long as nothing leaves or moves, there's no
-// room before that, so a series of pickups needn't search there again.
-pub type Bookmarks = Map<(KindId, ItemId), (u16, u16)>
-
 pub fn pick_up(take stash: Stash, kind_id: KindId, count: Int) -> Stash fails Refusal {
   claim if succeeds { result.continues(old stash) }
   claim if succeeds { result.nesting.has_gained(count, kind_id, old stash.nesting) }
@@ -24,24 +21,45 @@ pub fn pick_up(take stash: Stash, kind_id: KindId, count: Int) -> Stash fails Re
 
   kind = stash.catalog.kinds.get(kind_id) else fail :no_such_kind(kind_id)
   if count < 1 { fail :bad_count }
+  if hopeless(stash, kind_id, kind.weight, count) is some(reason) { fail reason }
 
-  var bookmarks: Bookmarks = Map()
-  (stowed, haul) = stow(stash, edit bookmarks, kind_id, kind.weight, count, needed: count)
+  var openings = Openings.new(stash, kind_id, kind.weight)
+  (stowed, haul) = stow(stash, edit openings, kind_id, kind.weight, count)
   if haul.left > 0 { fail haul.reason }
   stowed
 }
 
-// Finds room for as many as it can of `count` that each weigh `weight`. It takes none if there's
-// no hope of room for `needed` of them.
+// Returns the reason why `count` that each weigh `weight` can't all fit, if that's clear without a
+// search. Without this, a wild count would fill a large bag, and memory, before it was refused.
+pub fn hopeless(stash: Stash, kind_id: KindId, weight: u32, count: Int) -> Refusal? {
+  require stash.catalog.has(kind_id) and count >= 1
+
+  kind = stash.catalog.kinds[kind_id]
+  backpack = stash.nesting.backpack
+  stacks = count.ceil_div(kind.max_stack)
+  squares = stash.catalog.value.shape(kind_id, :upright).cells.size
+
+  // The backpack alone is usually large enough, which saves looking for the other bags.
+  if not backpack.accepts(kind) or not could_hold([backpack], stacks, squares) {
+    bags = suitable_bags(stash.nesting, kind)
+    if bags.is_empty() { return :not_accepted }
+    if not could_hold(bags, stacks, squares) { return :no_room }
+  }
+
+  if weight > 0 and count > backpack.weight_limit / weight { :too_heavy(backpack_id) } else { none }
+}
+
+// Finds room for as many as it can of `count` that each weigh `weight`. If the openings have been
+// used before, the haul's reason only covers the places that were still to be tried.
 pub fn stow(
   take stash: Stash,
-  edit bookmarks: Bookmarks,
+  edit openings: Openings,
   kind_id: KindId,
   weight: u32,
   count: Int,
-  needed: Int,
 ) -> (Stash, Haul) fails Refusal {
-  require stash.catalog.has(kind_id) and 1 <= needed <= count
+  require stash.catalog.has(kind_id) and stash.catalog.has(openings.kind) and count >= 1
+  claim openings.kind == kind_id
   claim if succeeds { result.0.continues(old stash) }
   claim if succeeds {
     result.1.left >= 0
@@ -54,38 +72,18 @@ pub fn stow(
   }
 
   kind = stash.catalog.kinds[kind_id]
-  bags = suitable_bags(stash.nesting, kind)
-  if bags.is_empty() { return (stash, Haul { left: count, reason: :not_accepted }) }
-
-  // Without these, a wild count would fill a large bag, and memory, before it was refused.
-  squares = stash.catalog.value.shape(kind_id, :upright).cells.size
-  if not could_hold(bags, needed.ceil_div(kind.max_stack), squares) {
-    return (stash, Haul { left: count, reason: :no_room })
-  }
-
-  if weight > 0 and needed > stash.nesting.backpack.weight_limit / weight {
-    return (stash, Haul { left: count, reason: :too_heavy(backpack_id) })
-  }
+  openings.turn_to(stash, kind_id, weight)
 
   var shares = List<Share>(), left = count, reason = Refusal.no_room
-  for stack in stash.nesting.items_where(
-    item => item.kind == kind_id and item.count < kind.max_stack
-  ) {
+  while left > 0 and openings.first_stack(stash) is some(stack) {
     invariant stash.continues(old stash)
     invariant only_tops_up(old stash, stash, kind_id)
     invariant left >= 0 and stash.nesting.has_gained(count - left, kind_id, old stash.nesting)
     invariant are_shared_out(old stash, stash, shares, kind_id, count - left)
-    invariant every id: ItemId { stash.kind_of(id) == (old stash).kind_of(id) }
 
-    prove stash.kind_of(stack.id) == kind_id
-
-    share = bearable(
-      stash.nesting,
-      stack.spot.bag,
-      weight,
-      min(left, kind.max_stack - stack.count),
-      edit reason,
-    )
+    wanted = min(left, kind.max_stack - stack.count)
+    share = bearable(stash.nesting, stack.spot.bag, weight, wanted, edit reason)
+    if share < left { openings.pass_stack() }
     if share == 0 { continue }
 
     spec before = stash
@@ -96,33 +94,24 @@ pub fn stow(
     left -= share
   }
 
-  for (id, bag) in bags {
+  while left > 0 and openings.first_spot(stash) is some(spot) {
     invariant stash.continues(old stash)
     invariant only_tops_up(old stash, stash, kind_id)
     invariant left >= 0 and stash.nesting.has_gained(count - left, kind_id, old stash.nesting)
     invariant are_shared_out(old stash, stash, shares, kind_id, count - left)
 
-    (x, y) = bookmarks.get((kind_id, id)) else (0, 0)
-    var spot = Spot { bag: id, x, y }
-    while left > 0 {
-      invariant stash.continues(old stash)
-      invariant only_tops_up(old stash, stash, kind_id)
-      invariant left >= 0 and stash.nesting.has_gained(count - left, kind_id, old stash.nesting)
-      invariant are_shared_out(old stash, stash, shares, kind_id, count - left)
-
-      spot = stash.grid.first_fit(stash.catalog.value, kind_id, bag, spot) else break
-      share = bearable(stash.nesting, id, weight, min(left, kind.max_stack), edit reason)
-      if share == 0 { break }
-
-      spec before = stash
-      taken = Share { id: stash.nesting.next_id, count: share }
-      stash = stash.added(kind_id, share, spot)
-      proof one_more_share(old stash, before, stash, shares, taken, kind_id, count - left)
-      shares.push(taken)
-      left -= share
+    share = bearable(stash.nesting, spot.bag, weight, min(left, kind.max_stack), edit reason)
+    if share == 0 {
+      openings.pass_bag()
+      continue
     }
 
-    if spot.x != x or spot.y != y { bookmarks[(kind_id, id)] = (u16(spot.x), u16(spot.y)) }
+    spec before = stash
+    taken = Share { id: stash.nesting.next_id, count: share }
+    stash = stash.added(kind_id, share, spot)
+    proof one_more_share(old stash, before, stash, shares, taken, kind_id, count - left)
+    shares.push(taken)
+    left -= share
   }
 
   (stash, Haul { shares, left, reason })
@@ -169,21 +158,20 @@ pub proof fn one_more_share(
   claim are_shared_out(first, after, shares + [share], kind, count + share.count)
 }
 
-// Returns the bags that take a kind. Those that are made for it come first, so that arrows go in
-// the quiver and leave the backpack for what can't. After that, older bags come first.
-fn suitable_bags(nesting: Nesting, kind: Kind) -> List<(ItemId, Bag)> {
-  var bags = nesting.entries.filter_map((id, entry) => (id, try entry.bag))
-  bags.push((backpack_id, nesting.backpack))
-  bags.retain(((_, bag)) => bag.accepts(kind))
-  bags.sorted_by(((id, bag)) => (bag.only_tags == 0, id))
+// Returns the bags that take a kind.
+fn suitable_bags(nesting: Nesting, kind: Kind) -> List<Bag> {
+  var bags = nesting.entries.filter_map((_, entry) => entry.bag)
+  bags.push(nesting.backpack)
+  bags.retain(bag => bag.accepts(kind))
+  bags
 }
 
 // Whether the bags, if they were empty, would have enough squares for this many stacks.
-fn could_hold(bags: [(ItemId, Bag)], stacks: Int, squares_each: Int) -> Bool {
+fn could_hold(bags: [Bag], stacks: Int, squares_each: Int) -> Bool {
   require squares_each > 0
 
   var left = stacks
-  for (_, bag) in bags {
+  for bag in bags {
     most = Int(bag.width) * bag.height / squares_each
     if left <= most { return true }
     left -= most

@@ -212,9 +212,9 @@ static void loot_with_no_room(void) {
 
 typedef enum { PLENTY, NO_SQUARES, NO_WEIGHT } Spare;
 
-// Leaves the backpack with nothing beyond its items' last row and column, or with no weight to spare.
+// Gives the backpack room for any loot, or none beyond its last row and column, or no weight to spare.
 static void leave(backpack_Inventory *inventory, Layout layout, Spare spare) {
-  backpack_Bag bag = {.width = SIDE * layout.step, .height = SIDE * layout.step, .weight_limit = 2000000};
+  backpack_Bag bag = {.width = SIDE * layout.step, .height = 2 * SIDE * layout.step, .weight_limit = 2000000};
   if (spare == NO_WEIGHT) bag.weight_limit = backpack_Inventory_load(inventory, backpack_root).value;
   if (spare == NO_SQUARES) {
     bag.width = bag.height = 0;
