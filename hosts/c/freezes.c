@@ -259,6 +259,28 @@ static void loot_every_layout(void) {
   }
 }
 
+static void craft_among_full_bags(void) {
+  backpack_Inventory player = with(with(empty(400, 400), POUCH, 40000), HERB, 40 * 40000);
+  backpack_Amount pouch = {.kind = POUCH, .count = 1};
+  backpack_Recipe recipe = {.ingredients = {&pouch, 1, 0}, .product = {.kind = HERB, .count = 1}};
+  start("refuse a craft among", "many full pouches");
+  backpack_RefusalOrNone refusal = backpack_Inventory_check_craft(&player, &recipe);
+  stop();
+  expect(refusal.is_some && refusal.value.kind == backpack_Refusal_missing, "a pouch is missing");
+  backpack_drop_Inventory(&player);
+}
+
+static void loot_many_bags(void) {
+  backpack_Inventory chest = with(empty(400, 400), POUCH, STACKS), player = empty(400, 400);
+  start("loot", "100,000 empty pouches");
+  backpack_ReceiptOrRefusal result = backpack_Inventory_send_all(&chest, &player, backpack_root);
+  stop();
+  expect(result.kind == backpack_ReceiptOrRefusal_ok && result.ok.handovers.size == STACKS, "all are sent");
+  backpack_drop_Receipt(&result.ok);
+  backpack_drop_Inventory(&chest);
+  backpack_drop_Inventory(&player);
+}
+
 int main(void) {
   for (size_t kind = FIRST_SEED; kind < KIND_COUNT; kind++) kinds[kind] = kinds[HERB];
 
@@ -269,4 +291,6 @@ int main(void) {
   loot("five full boxes", with(with(empty(400, 400), BOX, 5), HERB, 10 * STACKS), STACKS + 6, (backpack_Spot){.x = 5});
   loot("loose stacks", with(empty(400, 400), HERB, 10 * STACKS), STACKS + 1, (backpack_Spot){.y = 250});
   loot_with_no_room();
+  loot_many_bags();
+  craft_among_full_bags();
 }
