@@ -281,12 +281,44 @@ static void loot_many_bags(void) {
   backpack_drop_Inventory(&player);
 }
 
+// Sends all of a layout away, and then crafts with it: first with too few of its stacks to empty the
+// bags, and then with everything.
+static void use_up_layout(Layout layout) {
+  backpack_Inventory chest = laid_out(layout, STACKS), player = empty(2 * SIDE, 2 * SIDE);
+  start("send away", layout.name);
+  backpack_ReceiptOrRefusal result = backpack_Inventory_send_all(&chest, &player, backpack_root);
+  stop();
+  expect(result.kind == backpack_ReceiptOrRefusal_ok, "they're sent");
+  expect_items(&chest, (backpack_ItemList){0});
+  backpack_drop_Receipt(&result.ok);
+
+  static backpack_Amount owned[KIND_COUNT];
+  size_t size = 0;
+  for (int64_t kind = 0; kind < KIND_COUNT; kind++) {
+    int64_t count = backpack_Inventory_count_of(&player, kind);
+    if (count > 0) owned[size++] = (backpack_Amount){.kind = kind, .count = count};
+  }
+
+  backpack_Recipe recipe = {.ingredients = {owned, size, 0}, .product = {.kind = HERB, .count = 1}};
+  start("craft with", layout.name);
+  owned[0].count--;
+  backpack_RefusalOrNone refusal = backpack_Inventory_check_craft(&player, &recipe);
+  owned[0].count++;
+  expect_done(backpack_Inventory_craft(&player, &recipe));
+  stop();
+  expect(refusal.is_some == (layout.per_bag > 0), "a bag can't pay while a herb is left in it");
+  expect(backpack_Inventory_load(&player, backpack_root).value == 1, "only the product is left");
+  backpack_drop_Inventory(&chest);
+  backpack_drop_Inventory(&player);
+}
+
 int main(void) {
   for (size_t kind = FIRST_SEED; kind < KIND_COUNT; kind++) kinds[kind] = kinds[HERB];
 
   load_every_layout();
   load("what was picked up", with(empty(400, 400), HERB, 10 * STACKS));
 
+  for (size_t at = 0; at < LAYOUT_COUNT; at++) use_up_layout(layouts[at]);
   loot_every_layout();
   loot("five full boxes", with(with(empty(400, 400), BOX, 5), HERB, 10 * STACKS), STACKS + 6, (backpack_Spot){.x = 5});
   loot("loose stacks", with(empty(400, 400), HERB, 10 * STACKS), STACKS + 1, (backpack_Spot){.y = 250});
