@@ -71,8 +71,8 @@ Even then, every inventory that was made with that call's heap is lost.
 
 Each action but `place` works on a copy of the inventory, so its time grows with the number of items. Among
 100,000 stacks, one move took under 15 ms and a tidy under 100 ms (hosts/c/large.c). Some things grow
-with the square of a number, which only shows in the thousands: a craft that used up 20,000 bags took
-0.3 s, a tidy of 5,000 different kinds 0.4 s, and a pickup into bags nested 3,000 deep 0.15 s.
+with the square of a number, which only shows in the thousands: a tidy of 5,000 different kinds took
+0.4 s, and a pickup into bags nested 3,000 deep 0.15 s.
 
 `place` takes no longer in a large inventory, apart from a step for each bag around the spot. So a game
 can load a save by placing each item again, with each bag before its contents. Loading 100,000 stacks
@@ -126,8 +126,8 @@ anything. As with a bad turn, that ends the process unless the call is in `backp
 loses that heap's inventories. `check_transfer` only reads, and answers as if the receiver were a copy
 of the giver. Within one inventory, use `move`, `split` or `merge`.
 
-Transferring a bag of 20,000 stacks took under 20 ms, one of 20,000 bags 0.6 s, and bags nested 3,000
-deep 0.4 s. The last two grow with the square of the number.
+Transferring a bag of 20,000 stacks or bags took under 20 ms. Bags nested 3,000 deep took 0.3 s, which
+grows with the square of the depth.
 
 `send_all` copies the inventories once, and remembers where it has found no room. Sending 20,000 stacks
 to a receiver with 100,000 took under 0.1 s, whether or not they fit (hosts/c/freezes.c). It goes through

@@ -216,7 +216,7 @@ fn complete(
   outer = as_handovers(shares, id)
   prove has_received(before, receiver, outer) and match_in_kind(outer, giver, receiver)
 
-  (filled, inner) = copy_contents(giver, receiver, outer)
+  (filled, inner) = copy_contents(edit giver, receiver, outer)
   emptied = take_out(giver, inner).reduced(id, count)
   spec handovers = outer + inner
   prove every each: ItemId {
@@ -251,28 +251,34 @@ data Parcel { item: Item, bag: ItemId }
 
 // Gives the receiver all that's inside the items that have arrived, at any depth. It doesn't
 // recurse, since deeply nested bags would overflow the game's stack.
-fn copy_contents(giver: Stash, take receiver: Stash, arrived: [Handover]) -> (Stash, List<Handover>)
-    fails Refusal {
-  claim if succeeds { has_copies(old receiver, result.0, result.1, giver) }
-  claim if succeeds { are_carried_whole(result.1, giver, arrived + result.1) }
-  claim if succeeds { bring_all_contents(arrived + result.1, giver, result.0) }
+fn copy_contents(
+  edit giver: Stash,
+  take receiver: Stash,
+  arrived: [Handover],
+) -> (Stash, List<Handover>) fails Refusal {
+  claim giver.is_like(old giver)
+  claim if succeeds { has_copies(old receiver, result.0, result.1, old giver) }
+  claim if succeeds { are_carried_whole(result.1, old giver, arrived + result.1) }
+  claim if succeeds { bring_all_contents(arrived + result.1, old giver, result.0) }
   claim if succeeds { are_numbered_from(result.1, (old receiver).nesting.next_id) }
-  spec has_no_bag = every each in arrived { giver.nesting.bag(each.giver_id) is none }
+  spec has_no_bag = every each in arrived { (old giver).nesting.bag(each.giver_id) is none }
   claim if succeeds and has_no_bag { result.1.is_empty() }
 
   var waiting = List<Parcel>(), handovers = List<Handover>()
   for at, handover in arrived {
-    invariant every parcel in waiting { is_carried(parcel.item, giver, arrived) }
-    invariant none_is_forgotten(arrived[..at], waiting, giver, receiver)
+    invariant giver.is_like(old giver)
+    invariant every parcel in waiting { is_carried(parcel.item, old giver, arrived) }
+    invariant none_is_forgotten(arrived[..at], waiting, old giver, receiver)
 
-    queue_contents(edit waiting, giver, handover)
+    queue_contents(edit waiting, edit giver, handover)
   }
 
   while waiting.pop() is some(Parcel { item, bag }) {
-    invariant has_copies(old receiver, receiver, handovers, giver)
-    invariant every parcel in waiting { is_carried(parcel.item, giver, arrived + handovers) }
-    invariant are_carried_whole(handovers, giver, arrived + handovers)
-    invariant none_is_forgotten(arrived + handovers, waiting, giver, receiver)
+    invariant giver.is_like(old giver)
+    invariant has_copies(old receiver, receiver, handovers, old giver)
+    invariant every parcel in waiting { is_carried(parcel.item, old giver, arrived + handovers) }
+    invariant are_carried_whole(handovers, old giver, arrived + handovers)
+    invariant none_is_forgotten(arrived + handovers, waiting, old giver, receiver)
     invariant are_numbered_from(handovers, (old receiver).nesting.next_id)
     invariant receiver.nesting.next_id == (old receiver).nesting.next_id + handovers.size
     invariant if has_no_bag { waiting.is_empty() and handovers.is_empty() }
@@ -288,14 +294,15 @@ fn copy_contents(giver: Stash, take receiver: Stash, arrived: [Handover]) -> (St
     proof arrivals_last(arrived + handovers, [handover], before, receiver)
     handovers.push(handover)
     prove has_arrived(item, bag, arrived + handovers, receiver)
-    queue_contents(edit waiting, giver, handover)
+    queue_contents(edit waiting, edit giver, handover)
   }
 
   (receiver, handovers)
 }
 
 // Pushes what's directly in an item that has arrived, so that the oldest is popped first.
-fn queue_contents(edit waiting: List<Parcel>, giver: Stash, arrived: Handover) {
+fn queue_contents(edit waiting: List<Parcel>, edit giver: Stash, arrived: Handover) {
+  claim giver.is_like(old giver)
   claim every parcel: Parcel {
     waiting.has(parcel)
       == ((old waiting).has(parcel)
@@ -304,6 +311,7 @@ fn queue_contents(edit waiting: List<Parcel>, giver: Stash, arrived: Handover) {
           and parcel.bag == arrived.receiver_id))
   }
 
+  giver.prepare_to_search(arrived.giver_id)
   items = giver.nesting.contents(arrived.giver_id).reversed()
   waiting.append(items.map(item => Parcel { item, bag: arrived.receiver_id }))
 }

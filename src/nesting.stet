@@ -13,6 +13,14 @@ pub data Item { id: ItemId, kind: KindId, count: Int, spot: Spot }
 // `load` is the weight of all that the item holds.
 pub data Entry { item: Item, unit_weight: u32, bag: Bag?, load: u32 = 0 }
 
+// Lists the ids that were directly in each bag, once an action has had to search many bags. It
+// isn't kept between actions, since each of them would have to copy it. Until it's made, it counts
+// the searches.
+pub type Index = not_made(u8) | made(Map<ItemId, List<ItemId>>)
+
+// Making the index takes about as long as this many searches.
+const searches_per_index = 16
+
 spec data Rank { value: Int }
 
 pub type Nesting {
@@ -20,6 +28,7 @@ pub type Nesting {
   pub readonly backpack_load: u32 = 0,
   pub readonly entries: Map<ItemId, Entry> = Map(),
   pub readonly next_id: ItemId = backpack_id + 1,
+  pub readonly index: Index = :not_made(0),
   // A number for each id that has been used. It only exists in proofs.
   ranks: ProofOnly<List<Rank>> = proof_only([Rank { value: 0 }]),
 }
@@ -34,6 +43,15 @@ pub type Nesting {
   // Every bag's load is the weight of what's in it, and is within its limit.
   claim every id: ItemId { miscount(@backpack_load, @entries, id) == 0 }
   claim @backpack_load <= @backpack.weight_limit and are_within_limits(@entries)
+  claim if @index is :made(index) { lists_all(index, @entries) }
+
+spec fn lists_all(index: Map<ItemId, List<ItemId>>, entries: Map<ItemId, Entry>) -> Bool {
+  every id: ItemId {
+    if record_in(entries, id) is some(record) {
+      index.get(record.item.spot.bag) is some(ids) and ids.has(id)
+    }
+  }
+}
 
 // No kind's stacks are larger than this, so the weight of any stack fits in an Int.
 pub spec fn is_stack_size(count: Int) -> Bool { 1 <= count <= i32.max_value() }
@@ -145,6 +163,24 @@ pub fn Nesting.items_where(self, is_wanted: pure fn(Item) -> Bool) -> List<Item>
   wanted.sorted_by(item => item.id)
 }
 
+// Call this before asking what each of many items holds, so that they don't each take a search.
+pub fn Nesting.prepare_to_search(edit self, id: ItemId) {
+  claim identical(self, Nesting { ..old self, index: @index })
+
+  :not_made(searches) = @index else return
+  if @bag(id) is none { return }
+  if searches < searches_per_index {
+    @index = :not_made(searches + 1)
+    return
+  }
+
+  var index = Map<ItemId, List<ItemId>>()
+  for each, entry in @entries { index.get_or_insert(entry.item.spot.bag, []).push(each) }
+  @index = :made(index)
+}
+
+pub fn Nesting.drop_index(edit self) { @index = :not_made(0) }
+
 // Returns what's directly in a bag, oldest first. For any other item, it doesn't have to search.
 pub fn Nesting.contents(self, id: ItemId) -> List<Item> {
   claim every item in result { @item(item.id) == item and item.spot.bag == id }
@@ -152,7 +188,11 @@ pub fn Nesting.contents(self, id: ItemId) -> List<Item> {
     if @item(each) is some(item) and item.spot.bag == id { result.has(item) }
   }
 
-  if @bag(id) is none { [] } else { @items_where(item => item.spot.bag == id) }
+  if @bag(id) is none { return [] }
+
+  :made(index) = @index else return @items_where(item => item.spot.bag == id)
+  listed = index.get(id) else return []
+  listed.sorted().filter_map(each => @item(each)).filter(item => item.spot.bag == id)
 }
 
 // Returns how many bags an item is inside, counting the backpack.
@@ -187,7 +227,11 @@ pub fn Nesting.is_in(self, id: ItemId, outer: ItemId) -> Bool {
 pub fn Nesting.holds_nothing(self, id: ItemId) -> Bool {
   claim result == every _, entry in @entries { entry.item.spot.bag != id }
 
-  @bag(id) is none or @entries.all((_, entry) => entry.item.spot.bag != id)
+  if @bag(id) is none { return true }
+
+  :made(index) = @index else return @entries.all((_, entry) => entry.item.spot.bag != id)
+  listed = index.get(id) else return true
+  listed.all(each => @item(each)?.spot.bag != id)
 }
 
 // How many of a kind there are, in all bags.
@@ -262,6 +306,7 @@ pub fn Nesting.with_item(take self, item: Item, kind: Kind) -> Nesting fails Ref
 
   proof outer_bags_hold_more(self, item.spot.bag)
 
+  @index = :not_made(0)
   @ranks = proof_only(@ranks + [Rank { value: @rank(item.spot.bag) + 1 }])
   @entries[item.id] = Entry { item, unit_weight: kind.weight, bag: kind.bag }
   @next_id += 1
@@ -302,6 +347,7 @@ pub fn Nesting.with_item_at(take self, id: ItemId, spot: Spot) -> Nesting fails 
     value: @rank(each) + if @lies_in(each, id) { @rank(spot.bag) + 1 } else { 0 },
   })
 
+  @index = :not_made(0)
   @ranks = proof_only(ranks)
 
   entry = @entries[id]

@@ -2,7 +2,7 @@
 
 import ./catalog { Amount, KindId }
 import ./grid { ItemId }
-import ./nesting { Item, Nesting, backpack_id }
+import ./nesting { Entry, Item, Nesting, backpack_id }
 
 // Each filled bag doubles the choices to try. README.md gives this limit.
 const most_filled_bags = 12
@@ -16,8 +16,11 @@ pub fn among(nesting: Nesting, items: [Item]) -> List<WholeBag> {
   bags = items.filter_map(item => (item, try nesting.load(item.id)))
   if bags.is_empty() { return [] }
 
-  var contents =
-    nesting.items_where(item => item.spot.bag != backpack_id).group_by(item => item.spot.bag)
+  var contents = Map<ItemId, List<Item>>()
+  for _, Entry { item, .. } in nesting.entries {
+    if item.spot.bag != backpack_id { contents.get_or_insert(item.spot.bag, []).push(item) }
+  }
+
   bags
     .sorted_by(((_, load)) => load)
     .map(((item, _)) => WholeBag { item, contents: contents.swap_remove(item.id) else [] })

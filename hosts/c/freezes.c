@@ -12,7 +12,7 @@
 #define BAG(columns, rows, limit, tags) {true, {.width = columns, .height = rows, .weight_limit = limit, .only_tags = tags}}
 
 // The last thousand kinds are all like a herb, and `main` fills them in.
-enum { HERB, HOOK, BOX, POUCH, BASKET, SACK, FIRST_SEED, SEEDS = 1000, KIND_COUNT = FIRST_SEED + SEEDS };
+enum { HERB, HOOK, BOX, POUCH, BASKET, SACK, TRUNK, FIRST_SEED, SEEDS = 1000, KIND_COUNT = FIRST_SEED + SEEDS };
 enum { PLANT = 1, STACKS = 100000, SIDE = 400, SECONDS = 5 };
 
 static backpack_Kind kinds[KIND_COUNT] = {
@@ -22,6 +22,7 @@ static backpack_Kind kinds[KIND_COUNT] = {
   [POUCH] = {.shape = SHAPE("#"), .weight = 1, .max_stack = 1, .bag = BAG(2, 2, 100, PLANT)},
   [BASKET] = {.shape = SHAPE("#"), .weight = 1, .max_stack = 1, .bag = BAG(2, 2, 9, 0)},
   [SACK] = {.shape = SHAPE("#"), .weight = 1, .max_stack = 1, .bag = BAG(3, 3, 4000000, 0)},
+  [TRUNK] = {.shape = SHAPE("#"), .weight = 1, .max_stack = 1, .bag = BAG(SIDE, SIDE, 4000000, 0)},
 };
 
 // One way to lay out any number of items.
@@ -312,6 +313,22 @@ static void use_up_layout(Layout layout) {
   backpack_drop_Inventory(&player);
 }
 
+// Packs 100,000 items in bags inside one trunk, and hands that over in both ways.
+static void hand_over_many_bags(void) {
+  backpack_Inventory chest = with(empty(1, 1), TRUNK, 1), player = empty(1, 1);
+  chest = with(with(chest, POUCH, STACKS / 5), HERB, 8 * STACKS);
+  start("transfer and send back", "a trunk of full pouches");
+  backpack_ReceiptOrRefusal there = backpack_Inventory_transfer(&chest, &player, 1, 1, &(backpack_Spot){0});
+  backpack_ReceiptOrRefusal back = backpack_Inventory_send(&player, &chest, 1);
+  stop();
+  expect(there.kind == backpack_ReceiptOrRefusal_ok && there.ok.handovers.size == STACKS + 1, "all go");
+  expect(back.kind == backpack_ReceiptOrRefusal_ok && back.ok.handovers.size == STACKS + 1, "all return");
+  backpack_drop_Receipt(&there.ok);
+  backpack_drop_Receipt(&back.ok);
+  backpack_drop_Inventory(&chest);
+  backpack_drop_Inventory(&player);
+}
+
 int main(void) {
   for (size_t kind = FIRST_SEED; kind < KIND_COUNT; kind++) kinds[kind] = kinds[HERB];
 
@@ -324,5 +341,6 @@ int main(void) {
   loot("loose stacks", with(empty(400, 400), HERB, 10 * STACKS), STACKS + 1, (backpack_Spot){.y = 250});
   loot_with_no_room();
   loot_many_bags();
+  hand_over_many_bags();
   craft_among_full_bags();
 }
