@@ -60,7 +60,7 @@ pub fn craft(stash: Stash, recipe: Recipe) -> Stash fails Refusal {
     bags = whole_bags.among(stash.nesting, usual)
     least_loaded = whole_bags.least_loaded(stash.nesting, needs, bags)
     use_up(stash, needs, chosen_first(usual, least_loaded)) catch :missing(short) {
-      best = whole_bags.best(needs, bags, short.kind) else fail :missing(short)
+      best = whole_bags.best(needs, bags, short) else fail :missing(short)
       use_up(stash, needs, chosen_first(usual, best))
     }
   }

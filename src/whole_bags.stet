@@ -43,28 +43,35 @@ pub fn least_loaded(nesting: Nesting, needs: Map<KindId, Int>, bags: [WholeBag])
 
 // Searches for the filled bags that pay most of the recipe's first kind, then most of its second,
 // and so on. Returns those and their contents. Returns none if there are too many to search, or if
-// they can't help with the first kind that was `short`.
-pub fn best(needs: Map<KindId, Int>, bags: [WholeBag], short: KindId) -> Set<ItemId>? {
-  // Any stack can pay wherever it lies, so the choice only matters to kinds of bag.
-  if not bags.any(bag => bag.item.kind == short) { return none }
-  if bags.count(bag => not bag.contents.is_empty()) > most_filled_bags { return none }
+// they do no better for the first kind that the least loaded left `short`.
+pub fn best(needs: Map<KindId, Int>, bags: [WholeBag], short: Amount) -> Set<ItemId>? {
+  // Any stack can pay wherever it lies, so the choice only matters to kinds of bag. If the recipe
+  // needs just one, each has been tried already.
+  if not bags.any(bag => bag.item.kind == short.kind) { return none }
+  if needs.get(short.kind) == 1 and bags.all(bag => bag.item.kind == short.kind) { return none }
 
-  filled = bags.filter(bag => not bag.contents.is_empty())
-  offers = filled.filter_map(bag => offer_of(bag, filled, needs))
-  chosen = search(offers, lacking(needs, bags, offers), needs)
-  if chosen.is_empty() { return none }
+  filled = bags.filter_map(bag => if bag.contents.is_empty() { none } else { bag.item })
+  if filled.size > most_filled_bags { return none }
 
-  given_up = filled.filter(bag => chosen.has(bag.item))
+  offers = bags.filter_map(bag => offer_of(bag, filled, needs))
+  wanted = lacking(needs, bags, offers)
+  lack = try wanted.first_where(amount => amount.kind == short.kind)
+  chosen = search(offers, wanted, needs)
+  if unpaid([lack], chosen) == [short.count] { return none }
+
+  given_up = bags.filter(bag => chosen.has(bag.item))
   Set.of(given_up.flat_map(bag => bag.contents + [bag.item]).map(item => item.id))
 }
 
 // What a filled bag and its contents pay, once the filled bags that are `inside` it have gone.
 data Offer { bag: Item, inside: List<Item>, amounts: List<Amount> }
 
-// Returns none if that's more than the recipe needs. An offer has one amount for each kind, so the
-// search takes no longer for a bag of many stacks.
-fn offer_of(bag: WholeBag, filled: [WholeBag], needs: Map<KindId, Int>) -> Offer? {
-  inside = filled.map(other => other.item).filter(other => other.spot.bag == bag.item.id)
+// Returns none for an empty bag, or if that's more than the recipe needs. An offer has one amount
+// for each kind, so the search takes no longer for a bag of many stacks.
+fn offer_of(bag: WholeBag, filled: [Item], needs: Map<KindId, Int>) -> Offer? {
+  if bag.contents.is_empty() { return none }
+
+  inside = filled.filter(other => other.spot.bag == bag.item.id)
   whole = bag.contents.filter(item => not inside.has(item)) + [bag.item]
   left = try still_needed(copy needs, whole.map(amount_of))
   amounts = needs.filter_map((kind, count) => {
