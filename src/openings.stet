@@ -39,13 +39,18 @@ pub fn Openings.new(stash: Stash, kind: KindId, weight: u32, is_series: Bool = f
   var openings = Openings { next_id: stash.nesting.next_id, kind, weight }
   openings.add_bag(backpack_id, stash.nesting.backpack)
 
-  var found = stash.nesting.entries.filter_map((id, entry) => {
-    is_wanted = is_series or entry.item.kind == kind
-    if entry.bag is not none or (is_wanted and stash.room_in(entry.item) > 0) { id } else { none }
-  })
+  var unfilled = List<(ItemId, KindId)>()
+  for id, entry in stash.nesting.entries {
+    if entry.bag is some(bag) {
+      openings.add_bag(id, bag)
+    } else if (is_series or entry.item.kind == kind) and stash.room_in(entry.item) > 0 {
+      unfilled.push((id, entry.item.kind))
+    }
+  }
 
-  found.sort()
-  for id in found { openings.add(stash, id) }
+  for edit shelf in openings.shelves { shelf.sort_by(((id, _)) => id) }
+  unfilled.sort()
+  for (id, its_kind) in unfilled { openings.add_stack(id, its_kind) }
   openings
 }
 
@@ -54,7 +59,14 @@ pub fn Openings.turn_to(edit self, stash: Stash, kind: KindId, weight: u32) {
   require stash.catalog.has(@kind) and stash.catalog.has(kind)
   claim @kind == kind
 
-  for id in @next_id..stash.nesting.next_id { @add(stash, id) }
+  for id in @next_id..stash.nesting.next_id {
+    if stash.nesting.item(id) is some(item) and stash.room_in(item) > 0 {
+      @add_stack(id, item.kind)
+    }
+
+    if stash.nesting.bag(id) is some(bag) { @add_bag(id, bag) }
+  }
+
   @next_id = stash.nesting.next_id
   if kind == @kind and weight == @weight { return }
 
@@ -74,12 +86,7 @@ fn Openings.swap_with_saved(edit self, stash: Stash) {
   swap(edit @passed, edit search.passed.get_or_insert((kind.tags, @weight), [0, 0]))
 }
 
-fn Openings.add(edit self, stash: Stash, id: ItemId) {
-  entry = stash.nesting.entries.get(id) else return
-  if entry.bag is some(bag) { return @add_bag(id, bag) }
-  if stash.room_in(entry.item) == 0 { return }
-
-  kind = entry.item.kind
+fn Openings.add_stack(edit self, id: ItemId, kind: KindId) {
   edit stacks = if kind == @kind { @stacks } else { @stacks_by_kind.get_or_insert(kind, Deque()) }
   stacks.push_back(id)
 }
