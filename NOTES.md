@@ -1,12 +1,5 @@
 # Notes
 
-## Open questions
-- **What should happen when the new backpack can't hold what I carry?** The ticket lets each number go
-  down, and moves nothing, but doesn't say what becomes of an item that's then outside the grid, over
-  the limit or without the right tag. Rules 2 and 6 forbid all three, so `set_backpack` is refused.
-  That means **a strength potion can't wear off while I carry more than my usual limit**: the game has
-  to make me drop something first, or try again later. Letting me be overloaded would change rule 6.
-
 ## Rules that must always hold
 1. Moving, rotating, splitting, merging and tidying never change how many of anything I own.
 2. My items never overlap, and never stick out of their bag.
@@ -93,6 +86,8 @@
 - `send_all` is a series of sends, oldest first, so a later item may go into a bag that has just arrived.
   It passes over those that are refused. If all are, it's refused for the oldest one's reason, but an
   empty bag succeeds with no moves.
+- A new backpack that can't hold what I carry, where it lies, is refused. So a strength potion can't wear
+  off while I carry more than my usual limit: the game has to make me drop something, or try again later.
 - A new backpack is refused for the first of these, whichever items are at fault: `not_accepted` if it
   doesn't take something that's directly in it, `out_of_bounds` if something would stick out, and
   `too_heavy` for the backpack if its load is over the new limit. A load that's exactly the limit is fine.
