@@ -459,6 +459,12 @@ pub fn Nesting.without(take self, id: ItemId) -> Nesting fails Refusal {
     entry.item.spot.bag,
     -weight,
   )
+
+  // Without this step, the first claim needs a long search.
+  prove every other: ItemId {
+    record_in(@entries, other) == if other == id { none } else { (old self).record(other) }
+  }
+
   self
 }
 
@@ -513,6 +519,10 @@ fn add_load(
       miscount(backpack_load, entries, id) + (if id == at { weight } else { 0 })
         == miscount(backpack_load, old entries, id) + (if id == bag { weight } else { 0 })
     }
+
+    // Without these steps, showing that the loop ends needs a long search.
+    prove tree.item(at)?.spot.bag == entries[at].item.spot.bag
+    prove 0 <= tree.rank(entries[at].item.spot.bag) < tree.rank(at)
 
     edit entry = entries[at]
     inside = entry.bag else never
