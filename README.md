@@ -88,7 +88,8 @@ A bag can pay for a craft only if the same recipe uses up everything in it. A cr
 
 **That holds if the recipe needs at most one bag, or if at most twelve of the player's bags are of the
 recipe's kinds and have something in them.** Empty bags and other items don't count toward the twelve.
-Beyond that, a craft may overlook a way to pay, and so ask for too much.
+Beyond that, a craft may overlook a way to pay, and so ask for too much. Trying every choice of twelve
+bags took under 2 ms.
 
 ## Changing the backpack
 `set_backpack` takes a `backpack_Bag`, as `new` does, and a success has no moves. Every item keeps its
@@ -185,7 +186,8 @@ What handing over does:
 Apart from `set_backpack`, no action is proved to succeed when it should. A library that refused them
 all would meet the proofs, and so would a `send_all` that sent nothing. These are only tested:
 - When a list of kinds, or an action other than `set_backpack`, is refused.
-- The reason for any refusal, and which item, bag or amount it names.
+- The reason for any refusal, and which item, bag or amount it names. That includes what "Crafting with
+  bags" says of `missing`.
 - That after a change of backpack, each call answers as it would in an inventory made with the new one.
 - That a pickup or a craft tops up stacks before it starts new ones, which stacks and spots it chooses,
   and which stacks and bags a craft uses up.
@@ -198,9 +200,10 @@ the squares, the loads, the moves and the reason for a refusal. Half of the game
 with lopsided and ragged shapes, weights in the billions and tags in the high bits. Their bags are at
 most 5 squares by 4, and the backpack changes during play. In some, two players hand items back and
 forth, and the handovers are compared too.
-Other tests compare `missing` with a search through every way to pay, and a send with the largest pickup.
-test/hosts.sh runs the C callers, one of them on very large inventories, and checks the tests and the
-demo for leaks.
+Other tests compare `missing` with a search through every part payment, a send with the largest pickup,
+and `send_all` with a series of sends. test/hosts.sh runs the C callers, and checks the tests and the demo
+for leaks. Two of them use very large inventories: freezes.c allows five seconds for loading, looting or
+crafting with each of eight layouts of 100,000 items.
 
 It's also proved that no index is out of range, no sum overflows and no lookup in the library's own
 records fails. Three numbers are checked at run time instead, and would end the process on reaching
