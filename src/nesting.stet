@@ -422,10 +422,8 @@ pub fn Nesting.with_count(take self, id: ItemId, count: Int) -> Nesting fails Re
 pub fn Nesting.without(take self, id: ItemId) -> Nesting fails Refusal {
   proved require @entries.has(id) and @holds_nothing(id)
   spec was = (old @entries)[id]
-  claim if succeeds {
-    result.record(id) is none and result.differs_only_at(id, old self)
-  }
-
+  claim if succeeds { result.record(id) is none }
+  claim if succeeds { result.differs_only_at(id, old self) }
   claim if succeeds { result.has_gained(-was.item.count, was.item.kind, old self) }
 
   proof a_bag_bears_each_item(self, id)
@@ -459,12 +457,6 @@ pub fn Nesting.without(take self, id: ItemId) -> Nesting fails Refusal {
     entry.item.spot.bag,
     -weight,
   )
-
-  // Without this step, the first claim needs a long search.
-  prove every other: ItemId {
-    record_in(@entries, other) == if other == id { none } else { (old self).record(other) }
-  }
-
   self
 }
 
