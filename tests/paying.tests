@@ -6,10 +6,10 @@ import ../backpack { Inventory, root }
 import ../src/catalog { Amount, Bag, KindId }
 import ../src/crafting { Recipe }
 import ../src/nesting { Item }
-import ./game { at, coin, herb, kinds, pouch, put, sack }
+import ./game { at, berry, coin, jar, kinds, put, satchel }
 import ./model { Model }
 
-const in_play = [sack, pouch, herb, coin]
+const in_play = [satchel, jar, berry, coin]
 const roomy = Bag { width: 6, height: 12, weight_limit: 1000 }
 
 fn is_bag(kind: KindId) -> Bool { kinds[kind].bag is not none }
@@ -32,12 +32,12 @@ fn any_inventory(edit rng: Rng, most_bags: Int) -> Inventory {
       at(rng.below(3), rng.below(2), bags[rng.below(bags.size)])
     }
 
-    bags.push(put(edit inventory, [sack, pouch][rng.below(2)], spot) catch _ { continue })
+    bags.push(put(edit inventory, [satchel, jar][rng.below(2)], spot) catch _ { continue })
   }
 
   for _ in 0..rng.between(most_bags, 4 * most_bags) {
     spot = at(rng.below(2), 0, bags[rng.below(bags.size)])
-    _ = put(edit inventory, [herb, coin][rng.below(2)], spot, rng.between(1, 4)) catch _ {
+    _ = put(edit inventory, [berry, coin][rng.below(2)], spot, rng.between(1, 4)) catch _ {
       continue
     }
   }
@@ -49,11 +49,11 @@ fn any_inventory(edit rng: Rng, most_bags: Int) -> Inventory {
 fn any_recipe(edit rng: Rng, bags: Int) -> Recipe {
   var ingredients = List<Amount>()
   for _ in 0..bags {
-    ingredients.push(Amount { kind: [sack, pouch][rng.below(2)], count: 1 })
+    ingredients.push(Amount { kind: [satchel, jar][rng.below(2)], count: 1 })
   }
 
   for _ in 0..rng.below(4) {
-    ingredients.push(Amount { kind: [herb, coin][rng.below(2)], count: rng.between(1, 6) })
+    ingredients.push(Amount { kind: [berry, coin][rng.below(2)], count: rng.between(1, 6) })
   }
 
   rng.shuffle(edit ingredients)

@@ -5,25 +5,26 @@ import ../src/grid { Spot }
 import ../src/nesting { Item }
 import ../src/outcome { Recount, Refusal }
 import ./game {
-  arrow, at, coin, empty, herb, hook, kinds, pouch, put, quiver, ring, rock, sack, stacks_of, sword,
+  arrow, at, berry, coin, empty, hook, jar, kinds, put, quiver, ring, rock, satchel, stacks_of,
+  sword,
 }
 
 test "a pickup tops up every matching stack before it starts a new one" {
   var inventory = empty(3, 1)
-  bag = put(edit inventory, sack, at(0, 0))
-  inner = put(edit inventory, herb, at(2, 2, bag), 4)
-  outer = put(edit inventory, herb, at(2, 0), 3)
-  expect inventory.pick_up(herb, 4) == [
+  bag = put(edit inventory, satchel, at(0, 0))
+  inner = put(edit inventory, berry, at(2, 2, bag), 4)
+  outer = put(edit inventory, berry, at(2, 0), 3)
+  expect inventory.pick_up(berry, 4) == [
     :recounted(Recount { id: inner, from: 4, to: 5 }),
     :recounted(Recount { id: outer, from: 3, to: 5 }),
-    :added(Item { id: 4, kind: herb, count: 1, spot: at(1, 0) }),
+    :added(Item { id: 4, kind: berry, count: 1, spot: at(1, 0) }),
   ]
 }
 
 test "new stacks go in a bag that's made for them, then the backpack, then other bags" {
   var inventory = empty(2, 4)
-  plain = put(edit inventory, sack, at(0, 0))
-  put(edit inventory, pouch, at(0, 1))
+  plain = put(edit inventory, satchel, at(0, 0))
+  put(edit inventory, jar, at(0, 1))
   arrows_only = put(edit inventory, quiver, at(0, 2))
   _ = inventory.pick_up(arrow, 45)
   expect stacks_of(inventory, arrow)
@@ -47,20 +48,20 @@ test "an item is turned to fit, and goes into holes" {
 
 test "what's too heavy for one bag, or for a bag around it, goes in the next" {
   var inventory = empty(2, 1)
-  first = put(edit inventory, sack, at(0, 0))
-  second = put(edit inventory, sack, at(1, 0))
-  inner = put(edit inventory, pouch, at(0, 0, first))
+  first = put(edit inventory, satchel, at(0, 0))
+  second = put(edit inventory, satchel, at(1, 0))
+  inner = put(edit inventory, jar, at(0, 0, first))
   put(edit inventory, rock, at(1, 0, first), 2)
-  put(edit inventory, herb, at(0, 0, inner), 1)
-  _ = inventory.pick_up(herb, 7)
-  expect stacks_of(inventory, herb) == [(inner, 4), (second, 4)]
+  put(edit inventory, berry, at(0, 0, inner), 1)
+  _ = inventory.pick_up(berry, 7)
+  expect stacks_of(inventory, berry) == [(inner, 4), (second, 4)]
 }
 
 test "a pickup that only partly fits takes nothing, and says why" {
   var inventory = empty(2, 1, weight_limit: 45)
-  put(edit inventory, herb, at(0, 0), 2)
+  put(edit inventory, berry, at(0, 0), 2)
   before = inventory.items()
-  expect inventory.pick_up(herb, each(9, Int.max_value())) fails :no_room
+  expect inventory.pick_up(berry, each(9, Int.max_value())) fails :no_room
   expect inventory.pick_up(sword, 1) fails :no_room
   expect inventory.items() == before
 
@@ -68,14 +69,14 @@ test "a pickup that only partly fits takes nothing, and says why" {
   expect inventory.pick_up(rock, 5) fails :too_heavy(root)
 
   inventory = empty(1, 1)
-  bag = put(edit inventory, sack, at(0, 0))
+  bag = put(edit inventory, satchel, at(0, 0))
   expect inventory.pick_up(rock, 3) fails :too_heavy(bag)
 }
 
 test "a pickup with a bad kind or count, or that no bag takes, is refused" {
   var inventory = Inventory.new(kinds, Bag { width: 4, height: 4, weight_limit: 99, only_tags: 1 })
   expect inventory.pick_up(-1, 1) fails :no_such_kind(-1)
-  expect inventory.pick_up(herb, each(0, Int.min_value())) fails :bad_count
+  expect inventory.pick_up(berry, each(0, Int.min_value())) fails :bad_count
   expect inventory.pick_up(coin, 1) fails :not_accepted
 }
 

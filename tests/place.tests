@@ -1,7 +1,7 @@
 import ../backpack { root }
 import ../src/grid { Spot }
 import ../src/nesting { Item }
-import ./game { arrow, at, coin, empty, herb, hook, kinds, pouch, put, ring, sack, sword }
+import ./game { arrow, at, berry, coin, empty, hook, jar, kinds, put, ring, satchel, sword }
 
 test "a placed stack is reported, listed and counted" {
   var inventory = empty(4, 4)
@@ -31,12 +31,12 @@ test "an item can't stick out, though it may fit when it's turned" {
 
 test "a bag has a grid of its own, and may only take some kinds" {
   var inventory = empty(4, 4)
-  outer = put(edit inventory, sack, at(0, 0))
-  inner = put(edit inventory, pouch, at(0, 0, outer))
-  put(edit inventory, herb, at(0, 0, inner), 2)
-  put(edit inventory, herb, at(1, 0), 3)
-  expect inventory.count_of(herb) == 5
-  expect inventory.place(herb, 1, at(2, 0, inner)) fails :out_of_bounds
+  outer = put(edit inventory, satchel, at(0, 0))
+  inner = put(edit inventory, jar, at(0, 0, outer))
+  put(edit inventory, berry, at(0, 0, inner), 2)
+  put(edit inventory, berry, at(1, 0), 3)
+  expect inventory.count_of(berry) == 5
+  expect inventory.place(berry, 1, at(2, 0, inner)) fails :out_of_bounds
   expect inventory.place(coin, 1, at(1, 0, inner)) fails :not_accepted
 }
 
@@ -45,7 +45,7 @@ test "a bad kind, count or bag is refused" {
   coins = put(edit inventory, coin, at(0, 0))
   expect inventory.place(-1, 1, at(1, 1)) fails :no_such_kind(-1)
   expect inventory.place(kinds.size, 1, at(1, 1)) fails :no_such_kind(kinds.size)
-  expect inventory.place(herb, each(-1, 0, 6), at(1, 1)) fails :bad_count
-  expect inventory.place(herb, 1, at(0, 0, coins)) fails :not_a_bag(coins)
-  expect inventory.place(herb, 1, at(0, 0, 99)) fails :not_a_bag(99)
+  expect inventory.place(berry, each(-1, 0, 6), at(1, 1)) fails :bad_count
+  expect inventory.place(berry, 1, at(0, 0, coins)) fails :not_a_bag(coins)
+  expect inventory.place(berry, 1, at(0, 0, 99)) fails :not_a_bag(99)
 }

@@ -1,8 +1,7 @@
 import ../backpack { root }
 import ../src/nesting { Item }
 import ../src/outcome { Recount }
-import ./game { at, put }
-import ./loot { full_chest, handed, herb, kinds, new_player, ore, sack, sword }
+import ./game { at, crate, full_chest, handed, herb, kinds, new_player, ore, put, spear }
 
 test "a pour removes a stack that it empties, and its two ids may be equal" {
   var chest = full_chest(), player = new_player()
@@ -24,7 +23,7 @@ test "a pour leaves behind what the other stack has no room for" {
 test "a pour is refused as a merge would be" {
   var chest = full_chest(), player = new_player(43)
   stack = put(edit player, ore, at(0, 0))
-  bag = put(edit player, sack, at(1, 0))
+  bag = put(edit player, crate, at(1, 0))
   expect chest.pour(edit player, 99, 98) fails :no_such_item(99)
   expect chest.pour(edit player, 1, 4) fails :no_such_item(4)
   expect chest.pour(edit player, 7, stack) fails :not_matching
@@ -35,7 +34,7 @@ test "a pour is refused as a merge would be" {
 
 test "different kinds refuse a pour before any other reason" {
   var theirs = kinds
-  theirs[sword].weight = 21
+  theirs[spear].weight = 21
   var chest = full_chest(), player = new_player(100, theirs)
   herbs = put(edit player, herb, at(0, 0))
   expect chest.pour(edit player, each(7, 99), herbs) fails :different_kinds

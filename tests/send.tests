@@ -2,8 +2,7 @@ import ../backpack { Inventory, root }
 import ../src/catalog { Bag }
 import ../src/nesting { Item }
 import ../src/outcome { Recount }
-import ./game { at, put }
-import ./loot { full_chest, handed, herb, kinds, new_player, ore, sack, sword }
+import ./game { at, crate, full_chest, handed, herb, kinds, new_player, ore, put, spear }
 
 test "a send hands over as many as fit, and the rest stay" {
   var chest = full_chest(), player = new_player(50)
@@ -36,8 +35,8 @@ test "a bag is sent whole or not at all" {
 
 test "a full bag passes over a bag that could only bear it empty, and its contents aren't merged" {
   var chest = full_chest(), player = new_player()
-  first = put(edit player, sack, at(0, 0))
-  second = put(edit player, sack, at(2, 0))
+  first = put(edit player, crate, at(0, 0))
+  second = put(edit player, crate, at(2, 0))
   put(edit player, ore, at(2, 0, first), 5)
   put(edit player, ore, at(2, 1, first), 2)
   expect handed(chest.send(edit player, 2)) == [(2, 5, 1), (3, 6, 1), (5, 7, 7), (4, 8, 2)]
@@ -58,7 +57,7 @@ test "if none fit, a send is refused as a pickup of one would be" {
 
 test "different kinds refuse a send before any other reason" {
   var theirs = kinds
-  theirs[sword].weight = 21
+  theirs[spear].weight = 21
   var chest = full_chest(), player = new_player(100, theirs)
   expect chest.send(edit player, each(7, 99)) fails :different_kinds
   expect chest.send_all(edit player, each(root, 99)) fails :different_kinds
@@ -73,7 +72,7 @@ test "sending all passes over what's refused, and uses the bags that have just a
   expect player.item(4) == Item { id: 4, kind: herb, count: 10, spot: at(1, 0, 3) }
   expect player.item(6) == Item { id: 6, kind: herb, count: 3, spot: at(0, 0, 3) }
   expect player.load(root) == 74
-  expect chest.items() == [Item { id: 6, kind: sword, count: 1, spot: at(3, 0) }]
+  expect chest.items() == [Item { id: 6, kind: spear, count: 1, spot: at(3, 0) }]
   expect chest.send_all(edit player, root) fails :too_heavy(root)
 }
 

@@ -1,49 +1,15 @@
 // Crafts that need several bags, where it matters which ones are emptied.
 
 import ../backpack { Inventory }
-import ../src/catalog { Amount, Bag, Kind, KindId }
-import ../src/crafting { Recipe }
+import ../src/catalog { Amount, KindId }
 import ../src/grid { ItemId, Spot }
 import ../src/nesting { Item }
-import ./game { at, put }
-
-const plant: u64 = 1
-
-const herb = 0
-const gem = 1
-const coin = 2
-const potion = 3
-const pouch = 4
-const sack = 5
-
-const kinds: List<Kind> = [
-  Kind { shape: "#", weight: 1, max_stack: 10, tags: plant },
-  Kind { shape: "#", weight: 1, max_stack: 10 },
-  Kind { shape: "#", weight: 0, max_stack: 100 },
-  Kind { shape: "#", weight: 1 },
-  Kind {
-    shape: "#",
-    weight: 1,
-    bag: Bag { width: 2, height: 2, weight_limit: 30, only_tags: plant },
-  },
-  Kind { shape: "#", weight: 4, bag: Bag { width: 3, height: 3, weight_limit: 80 } },
-]
-
-fn new_player() -> Inventory {
-  Inventory.new(kinds, Bag { width: 5, height: 5, weight_limit: 100 })
-}
-
-fn potion_from(ingredients: [(KindId, Int)]) -> Recipe {
-  Recipe {
-    ingredients: ingredients.map(((kind, count)) => Amount { kind, count }),
-    product: Amount { kind: potion, count: 1 },
-  }
-}
+import ./game { at, coin, empty, gem, herb, potion, pouch, put, recipe, sack }
 
 fn expect_missing(take player: Inventory, ingredients: [(KindId, Int)], kind: KindId, count: Int) {
   before = player.items()
-  expect player.check_craft(potion_from(ingredients)) == :missing(Amount { kind, count })
-  expect player.craft(potion_from(ingredients)) fails :missing(Amount { kind, count })
+  expect player.check_craft(recipe(ingredients, potion)) == :missing(Amount { kind, count })
+  expect player.craft(recipe(ingredients, potion)) fails :missing(Amount { kind, count })
   expect player.items() == before
 }
 
@@ -51,14 +17,14 @@ fn expect_missing(take player: Inventory, ingredients: [(KindId, Int)], kind: Ki
 fn expect_potion(take player: Inventory, ingredients: [(KindId, Int)], used: [ItemId], spot: Spot) {
   before = player.items()
   made = Item { id: before.size + 1, kind: potion, count: 1, spot }
-  expect player.check_craft(potion_from(ingredients)) is none
-  expect player.craft(potion_from(ingredients)) succeeds
+  expect player.check_craft(recipe(ingredients, potion)) is none
+  expect player.craft(recipe(ingredients, potion)) succeeds
   expect player.items() == before.filter(item => not used.has(item.id)) + [made]
 }
 
 // A sack holds a pouch of herbs, and an empty pouch lies beside it.
 fn with_nested_pouch(herbs: Int) -> Inventory {
-  var player = new_player()
+  var player = empty(5, 5, 100)
   outer = put(edit player, sack, at(0, 0))
   inner = put(edit player, pouch, at(0, 0, outer))
   put(edit player, herb, at(0, 0, inner), herbs)
@@ -68,7 +34,7 @@ fn with_nested_pouch(herbs: Int) -> Inventory {
 
 // The sacks come first, in reading order, and then the coins in each.
 fn with_sacks_of(coins: [Int]) -> Inventory {
-  var player = new_player()
+  var player = empty(5, 5, 100)
   for index in 0..coins.size { put(edit player, sack, at(index % 5, index / 5)) }
   for index, count in coins { put(edit player, coin, at(0, 0, index + 1), count) }
   player
@@ -97,7 +63,7 @@ test "missing doesn't ask for too many" {
 }
 
 test "if only one of two bags can be emptied, the one that the recipe lists later is missing" {
-  var player = new_player()
+  var player = empty(5, 5, 100)
   bags = [put(edit player, sack, at(0, 0)), put(edit player, pouch, at(1, 0))]
   for bag in bags { put(edit player, herb, at(0, 0, bag), 4) }
   expect_missing(player, [(sack, 1), (pouch, 1), (herb, 4)], pouch, 1)

@@ -1,20 +1,20 @@
 import ../backpack { root }
 import ../src/nesting { Item }
 import ../src/outcome { Recount }
-import ./game { at, coin, empty, herb, put, rock, sack }
+import ./game { at, berry, coin, empty, put, rock, satchel }
 
 test "a split starts a new stack" {
   var inventory = empty(2, 2)
-  id = put(edit inventory, herb, at(0, 0), 5)
+  id = put(edit inventory, berry, at(0, 0), 5)
   expect inventory.split(id, 2, at(1, 1)) == [
     :recounted(Recount { id, from: 5, to: 3 }),
-    :added(Item { id: 2, kind: herb, count: 2, spot: at(1, 1) }),
+    :added(Item { id: 2, kind: berry, count: 2, spot: at(1, 1) }),
   ]
 }
 
 test "a refused split leaves the stack whole" {
   var inventory = empty(2, 2)
-  id = put(edit inventory, herb, at(0, 0), 5)
+  id = put(edit inventory, berry, at(0, 0), 5)
   expect inventory.split(id, each(Int.min_value(), 0, 5, 6), at(1, 1)) fails :bad_count
   expect inventory.split(id, 2, at(0, 0)) fails :blocked(id)
   expect inventory.item(id)?.count == 5 and inventory.load(root) == 5
@@ -22,9 +22,9 @@ test "a refused split leaves the stack whole" {
 
 test "a merge moves what fits, and removes a stack that it empties" {
   var inventory = empty(3, 1)
-  a = put(edit inventory, herb, at(0, 0), 4)
-  b = put(edit inventory, herb, at(1, 0), 3)
-  c = put(edit inventory, herb, at(2, 0), 1)
+  a = put(edit inventory, berry, at(0, 0), 4)
+  b = put(edit inventory, berry, at(1, 0), 3)
+  c = put(edit inventory, berry, at(2, 0), 1)
   expect inventory.merge(a, b) == [
     :recounted(Recount { id: a, from: 4, to: 2 }),
     :recounted(Recount { id: b, from: 3, to: 5 }),
@@ -32,7 +32,7 @@ test "a merge moves what fits, and removes a stack that it empties" {
 
   expect inventory.merge(a, b) fails :stack_full
   expect inventory.merge(a, c) == [
-    :removed(Item { id: a, kind: herb, count: 2, spot: at(0, 0) }),
+    :removed(Item { id: a, kind: berry, count: 2, spot: at(0, 0) }),
     :recounted(Recount { id: c, from: 1, to: 3 }),
   ]
 
@@ -41,15 +41,15 @@ test "a merge moves what fits, and removes a stack that it empties" {
 
 test "only two different stacks of one kind merge" {
   var inventory = empty(2, 2)
-  herbs = put(edit inventory, herb, at(0, 0), 2)
+  berries = put(edit inventory, berry, at(0, 0), 2)
   coins = put(edit inventory, coin, at(1, 0), 2)
-  expect inventory.merge(herbs, each(herbs, coins)) fails :not_matching
-  expect inventory.merge(herbs, 99) fails :no_such_item(99)
+  expect inventory.merge(berries, each(berries, coins)) fails :not_matching
+  expect inventory.merge(berries, 99) fails :no_such_item(99)
 }
 
 test "stacks split and merge in a backpack that's at its limit, but can't overload a bag" {
   var inventory = empty(2, 2, weight_limit: 32)
-  bag = put(edit inventory, sack, at(0, 0))
+  bag = put(edit inventory, satchel, at(0, 0))
   outside = put(edit inventory, rock, at(1, 0), 3)
   [_, :added(inside)] =
     inventory.split(outside, 2, at(0, 0, bag)) else panic("a split has two moves")
@@ -61,7 +61,7 @@ test "stacks split and merge in a backpack that's at its limit, but can't overlo
 
 test "a bag can only be removed once it's empty, and its id is never used again" {
   var inventory = empty(1, 1)
-  bag = put(edit inventory, sack, at(0, 0))
+  bag = put(edit inventory, satchel, at(0, 0))
   coins = put(edit inventory, coin, at(0, 0, bag), 9)
   expect inventory.remove(bag, 1) fails :not_empty
   expect inventory.remove(coins, each(-1, 0, 10)) fails :bad_count
@@ -69,6 +69,6 @@ test "a bag can only be removed once it's empty, and its id is never used again"
   _ = inventory.remove(coins, 9)
   _ = inventory.remove(bag, 1)
   expect inventory.items() == [] and inventory.load(root) == 0
-  expect put(edit inventory, sack, at(0, 0)) == 3
+  expect put(edit inventory, satchel, at(0, 0)) == 3
   expect inventory.place(coin, 1, at(0, 0, bag)) fails :not_a_bag(bag)
 }

@@ -1,16 +1,16 @@
 import ../backpack { root }
 import ../src/grid { Spot }
 import ../src/outcome { Journey }
-import ./game { arrow, at, coin, empty, herb, hook, put, sack, stacks_of, sword }
+import ./game { arrow, at, berry, coin, empty, hook, put, satchel, stacks_of, sword }
 
 test "tidying merges a bag's stacks, and leaves other bags' alone" {
   var inventory = empty(6, 1)
-  bag = put(edit inventory, sack, at(5, 0))
-  put(edit inventory, herb, at(2, 2, bag), 1)
-  for x, count in [3, 5, 4, 1, 4] { put(edit inventory, herb, at(x, 0), count) }
+  bag = put(edit inventory, satchel, at(5, 0))
+  put(edit inventory, berry, at(2, 2, bag), 1)
+  for x, count in [3, 5, 4, 1, 4] { put(edit inventory, berry, at(x, 0), count) }
 
   _ = inventory.tidy(root)
-  expect stacks_of(inventory, herb) == [(bag, 1), (root, 5), (root, 5), (root, 5), (root, 2)]
+  expect stacks_of(inventory, berry) == [(bag, 1), (root, 5), (root, 5), (root, 5), (root, 2)]
   expect inventory.item(2)?.spot == at(2, 2, bag)
 }
 
@@ -30,11 +30,11 @@ test "tidying packs the largest first, which makes room" {
 
 test "items trade places in a bag that's full" {
   var inventory = empty(2, 1)
-  herbs = put(edit inventory, herb, at(0, 0))
+  berries = put(edit inventory, berry, at(0, 0))
   coins = put(edit inventory, coin, at(1, 0))
   expect inventory.tidy(root) == [
     :moved(Journey { id: coins, from: at(1, 0), to: at(0, 0) }),
-    :moved(Journey { id: herbs, from: at(0, 0), to: at(1, 0) }),
+    :moved(Journey { id: berries, from: at(0, 0), to: at(1, 0) }),
   ]
 }
 

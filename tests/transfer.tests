@@ -3,8 +3,7 @@ import ../src/catalog { Bag, Kind }
 import ../src/grid { Spot }
 import ../src/nesting { Item }
 import ../src/outcome { Move, Recount }
-import ./game { at, put }
-import ./loot { full_chest, handed, herb, kinds, new_player, ore, pouch, sack, sword }
+import ./game { at, crate, full_chest, handed, herb, kinds, new_player, ore, pouch, put, spear }
 
 test "a transfer puts part of a stack at an exact spot, and is blocked by a matching stack" {
   var chest = full_chest(), player = new_player()
@@ -22,7 +21,7 @@ test "a bag goes with everything in it, and each inner bag is followed by its ow
   receipt = chest.transfer(edit player, 2, 1, turned)
   expect handed(receipt) == [(2, 1, 1), (3, 2, 1), (5, 3, 7), (4, 4, 2)]
   expect player.items() == [
-    Item { id: 1, kind: sack, count: 1, spot: turned },
+    Item { id: 1, kind: crate, count: 1, spot: turned },
     Item { id: 2, kind: pouch, count: 1, spot: at(2, 2, 1) },
     Item { id: 3, kind: herb, count: 7, spot: at(1, 0, 2) },
     Item { id: 4, kind: ore, count: 2, spot: at(0, 1, 1) },
@@ -50,7 +49,7 @@ test "a bag that's too heavy with its contents stays whole, and uses up no ids" 
 test "a bag's contents count against every bag that it lands in" {
   var chest = full_chest(), player = new_player()
   put(edit player, pouch, at(0, 0))
-  put(edit player, sack, at(1, 0))
+  put(edit player, crate, at(1, 0))
   expect chest.transfer(edit player, 2, 1, at(0, 0, 1)) fails :not_accepted
   expect handed(chest.transfer(edit player, 2, 1, at(0, 0, 2)))
     == [(2, 3, 1), (3, 4, 1), (5, 5, 7), (4, 6, 2)]
@@ -58,10 +57,10 @@ test "a bag's contents count against every bag that it lands in" {
 }
 
 test "too_heavy names the innermost bag that the whole load would put over" {
-  // The backpack can't take even the empty sack, or can't take the herbs. Its own sack could take
+  // The backpack can't take even the empty crate, or can't take the herbs. Its own crate could take
   // all but the ore, which arrives last.
   var chest = full_chest(), player = new_player(each(60, 66))
-  bag = put(edit player, sack, at(0, 0))
+  bag = put(edit player, crate, at(0, 0))
   put(edit player, ore, at(2, 0, bag), 5)
   put(edit player, ore, at(2, 1, bag), 2)
   expect chest.check_transfer(player, 2, 1, at(0, 0, bag)) == :too_heavy(bag)
@@ -85,12 +84,12 @@ test "the lists of kinds have to be equal in order and in every detail" {
   hook = Kind { shape: "##/#.", weight: 3 }
   var theirs = kinds + [hook]
   match each(0..8) {
-    0 => theirs[sword].weight = 21
+    0 => theirs[spear].weight = 21
     1 => theirs[ore].max_stack = 6
     2 => theirs[ore].tags = u64(1) << 63
-    3 => theirs[sack].bag = Bag { width: 3, height: 3, weight_limit: 81 }
+    3 => theirs[crate].bag = Bag { width: 3, height: 3, weight_limit: 81 }
     4 => theirs[kinds.size].shape = "##/#"
-    5 => theirs.swap(ore, sword)
+    5 => theirs.swap(ore, spear)
     6 => theirs.push(hook)
     else => theirs = kinds
   }

@@ -4,13 +4,13 @@ import random { Rng }
 import ../src/catalog { Bag, Kind }
 import ./game
 
-// A familiar world has the kinds that the examples use. An invented one has new ones in each game.
+// A familiar world has the small kinds of the examples. An invented one has new ones in each game.
 pub type World = familiar | invented
 
 // Returns the kinds, and the backpack.
 pub fn World.make(self, edit rng: Rng) -> (List<Kind>, Bag) {
   match self {
-    :familiar => (game.kinds, any_backpack(edit rng, 1))
+    :familiar => (game.small_kinds, any_backpack(edit rng, 1))
     :invented => invent(edit rng)
   }
 }
