@@ -31,7 +31,7 @@ fn Player.any_id(edit self) -> ItemId {
   @model.items.get(@rng.below(@model.items.size + 1))?.id else @rng.below(@model.next_id + 1)
 }
 
-fn Player.any_bag(edit self) -> ItemId {
+fn Player.any_bag_id(edit self) -> ItemId {
   bags = @model.bag_ids()
   if @rng.below(10) == 0 { @any_id() } else { bags[@rng.below(bags.size)] }
 }
@@ -68,7 +68,7 @@ fn Player.any_spot(edit self) -> Spot {
     (@rng.below(3), @rng.below(3))
   }
 
-  Spot { bag: @any_bag(), x, y, turn: Turn.all[@rng.below(4)] }
+  Spot { bag: @any_bag_id(), x, y, turn: Turn.all[@rng.below(4)] }
 }
 
 fn Player.any_recipe(edit self) -> Recipe {
@@ -83,7 +83,7 @@ fn Player.any_recipe(edit self) -> Recipe {
 }
 
 // This differs in a few ways from the first backpack, so that a game doesn't stay cramped for long.
-fn Player.any_backpack(edit self) -> Bag {
+fn Player.any_new_backpack(edit self) -> Bag {
   var backpack = @first_backpack
   if @rng.below(3) == 0 { backpack.width = u16(@rng.below(6)) }
   if @rng.below(3) == 0 { backpack.height = u16(@rng.below(5)) }
@@ -101,8 +101,8 @@ fn Player.any_backpack(edit self) -> Bag {
 
 // Takes one action in both. Returns none if it changed nothing and wasn't refused.
 fn Player.act(edit self, action: Action) -> Outcome? {
-  (id, bag, spot) = (@any_id(), @any_bag(), @any_spot())
-  (amount, recipe, backpack) = (@any_amount(), @any_recipe(), @any_backpack())
+  (id, bag, spot) = (@any_id(), @any_bag_id(), @any_spot())
+  (amount, recipe, backpack) = (@any_amount(), @any_recipe(), @any_new_backpack())
   backpack_before = @model.backpack
   stack_size = @any_stack_size(amount.kind)
   other = @model.items.first_where(item => item.id != id and item.kind == @model.item(id)?.kind)?.id
@@ -307,7 +307,7 @@ fn Player.partner(edit self) -> Player {
 // Hands something over in both the library and the model. Returns a word for how it ended, or none
 // if it changed nothing and wasn't refused.
 fn Player.hand_over(edit self, edit other: Player, deal: Deal) -> Text? {
-  (bag, spot) = (@any_bag(), other.any_spot())
+  (bag, spot) = (@any_bag_id(), other.any_spot())
   id = if @rng.below(3) == 0 { bag } else { @any_id() }
   count = if @rng.chance(0.5) { @any_count() } else { @model.item(id)?.count else 1 }
   into =

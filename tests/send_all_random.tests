@@ -17,11 +17,11 @@ fn any_kinds(edit rng: Rng) -> List<Kind> {
     }
 
     if index % 2 == 0 { return Kind { ..kind, max_stack: 6 } }
-    Kind { ..kind, bag: Bag { ..any_bag(edit rng, 3, 30), only_tags: u64(rng.below(3)) } }
+    Kind { ..kind, bag: Bag { ..any_inside(edit rng, 3, 30), only_tags: u64(rng.below(3)) } }
   })
 }
 
-fn any_bag(edit rng: Rng, side: Int, limit: Int) -> Bag {
+fn any_inside(edit rng: Rng, side: Int, limit: Int) -> Bag {
   Bag {
     width: u16(rng.between(1, side)),
     height: u16(rng.between(2, side)),
@@ -29,8 +29,8 @@ fn any_bag(edit rng: Rng, side: Int, limit: Int) -> Bag {
   }
 }
 
-fn any_inventory(edit rng: Rng, kinds: [Kind], tries: Int) -> Inventory {
-  var inventory = Inventory.new(kinds, any_bag(edit rng, 10, 400)), bags = List.filled(1, root)
+fn any_crowded_inventory(edit rng: Rng, kinds: [Kind], tries: Int) -> Inventory {
+  var inventory = Inventory.new(kinds, any_inside(edit rng, 10, 400)), bags = List.filled(1, root)
   for _ in 0..tries {
     kind = rng.below(kinds.size)
     spot = if rng.chance(0.5) {
@@ -50,8 +50,8 @@ test "sending all does just what a send of each item would" (seed: u64) {
   set_time_limit(120s)
   var rng = random.new(seed)
   kinds = any_kinds(edit rng)
-  var chest = any_inventory(edit rng, kinds, 300)
-  var player = any_inventory(edit rng, kinds, each(0, 20, 200))
+  var chest = any_crowded_inventory(edit rng, kinds, 300)
+  var player = any_crowded_inventory(edit rng, kinds, each(0, 20, 200))
 
   var giver = copy chest, receiver = copy player
   var handovers = List<Handover>(), reasons = List<Refusal>()

@@ -23,7 +23,7 @@ fn needed(recipe: Recipe, kind: KindId) -> Int {
 }
 
 // It has at most `most_bags` bags, and the backpack's lower half is left empty.
-fn any_inventory(edit rng: Rng, most_bags: Int) -> Inventory {
+fn any_nest_of_bags(edit rng: Rng, most_bags: Int) -> Inventory {
   var inventory = Inventory.new(kinds, roomy), bags = List.filled(1, root)
   for _ in 0..most_bags {
     spot = if rng.below(3) > 0 {
@@ -46,7 +46,7 @@ fn any_inventory(edit rng: Rng, most_bags: Int) -> Inventory {
 }
 
 // It lists its kinds in any order, and some of them twice.
-fn any_recipe(edit rng: Rng, bags: Int) -> Recipe {
+fn any_recipe_with_bags(edit rng: Rng, bags: Int) -> Recipe {
   var ingredients = List<Amount>()
   for _ in 0..bags {
     ingredients.push(Amount { kind: [satchel, jar][rng.below(2)], count: 1 })
@@ -98,9 +98,9 @@ fn with_more(take inventory: Inventory, kind: KindId, count: Int) -> Inventory {
 test "among twelve bags, a craft is missing just what the best part payment leaves" (seed: u64) {
   set_time_limit(120s)
   var rng = random.new(seed)
-  inventory = any_inventory(edit rng, each(5, 12))
+  inventory = any_nest_of_bags(edit rng, each(5, 12))
   for _ in 0..20 {
-    recipe = any_recipe(edit rng, rng.below(7))
+    recipe = any_recipe_with_bags(edit rng, rng.below(7))
     expect missing(inventory, recipe) == truly_missing(inventory.items(), recipe)
   }
 }
@@ -108,9 +108,9 @@ test "among twelve bags, a craft is missing just what the best part payment leav
 test "among any number of bags, that holds for a recipe that needs one" (seed: u64) {
   set_time_limit(120s)
   var rng = random.new(seed)
-  inventory = any_inventory(edit rng, each(3, 60))
+  inventory = any_nest_of_bags(edit rng, each(3, 60))
   for _ in 0..20 {
-    recipe = any_recipe(edit rng, 1)
+    recipe = any_recipe_with_bags(edit rng, 1)
     expect missing(inventory, recipe) == truly_missing(inventory.items(), recipe)
   }
 }
@@ -118,9 +118,9 @@ test "among any number of bags, that holds for a recipe that needs one" (seed: u
 test "a player has to fetch all of what's missing, and no more" (seed: u64) {
   set_time_limit(120s)
   var rng = random.new(seed)
-  inventory = any_inventory(edit rng, each(5, 12))
+  inventory = any_nest_of_bags(edit rng, each(5, 12))
   for _ in 0..20 {
-    recipe = any_recipe(edit rng, rng.below(7))
+    recipe = any_recipe_with_bags(edit rng, rng.below(7))
     Amount { kind, count } = missing(inventory, recipe) else continue
     expect missing(with_more(inventory, kind, count - 1), recipe) == Amount { kind, count: 1 }
     expect missing(with_more(inventory, kind, count), recipe)?.kind != kind
@@ -130,9 +130,9 @@ test "a player has to fetch all of what's missing, and no more" (seed: u64) {
 test "carrying more never leaves a craft missing something" (seed: u64) {
   set_time_limit(120s)
   var rng = random.new(seed)
-  inventory = any_inventory(edit rng, each(5, 12))
+  inventory = any_nest_of_bags(edit rng, each(5, 12))
   for _ in 0..100 {
-    recipe = any_recipe(edit rng, rng.below(7))
+    recipe = any_recipe_with_bags(edit rng, rng.below(7))
     if missing(inventory, recipe) is not none { continue }
     for kind in in_play {
       expect missing(with_more(inventory, kind, 1), recipe) is none
@@ -143,7 +143,7 @@ test "carrying more never leaves a craft missing something" (seed: u64) {
 test "a craft that can be paid uses the items that the model does" (seed: u64) {
   set_time_limit(120s)
   var rng = random.new(seed)
-  inventory = any_inventory(edit rng, 9)
+  inventory = any_nest_of_bags(edit rng, 9)
   model = Model {
     kinds,
     backpack: roomy,
@@ -152,7 +152,7 @@ test "a craft that can be paid uses the items that the model does" (seed: u64) {
   }
 
   for _ in 0..40 {
-    recipe = any_recipe(edit rng, rng.between(2, 5))
+    recipe = any_recipe_with_bags(edit rng, rng.between(2, 5))
     var crafter = copy inventory
     _ = crafter.craft(recipe) catch :missing(_) { continue }
     expect crafter.items() == model.craft(recipe).items
