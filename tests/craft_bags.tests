@@ -1,16 +1,22 @@
-// Crafts that need several bags, where it matters which ones are emptied.
+// Crafts in which it matters which stacks and bags pay.
 
-import ../backpack { Inventory }
+import ../backpack { Inventory, root }
 import ../src/catalog { Amount, KindId }
+import ../src/crafting { Recipe }
 import ../src/grid { ItemId, Spot }
 import ../src/nesting { Item }
+import ../src/outcome { Refusal }
 import ./game { at, coin, empty, gem, herb, potion, pouch, put, recipe, sack }
 
-fn expect_missing(take player: Inventory, ingredients: [(KindId, Int)], kind: KindId, count: Int) {
+fn expect_refused(take player: Inventory, attempt: Recipe, reason: Refusal) {
   before = player.items()
-  expect player.check_craft(recipe(ingredients, potion)) == :missing(Amount { kind, count })
-  expect player.craft(recipe(ingredients, potion)) fails :missing(Amount { kind, count })
+  expect player.check_craft(attempt) == reason
+  expect player.craft(attempt) fails reason
   expect player.items() == before
+}
+
+fn expect_missing(player: Inventory, ingredients: [(KindId, Int)], kind: KindId, count: Int) {
+  expect_refused(player, recipe(ingredients, potion), :missing(Amount { kind, count }))
 }
 
 // Expects a craft to remove these items, to add a potion at a spot, and to change nothing else.
@@ -98,4 +104,37 @@ test "among thirteen filled sacks, a craft only tries the usual order and the le
   var player = with_sacks_of([4, 2, 2, 9, 9, 9, 9, 9, 9, 9, 9, 9, 9])
   put(edit player, coin, at(3, 2))
   expect_missing(player, [(sack, 2), (coin, 4)], sack, 1)
+}
+
+test "a craft doesn't try another stack if the oldest leaves no room for the product" {
+  var player = empty(2, 1, 100)
+  bag = put(edit player, pouch, at(0, 0))
+  var other = copy player
+  put(edit player, herb, at(0, 0, bag), 3)
+  put(edit player, herb, at(1, 0), 3)
+  expect_refused(player, recipe([(herb, 3)], potion), :no_room)
+
+  put(edit other, herb, at(1, 0), 3)
+  put(edit other, herb, at(0, 0, bag), 3)
+  expect_potion(other, [(herb, 3)], [2], at(1, 0))
+}
+
+test "the product may use the weight of the bags that the search gave up, and no more" {
+  var player = with_sacks_of([4, 2, 2])
+  put(edit player, coin, at(3, 0))
+  expect_refused(player, recipe([(sack, 2), (coin, 4)], gem, 97), :too_heavy(root))
+
+  most = recipe([(sack, 2), (coin, 4)], gem, 96)
+  expect player.check_craft(most) is none
+  expect player.craft(most) succeeds
+  expect player.items().map(item => item.id) == [1, 4, 7, 8, 9, 10, 11, 12, 13, 14, 15, 16, 17]
+  expect player.item(8) == Item { id: 8, kind: gem, count: 10, spot: at(1, 0) }
+  expect player.item(17) == Item { id: 17, kind: gem, count: 6, spot: at(1, 2) }
+  expect player.load(root) == 100
+}
+
+test "a kind that's listed twice is missing at its first place" {
+  var player = empty(5, 5, 100)
+  put(edit player, gem, at(0, 0))
+  expect_missing(player, [(gem, 1), (herb, 2), (gem, 3)], gem, 3)
 }

@@ -5,8 +5,8 @@ import ../src/grid { Spot }
 import ../src/nesting { Item }
 import ../src/outcome { Recount, Refusal }
 import ./game {
-  arrow, at, berry, coin, empty, hook, jar, kinds, put, quiver, ring, rock, satchel, stacks_of,
-  sword,
+  arrow, at, berry, coin, empty, hook, jar, kinds, put, quiver, ring, rock, sack, satchel,
+  stacks_of, sword,
 }
 
 test "a pickup tops up every matching stack before it starts a new one" {
@@ -29,6 +29,17 @@ test "new stacks go in a bag that's made for them, then the backpack, then other
   _ = inventory.pick_up(arrow, 45)
   expect stacks_of(inventory, arrow)
     == [(arrows_only, 10), (arrows_only, 10), (root, 10), (root, 10), (plain, 5)]
+}
+
+test "a pickup only uses the bags that were there when it began" {
+  var inventory = empty(1, 1, 100)
+  expect inventory.pick_up(sack, 2) fails :no_room
+  expect inventory.pick_up(sack, 1)
+    == [:added(Item { id: 1, kind: sack, count: 1, spot: at(0, 0) })]
+  expect inventory.pick_up(sack, 2) == [
+    :added(Item { id: 2, kind: sack, count: 1, spot: at(0, 0, 1) }),
+    :added(Item { id: 3, kind: sack, count: 1, spot: at(1, 0, 1) }),
+  ]
 }
 
 test "an item is turned to fit, and goes into holes" {

@@ -2,7 +2,9 @@ import ../backpack { Inventory, root }
 import ../src/catalog { Bag }
 import ../src/nesting { Item }
 import ../src/outcome { Recount }
-import ./game { at, crate, full_chest, handed, herb, kinds, new_player, ore, put, spear }
+import ./game {
+  at, crate, empty, full_chest, gem, handed, herb, kinds, new_player, ore, pouch, put, sack, spear,
+}
 
 test "a send hands over as many as fit, and the rest stay" {
   var chest = full_chest(), player = new_player(50)
@@ -101,4 +103,29 @@ test "if every item is refused, sending all gives the oldest one's reason" {
   put(edit giver, ore, at(0, 0))
   _ = giver.remove(oldest, 1)
   expect giver.send_all(edit herbalist, root) fails :too_heavy(root)
+}
+
+test "a bag that was too weak for a full sack still gets an empty one" {
+  var chest = empty(5, 5, 100), player = empty(2, 1, 200)
+  _ = player.pick_up(sack, 2)
+  _ = player.pick_up(gem, 70)
+  expect player.load(1) == 70
+
+  full = put(edit chest, sack, at(0, 0))
+  put(edit chest, gem, at(0, 0, full), 10)
+  put(edit chest, sack, at(1, 0))
+  expect handed(chest.send_all(edit player, root)) == [(1, 10, 1), (2, 11, 10), (3, 12, 1)]
+  expect player.item(10)?.spot == at(0, 0, 2) and player.item(12)?.spot == at(1, 2, 1)
+}
+
+test "each of many bags brings its contents, and a later stack tops those up" {
+  var chest = empty(5, 5, 100), player = empty(5, 5, 100)
+  _ = chest.pick_up(pouch, 20)
+  for bag in 1..=20 { put(edit chest, herb, at(0, 0, bag)) }
+  put(edit chest, herb, at(0, 4), 10)
+
+  var wanted = List<(Int, Int, Int)>()
+  for n in 1..=20 { wanted.extend([(n, 2 * n - 1, 1), (20 + n, 2 * n, 1)]) }
+  expect handed(chest.send_all(edit player, root)) == wanted + [(41, 2, 9), (41, 4, 1)]
+  expect chest.items() == []
 }

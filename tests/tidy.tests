@@ -1,7 +1,8 @@
 import ../backpack { root }
 import ../src/grid { Spot }
+import ../src/nesting { Item }
 import ../src/outcome { Journey }
-import ./game { arrow, at, berry, coin, empty, hook, put, satchel, stacks_of, sword }
+import ./game { arrow, at, berry, coin, empty, herb, hook, put, satchel, stacks_of, sword }
 
 test "tidying merges a bag's stacks, and leaves other bags' alone" {
   var inventory = empty(6, 1)
@@ -53,4 +54,15 @@ test "only a bag can be tidied" {
 
   coins = put(edit inventory, coin, at(1, 1))
   expect inventory.tidy(coins) fails :not_a_bag(coins)
+}
+
+test "a tidy leaves a full stack alone, even if an older one has room" {
+  var inventory = empty(5, 5, 100)
+  put(edit inventory, herb, at(0, 0), 7)
+  put(edit inventory, herb, at(1, 0), 10)
+  _ = inventory.tidy(root)
+  expect inventory.items() == [
+    Item { id: 1, kind: herb, count: 7, spot: at(1, 0) },
+    Item { id: 2, kind: herb, count: 10, spot: at(0, 0) },
+  ]
 }
