@@ -119,10 +119,7 @@ fn use_up(take stash: Stash, needs: Map<KindId, Int>, order: [Item]) -> Stash fa
 
     stack = stash.item(candidate.id)
     wanted = left.get(stack.kind) else 0
-    if wanted == 0 { continue }
-
-    stash.prepare_to_search(stack.id)
-    if not stash.nesting.holds_nothing(stack.id) { continue }
+    if wanted == 0 or not stash.nesting.holds_nothing(stack.id) { continue }
 
     count = min(wanted, stack.count)
     stash = stash.reduced(stack.id, count)

@@ -11,7 +11,24 @@ pub const backpack_id: ItemId = 0
 pub data Item { id: ItemId, kind: KindId, count: Int, spot: Spot }
 
 // `load` is the weight of all that the item holds.
-pub data Entry { item: Item, unit_weight: u32, bag: Bag?, load: u32 = 0 }
+pub data Entry { item: Item, unit_weight: u32, role: Role, load: u32 = 0 }
+
+// A bag has an inside, and a count of the items that are directly in it. Most actions copy every
+// entry, and a count that's stored here doesn't make one any larger.
+pub type Role = stack | bag(Bag, u32)
+
+// Returns the entry of an item that holds nothing.
+fn Entry.new(item: Item, unit_weight: u32, bag: Bag?) -> Entry {
+  Entry { item, unit_weight, role: if bag is some(inside) { :bag(inside, 0) } else { :stack } }
+}
+
+pub fn Entry.bag(self) -> Bag? {
+  if @role is :bag(inside, _) { inside } else { none }
+}
+
+fn Entry.held(self) -> u32 {
+  if @role is :bag(_, held) { held } else { 0 }
+}
 
 // Lists the ids that were directly in each bag, once an action has had to search many bags. It
 // isn't kept between actions, since each of them would have to copy it. Until it's made, it counts
@@ -43,6 +60,8 @@ pub type Nesting {
   // Every bag's load is the weight of what's in it, and is within its limit.
   claim every id: ItemId { miscount(@backpack_load, @entries, id) == 0 }
   claim @backpack_load <= @backpack.weight_limit and are_within_limits(@entries)
+  // Every bag knows how many items are directly in it.
+  claim every id: ItemId { id == backpack_id or held_error(@entries, id) == 0 }
   claim if @index is :made(index) { lists_all(index, @entries) }
 
 spec fn lists_all(index: Map<ItemId, List<ItemId>>, entries: Map<ItemId, Entry>) -> Bool {
@@ -78,7 +97,7 @@ pub fn Nesting.item(self, id: ItemId) -> Item? { @entries.get(id)?.item }
 
 // Returns the inside of a bag, or none if the id isn't a bag's.
 pub fn Nesting.bag(self, id: ItemId) -> Bag? {
-  if id == backpack_id { @backpack } else { (try @entries.get(id)).bag }
+  if id == backpack_id { @backpack } else { (try @entries.get(id)).bag() }
 }
 
 pub fn Nesting.load(self, bag: ItemId) -> u32? {
@@ -90,7 +109,7 @@ pub fn Nesting.load(self, bag: ItemId) -> u32? {
   if bag == backpack_id { return @backpack_load }
 
   entry = try @entries.get(bag)
-  if entry.bag is none { none } else { entry.load }
+  if entry.bag() is none { none } else { entry.load }
 }
 
 // How much more weight a bag can take.
@@ -103,7 +122,7 @@ pub fn Nesting.allowance(self, bag: ItemId) -> Allowance {
   while @entries.get(at) is some(entry) {
     decreases @rank(at)
 
-    if entry.bag is some(inside) and inside.weight_limit - entry.load < least.weight {
+    if entry.bag() is some(inside) and inside.weight_limit - entry.load < least.weight {
       least = Allowance { bag: at, weight: inside.weight_limit - entry.load }
     }
 
@@ -130,7 +149,7 @@ pub fn Nesting.first_overloaded(self, bag: ItemId, weight: Int) -> ItemId? {
 
     decreases @rank(at)
 
-    if entry.bag is some(inside) and weight > inside.weight_limit - entry.load { return at }
+    if entry.bag() is some(inside) and weight > inside.weight_limit - entry.load { return at }
     at = entry.item.spot.bag
   }
 
@@ -225,13 +244,10 @@ pub fn Nesting.is_in(self, id: ItemId, outer: ItemId) -> Bool {
 }
 
 pub fn Nesting.holds_nothing(self, id: ItemId) -> Bool {
+  proved require @entries.has(id)
   claim result == every _, entry in @entries { entry.item.spot.bag != id }
 
-  if @bag(id) is none { return true }
-
-  :made(index) = @index else return @entries.all((_, entry) => entry.item.spot.bag != id)
-  listed = index.get(id) else return true
-  listed.all(each => @item(each)?.spot.bag != id)
+  @entries[id].held() == 0
 }
 
 // How many of a kind there are, in all bags.
@@ -264,7 +280,7 @@ pub fn Nesting.count_of(self, kind: KindId) -> Int {
   count
 }
 
-// An entry without its load, which is the only part that a change to another item can affect.
+// An entry as if it held nothing, which leaves out all that a change to another item can affect.
 pub spec fn Nesting.record(self, id: ItemId) -> Entry? { record_in(@entries, id) }
 
 pub spec fn Nesting.differs_only_at(self, id: ItemId, before: Nesting) -> Bool {
@@ -289,7 +305,8 @@ pub proof fn follows_in_turn(first: Nesting, second: Nesting, third: Nesting) {
 }
 
 spec fn record_in(entries: Map<ItemId, Entry>, id: ItemId) -> Entry? {
-  if entries.has(id) { Entry { ..entries[id], load: 0 } } else { none }
+  entry = try entries.get(id)
+  Entry.new(entry.item, entry.unit_weight, entry.bag())
 }
 
 pub fn Nesting.with_item(take self, item: Item, kind: Kind) -> Nesting fails Refusal {
@@ -297,7 +314,7 @@ pub fn Nesting.with_item(take self, item: Item, kind: Kind) -> Nesting fails Ref
     and is_stack_size(item.count)
     and @bag(item.spot.bag) is not none
   claim if succeeds {
-    result.record(item.id) == Entry { item, unit_weight: kind.weight, bag: kind.bag }
+    result.record(item.id) == Entry.new(item, kind.weight, kind.bag)
   }
 
   claim if succeeds { result.differs_only_at(item.id, old self) }
@@ -308,7 +325,7 @@ pub fn Nesting.with_item(take self, item: Item, kind: Kind) -> Nesting fails Ref
 
   @index = :not_made(0)
   @ranks = proof_only(@ranks + [Rank { value: @rank(item.spot.bag) + 1 }])
-  @entries[item.id] = Entry { item, unit_weight: kind.weight, bag: kind.bag }
+  @entries[item.id] = Entry.new(item, kind.weight, kind.bag)
   @next_id += 1
   add_load(
     edit @entries,
@@ -318,6 +335,7 @@ pub fn Nesting.with_item(take self, item: Item, kind: Kind) -> Nesting fails Ref
     item.spot.bag,
     item.count * kind.weight,
   )
+  add_held(edit @entries, item.spot.bag, 1)
   self
 }
 
@@ -326,7 +344,7 @@ pub fn Nesting.with_item_at(take self, id: ItemId, spot: Spot) -> Nesting fails 
   proved require @entries.has(id) and @bag(spot.bag) is not none and not @lies_in(spot.bag, id)
   spec was = (old @entries)[id]
   claim if succeeds {
-    result.record(id) == Entry { ..was, item: Item { ..was.item, spot }, load: 0 }
+    result.record(id) == Entry.new(Item { ..was.item, spot }, was.unit_weight, was.bag())
   }
 
   claim if succeeds { result.differs_only_at(id, old self) }
@@ -372,6 +390,11 @@ pub fn Nesting.with_item_at(take self, id: ItemId, spot: Spot) -> Nesting fails 
     -weight,
   )
   add_load(edit @entries, edit @backpack_load, @backpack, proof_only(old self), spot.bag, weight)
+  if spot.bag != entry.item.spot.bag {
+    add_held(edit @entries, entry.item.spot.bag, -1)
+    add_held(edit @entries, spot.bag, 1)
+  }
+
   self
 }
 
@@ -379,7 +402,7 @@ pub fn Nesting.with_count(take self, id: ItemId, count: Int) -> Nesting fails Re
   proved require @entries.has(id) and is_stack_size(count)
   spec was = (old @entries)[id]
   claim if succeeds {
-    result.record(id) == Entry { ..was, item: Item { ..was.item, count }, load: 0 }
+    result.record(id) == Entry.new(Item { ..was.item, count }, was.unit_weight, was.bag())
   }
 
   claim if succeeds { result.differs_only_at(id, old self) }
@@ -457,6 +480,7 @@ pub fn Nesting.without(take self, id: ItemId) -> Nesting fails Refusal {
     entry.item.spot.bag,
     -weight,
   )
+  add_held(edit @entries, entry.item.spot.bag, -1)
   self
 }
 
@@ -465,6 +489,35 @@ pub fn Nesting.with_backpack(take self, backpack: Bag) -> Nesting fails Refusal 
 
   @backpack = backpack
   self
+}
+
+// Counts an item that has entered a bag, or with -1, one that has left it.
+fn add_held(edit entries: Map<ItemId, Entry>, bag: ItemId, change: Int) {
+  require change is -1 | 1
+  proved require bag == backpack_id or entries.get(bag)?.bag() is not none
+  claim have_same_records(entries, old entries)
+  claim if are_within_limits(old entries) { are_within_limits(entries) }
+  claim every kind: KindId { total_in(entries, kind) == total_in(old entries, kind) }
+  claim every id: ItemId {
+    weight_in(entries, id) == weight_in(old entries, id)
+      and entries.get(id)?.load == (old entries).get(id)?.load
+  }
+
+  claim every id: ItemId {
+    id == backpack_id
+      or held_error(entries, id) == held_error(old entries, id) + if id == bag { change } else { 0 }
+  }
+
+  if bag == backpack_id { return }
+
+  edit entry = entries[bag]
+  :bag(inside, held) = entry.role else never
+  entry.role = :bag(inside, u32.of(Int(held) + change) else panic("no bag has that many squares"))
+}
+
+// How far a bag's count is above the number of items that are directly in it.
+spec fn held_error(entries: Map<ItemId, Entry>, bag: ItemId) -> Int {
+  (entries.get(bag)?.held() else 0) - entries.values().count(entry => entry.item.spot.bag == bag)
 }
 
 // Adds to the load of `bag` and of every bag around it. A negative weight lightens them. `tree` is
@@ -486,8 +539,9 @@ fn add_load(
     backpack_load <= backpack.weight_limit and are_within_limits(entries)
   }
 
-  claim differ_only_in_load(entries, old entries)
+  claim have_same_records(entries, old entries)
   claim every kind: KindId { total_in(entries, kind) == total_in(old entries, kind) }
+  claim every id: ItemId { held_error(entries, id) == held_error(old entries, id) }
   claim if succeeds {
     every id: ItemId {
       miscount(backpack_load, entries, id)
@@ -497,8 +551,9 @@ fn add_load(
 
   var at = bag
   while at != backpack_id {
-    invariant are_within_limits(entries) and differ_only_in_load(entries, old entries)
+    invariant are_within_limits(entries) and have_same_records(entries, old entries)
     invariant every kind: KindId { total_in(entries, kind) == total_in(old entries, kind) }
+    invariant every id: ItemId { held_error(entries, id) == held_error(old entries, id) }
     invariant can_pass_out(entries, backpack_load, tree, at, weight)
     invariant if is_light { have_to_spare(entries, tree, at, weight) }
 
@@ -517,7 +572,7 @@ fn add_load(
     prove 0 <= tree.rank(entries[at].item.spot.bag) < tree.rank(at)
 
     edit entry = entries[at]
-    inside = entry.bag else never
+    inside = entry.bag() else never
     entry.load = load_after(entry.load, weight, inside) else fail :too_heavy(at)
     at = entry.item.spot.bag
   }
@@ -539,7 +594,7 @@ spec fn can_pass_out(
   backpack_load + weight >= 0 and every outer: ItemId {
     if outer != backpack_id and tree.lies_in(bag, outer) {
       entries.get(outer) is some(entry)
-        and entry.bag is not none
+        and entry.bag() is not none
         and entry.item.spot.bag == tree.item(outer)?.spot.bag
         and entry.load + weight >= 0
     }
@@ -561,7 +616,7 @@ spec fn have_to_spare(
 }
 
 spec fn has_to_spare(entries: Map<ItemId, Entry>, id: ItemId, weight: Int) -> Bool {
-  if entries.get(id) is some(entry) and entry.bag is some(inside) {
+  if entries.get(id) is some(entry) and entry.bag() is some(inside) {
     entry.load + weight <= inside.weight_limit
   } else {
     true
@@ -618,10 +673,10 @@ pub spec fn weight_in(entries: Map<ItemId, Entry>, bag: ItemId) -> Int {
 
 spec fn are_within_limits(entries: Map<ItemId, Entry>) -> Bool {
   every _, entry in entries {
-    if entry.bag is some(bag) { entry.load <= bag.weight_limit }
+    if entry.bag() is some(bag) { entry.load <= bag.weight_limit }
   }
 }
 
-spec fn differ_only_in_load(a: Map<ItemId, Entry>, b: Map<ItemId, Entry>) -> Bool {
+spec fn have_same_records(a: Map<ItemId, Entry>, b: Map<ItemId, Entry>) -> Bool {
   every id: ItemId { record_in(a, id) == record_in(b, id) }
 }

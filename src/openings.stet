@@ -41,7 +41,7 @@ pub fn Openings.new(stash: Stash, kind: KindId, weight: u32, is_series: Bool = f
 
   var unfilled = List<(ItemId, KindId)>()
   for id, entry in stash.nesting.entries {
-    if entry.bag is some(bag) {
+    if entry.bag() is some(bag) {
       openings.add_bag(id, bag)
     } else if (is_series or entry.item.kind == kind) and stash.room_in(entry.item) > 0 {
       unfilled.push((id, entry.item.kind))

@@ -160,7 +160,7 @@ pub proof fn one_more_share(
 
 // Returns the bags that take a kind.
 fn suitable_bags(nesting: Nesting, kind: Kind) -> List<Bag> {
-  var bags = nesting.entries.filter_map((_, entry) => entry.bag)
+  var bags = nesting.entries.filter_map((_, entry) => entry.bag())
   bags.push(nesting.backpack)
   bags.retain(bag => bag.accepts(kind))
   bags

@@ -45,7 +45,7 @@ spec fn is_lawful(catalog: Catalog, nesting: Nesting, record: Entry) -> Bool {
   catalog.kinds.get(item.kind) is some(kind)
     and 1 <= item.count <= kind.max_stack
     and record.unit_weight == kind.weight
-    and record.bag == kind.bag
+    and record.bag() == kind.bag
     and nesting.bag(item.spot.bag) is some(bag)
     and suits(catalog, item.kind, item.spot, bag)
 }
@@ -298,7 +298,7 @@ proof fn stays_lawful(catalog: Catalog, before: Nesting, after: Nesting, id: Ite
   require are_lawful(catalog, before) and after.differs_only_at(id, before)
   require after.backpack == before.backpack
     and before.record(id) is some(was)
-    and after.record(id)?.bag == was.bag
+    and after.record(id)?.bag() == was.bag()
   require after.record(id) is some(record) and is_lawful(catalog, before, record)
   claim are_lawful(catalog, after)
 
