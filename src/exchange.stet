@@ -7,6 +7,7 @@ part exchange_proofs
 
 import ./catalog { KindId }
 import ./changes { has_grown }
+import ./contents { Finder }
 import ./grid { ItemId, Spot }
 import ./ledger {
   are_numbered_from, arrivals_last, bring_all_contents, given_by, has_arrived, has_given,
@@ -73,6 +74,7 @@ pub fn transfer(
   innermost = receiver.nesting.first_overloaded(to.bag, count * giver.nesting.weight_of_one(id))
   shares = [Share { id: receiver.nesting.next_id, count }]
   before: ProofOnly<Stash> = proof_only(receiver)
+  var finder = Finder.new()
   complete(
     giver,
     receiver.added(item.kind, count, to),
@@ -80,6 +82,7 @@ pub fn transfer(
     id,
     count,
     shares,
+    edit finder,
   ) catch :too_heavy(bag) {
     fail :too_heavy(innermost else bag)
   }
@@ -98,7 +101,9 @@ pub fn pour(take giver: Stash, take receiver: Stash, from: ItemId, into: ItemId)
   target = receiver.item(into)
   count = count_to_merge(receiver, source, target)
   shares = [Share { id: into, count }]
-  complete(giver, receiver.increased(into, count), proof_only(old receiver), from, count, shares)
+  var finder = Finder.new()
+  topped_up = receiver.increased(into, count)
+  complete(giver, topped_up, proof_only(old receiver), from, count, shares, edit finder)
 }
 
 pub fn send(take giver: Stash, take receiver: Stash, id: ItemId) -> Exchange fails Refusal {
@@ -111,8 +116,8 @@ pub fn send(take giver: Stash, take receiver: Stash, id: ItemId) -> Exchange fai
   weight = giver.nesting.weight_of_one(id)
   if hopeless(receiver, item.kind, weight, 1) is some(refusal) { fail refusal }
 
-  var openings = Openings.new(receiver, item.kind, weight)
-  (sent, reason) = send_what_fits(giver, receiver, edit openings, id)
+  var openings = Openings.new(receiver, item.kind, weight), finder = Finder.new()
+  (sent, reason) = send_what_fits(giver, receiver, edit openings, edit finder, id)
   if sent.handovers.is_empty() { fail reason }
   sent
 }
@@ -128,14 +133,15 @@ pub fn send_all(take giver: Stash, take receiver: Stash, bag: ItemId) -> Exchang
   oldest = items.first() else return Exchange { giver, receiver, handovers: [] }
   weight = giver.nesting.weight_of_one(oldest.id)
   var oldest_reason = hopeless(receiver, oldest.kind, weight, 1)
-  var openings = Openings.new(receiver, oldest.kind, weight, is_series: true)
+  var openings = Openings.new(receiver, oldest.kind, weight, is_series: true), finder = Finder.new()
   var done = Exchange { giver, receiver, handovers: [] }
   for item in items {
     invariant done.is_fair(old giver, old receiver) and only_gives_from(old giver, done.giver, bag)
-    invariant (old receiver).catalog.has(openings.kind)
+    invariant (old receiver).catalog.has(openings.kind) and finder.covers(done.giver.nesting)
 
     spec before = done
-    (sent, reason) = send_what_fits(take done.giver, take done.receiver, edit openings, item.id)
+    (sent, reason) =
+      send_what_fits(take done.giver, take done.receiver, edit openings, edit finder, item.id)
     spec step = sent
     done = Exchange {
       giver: take sent.giver,
@@ -157,10 +163,12 @@ fn send_what_fits(
   take giver: Stash,
   take receiver: Stash,
   edit openings: Openings,
+  edit finder: Finder,
   id: ItemId,
 ) -> (Exchange, Refusal) fails Refusal {
   proved require giver.catalog.kinds == receiver.catalog.kinds
-  proved require receiver.catalog.has(openings.kind)
+  proved require receiver.catalog.has(openings.kind) and finder.covers(giver.nesting)
+  claim if succeeds { finder.covers(result.0.giver.nesting) }
   claim (old receiver).catalog.has(openings.kind)
   claim if succeeds { result.0.is_fair(old giver, old receiver) }
   claim if succeeds { only_gives(old giver, result.0.giver, id) }
@@ -176,7 +184,15 @@ fn send_what_fits(
   }
 
   (
-    complete(giver, stowed, proof_only(old receiver), id, item.count - haul.left, haul.shares),
+    complete(
+      giver,
+      stowed,
+      proof_only(old receiver),
+      id,
+      item.count - haul.left,
+      haul.shares,
+      edit finder,
+    ),
     haul.reason,
   )
 }
@@ -194,13 +210,17 @@ fn complete(
   id: ItemId,
   count: Int,
   shares: [Share],
+  edit finder: Finder,
 ) -> Exchange fails Refusal {
-  proved require receiver.continues(before)
+  proved require receiver.continues(before) and finder.covers(giver.nesting)
   proved require giver.kind_of(id) is some(kind)
     and receiver.nesting.has_gained(count, kind, before.nesting)
     and only_tops_up(before, receiver, kind)
     and are_shared_out(before, receiver, shares, kind, count)
-  claim if succeeds { result.is_fair(old giver, before) }
+  claim if succeeds {
+    result.is_fair(old giver, before) and finder.covers(result.giver.nesting)
+  }
+
   claim if succeeds { only_gives(old giver, result.giver, id) }
   claim if succeeds { has_grown((old giver).get(id), result.giver.get(id), -count) }
   claim if succeeds {
@@ -216,7 +236,7 @@ fn complete(
   outer = as_handovers(shares, id)
   prove has_received(before, receiver, outer) and match_in_kind(outer, giver, receiver)
 
-  (filled, inner) = copy_contents(edit giver, receiver, outer)
+  (filled, inner) = copy_contents(giver, receiver, outer, edit finder)
   emptied = take_out(giver, inner).reduced(id, count)
   spec handovers = outer + inner
   prove every each: ItemId {
@@ -252,33 +272,36 @@ data Parcel { item: Item, bag: ItemId }
 // Gives the receiver all that's inside the items that have arrived, at any depth. It doesn't
 // recurse, since deeply nested bags would overflow the game's stack.
 fn copy_contents(
-  edit giver: Stash,
+  giver: Stash,
   take receiver: Stash,
   arrived: [Handover],
+  edit finder: Finder,
 ) -> (Stash, List<Handover>) fails Refusal {
-  claim giver.is_like(old giver)
-  claim if succeeds { has_copies(old receiver, result.0, result.1, old giver) }
-  claim if succeeds { are_carried_whole(result.1, old giver, arrived + result.1) }
-  claim if succeeds { bring_all_contents(arrived + result.1, old giver, result.0) }
+  proved require finder.covers(giver.nesting)
+  proved require every each in arrived { giver.get(each.giver_id) is not none }
+  claim finder.covers(giver.nesting)
+  claim if succeeds { has_copies(old receiver, result.0, result.1, giver) }
+  claim if succeeds { are_carried_whole(result.1, giver, arrived + result.1) }
+  claim if succeeds { bring_all_contents(arrived + result.1, giver, result.0) }
   claim if succeeds { are_numbered_from(result.1, (old receiver).nesting.next_id) }
-  spec has_no_bag = every each in arrived { (old giver).nesting.bag(each.giver_id) is none }
+  spec has_no_bag = every each in arrived { giver.nesting.bag(each.giver_id) is none }
   claim if succeeds and has_no_bag { result.1.is_empty() }
 
   var waiting = List<Parcel>(), handovers = List<Handover>()
   for at, handover in arrived {
-    invariant giver.is_like(old giver)
-    invariant every parcel in waiting { is_carried(parcel.item, old giver, arrived) }
-    invariant none_is_forgotten(arrived[..at], waiting, old giver, receiver)
+    invariant finder.covers(giver.nesting)
+    invariant every parcel in waiting { is_carried(parcel.item, giver, arrived) }
+    invariant none_is_forgotten(arrived[..at], waiting, giver, receiver)
 
-    queue_contents(edit waiting, edit giver, handover)
+    queue_contents(edit waiting, giver, handover, edit finder)
   }
 
   while waiting.pop() is some(Parcel { item, bag }) {
-    invariant giver.is_like(old giver)
-    invariant has_copies(old receiver, receiver, handovers, old giver)
-    invariant every parcel in waiting { is_carried(parcel.item, old giver, arrived + handovers) }
-    invariant are_carried_whole(handovers, old giver, arrived + handovers)
-    invariant none_is_forgotten(arrived + handovers, waiting, old giver, receiver)
+    invariant finder.covers(giver.nesting)
+    invariant has_copies(old receiver, receiver, handovers, giver)
+    invariant every parcel in waiting { is_carried(parcel.item, giver, arrived + handovers) }
+    invariant are_carried_whole(handovers, giver, arrived + handovers)
+    invariant none_is_forgotten(arrived + handovers, waiting, giver, receiver)
     invariant are_numbered_from(handovers, (old receiver).nesting.next_id)
     invariant receiver.nesting.next_id == (old receiver).nesting.next_id + handovers.size
     invariant if has_no_bag { waiting.is_empty() and handovers.is_empty() }
@@ -294,15 +317,21 @@ fn copy_contents(
     proof arrivals_last(arrived + handovers, [handover], before, receiver)
     handovers.push(handover)
     prove has_arrived(item, bag, arrived + handovers, receiver)
-    queue_contents(edit waiting, edit giver, handover)
+    queue_contents(edit waiting, giver, handover, edit finder)
   }
 
   (receiver, handovers)
 }
 
 // Pushes what's directly in an item that has arrived, so that the oldest is popped first.
-fn queue_contents(edit waiting: List<Parcel>, edit giver: Stash, arrived: Handover) {
-  claim giver.is_like(old giver)
+fn queue_contents(
+  edit waiting: List<Parcel>,
+  giver: Stash,
+  arrived: Handover,
+  edit finder: Finder,
+) {
+  proved require finder.covers(giver.nesting) and giver.get(arrived.giver_id) is not none
+  claim finder.covers(giver.nesting)
   claim every parcel: Parcel {
     waiting.has(parcel)
       == ((old waiting).has(parcel)
@@ -311,8 +340,7 @@ fn queue_contents(edit waiting: List<Parcel>, edit giver: Stash, arrived: Handov
           and parcel.bag == arrived.receiver_id))
   }
 
-  giver.prepare_to_search(arrived.giver_id)
-  items = giver.nesting.contents(arrived.giver_id).reversed()
+  items = finder.contents(giver.nesting, arrived.giver_id).reversed()
   waiting.append(items.map(item => Parcel { item, bag: arrived.receiver_id }))
 }
 

@@ -30,14 +30,6 @@ fn Entry.held(self) -> u32 {
   if @role is :bag(_, held) { held } else { 0 }
 }
 
-// Lists the ids that were directly in each bag, once an action has had to search many bags. It
-// isn't kept between actions, since each of them would have to copy it. Until it's made, it counts
-// the searches.
-pub type Index = not_made(u8) | made(Map<ItemId, List<ItemId>>)
-
-// Making the index takes about as long as this many searches.
-const searches_per_index = 16
-
 spec data Rank { value: Int }
 
 pub type Nesting {
@@ -45,7 +37,6 @@ pub type Nesting {
   pub readonly backpack_load: u32 = 0,
   pub readonly entries: Map<ItemId, Entry> = Map(),
   pub readonly next_id: ItemId = backpack_id + 1,
-  pub readonly index: Index = :not_made(0),
   // A number for each id that has been used. It only exists in proofs.
   ranks: ProofOnly<List<Rank>> = proof_only([Rank { value: 0 }]),
 }
@@ -62,15 +53,6 @@ pub type Nesting {
   claim @backpack_load <= @backpack.weight_limit and are_within_limits(@entries)
   // Every bag knows how many items are directly in it.
   claim every id: ItemId { id == backpack_id or held_error(@entries, id) == 0 }
-  claim if @index is :made(index) { lists_all(index, @entries) }
-
-spec fn lists_all(index: Map<ItemId, List<ItemId>>, entries: Map<ItemId, Entry>) -> Bool {
-  every id: ItemId {
-    if record_in(entries, id) is some(record) {
-      index.get(record.item.spot.bag) is some(ids) and ids.has(id)
-    }
-  }
-}
 
 // No kind's stacks are larger than this, so the weight of any stack fits in an Int.
 pub spec fn is_stack_size(count: Int) -> Bool { 1 <= count <= i32.max_value() }
@@ -182,36 +164,19 @@ pub fn Nesting.items_where(self, is_wanted: pure fn(Item) -> Bool) -> List<Item>
   wanted.sorted_by(item => item.id)
 }
 
-// Call this before asking what each of many items holds, so that they don't each take a search.
-pub fn Nesting.prepare_to_search(edit self, id: ItemId) {
-  claim identical(self, Nesting { ..old self, index: @index })
-
-  :not_made(searches) = @index else return
-  if @bag(id) is none { return }
-  if searches < searches_per_index {
-    @index = :not_made(searches + 1)
-    return
+// Whether these are the items that are directly in a bag, and none is left out.
+pub spec fn Nesting.has_contents(self, bag: ItemId, items: [Item]) -> Bool {
+  (every item in items { @item(item.id) == item and item.spot.bag == bag }) and every id: ItemId {
+    if @item(id) is some(item) and item.spot.bag == bag { items.has(item) }
   }
-
-  var index = Map<ItemId, List<ItemId>>()
-  for each, entry in @entries { index.get_or_insert(entry.item.spot.bag, []).push(each) }
-  @index = :made(index)
 }
 
-pub fn Nesting.drop_index(edit self) { @index = :not_made(0) }
+// Returns what's directly in a bag, oldest first. To ask about many bags, use contents.stet.
+pub fn Nesting.contents(self, bag: ItemId) -> List<Item> {
+  claim @has_contents(bag, result)
+  claim every at in 1..result.size { result[at - 1].id < result[at].id }
 
-// Returns what's directly in a bag, oldest first. For any other item, it doesn't have to search.
-pub fn Nesting.contents(self, id: ItemId) -> List<Item> {
-  claim every item in result { @item(item.id) == item and item.spot.bag == id }
-  claim every each: ItemId {
-    if @item(each) is some(item) and item.spot.bag == id { result.has(item) }
-  }
-
-  if @bag(id) is none { return [] }
-
-  :made(index) = @index else return @items_where(item => item.spot.bag == id)
-  listed = index.get(id) else return []
-  listed.sorted().filter_map(each => @item(each)).filter(item => item.spot.bag == id)
+  @items_where(item => item.spot.bag == bag)
 }
 
 // Returns how many bags an item is inside, counting the backpack.
@@ -323,7 +288,6 @@ pub fn Nesting.with_item(take self, item: Item, kind: Kind) -> Nesting fails Ref
 
   proof outer_bags_hold_more(self, item.spot.bag)
 
-  @index = :not_made(0)
   @ranks = proof_only(@ranks + [Rank { value: @rank(item.spot.bag) + 1 }])
   @entries[item.id] = Entry.new(item, kind.weight, kind.bag)
   @next_id += 1
@@ -334,8 +298,8 @@ pub fn Nesting.with_item(take self, item: Item, kind: Kind) -> Nesting fails Ref
     proof_only(old self),
     item.spot.bag,
     item.count * kind.weight,
+    arrivals: 1,
   )
-  add_held(edit @entries, item.spot.bag, 1)
   self
 }
 
@@ -365,7 +329,6 @@ pub fn Nesting.with_item_at(take self, id: ItemId, spot: Spot) -> Nesting fails 
     value: @rank(each) + if @lies_in(each, id) { @rank(spot.bag) + 1 } else { 0 },
   })
 
-  @index = :not_made(0)
   @ranks = proof_only(ranks)
 
   entry = @entries[id]
@@ -388,13 +351,17 @@ pub fn Nesting.with_item_at(take self, id: ItemId, spot: Spot) -> Nesting fails 
     proof_only(old self),
     entry.item.spot.bag,
     -weight,
+    arrivals: -1,
   )
-  add_load(edit @entries, edit @backpack_load, @backpack, proof_only(old self), spot.bag, weight)
-  if spot.bag != entry.item.spot.bag {
-    add_held(edit @entries, entry.item.spot.bag, -1)
-    add_held(edit @entries, spot.bag, 1)
-  }
-
+  add_load(
+    edit @entries,
+    edit @backpack_load,
+    @backpack,
+    proof_only(old self),
+    spot.bag,
+    weight,
+    arrivals: 1,
+  )
   self
 }
 
@@ -438,6 +405,7 @@ pub fn Nesting.with_count(take self, id: ItemId, count: Int) -> Nesting fails Re
     proof_only(old self),
     entry.item.spot.bag,
     weight,
+    arrivals: 0,
   )
   self
 }
@@ -479,8 +447,8 @@ pub fn Nesting.without(take self, id: ItemId) -> Nesting fails Refusal {
     proof_only(old self),
     entry.item.spot.bag,
     -weight,
+    arrivals: -1,
   )
-  add_held(edit @entries, entry.item.spot.bag, -1)
   self
 }
 
@@ -491,37 +459,14 @@ pub fn Nesting.with_backpack(take self, backpack: Bag) -> Nesting fails Refusal 
   self
 }
 
-// Counts an item that has entered a bag, or with -1, one that has left it.
-fn add_held(edit entries: Map<ItemId, Entry>, bag: ItemId, change: Int) {
-  require change is -1 | 1
-  proved require bag == backpack_id or entries.get(bag)?.bag() is not none
-  claim have_same_records(entries, old entries)
-  claim if are_within_limits(old entries) { are_within_limits(entries) }
-  claim every kind: KindId { total_in(entries, kind) == total_in(old entries, kind) }
-  claim every id: ItemId {
-    weight_in(entries, id) == weight_in(old entries, id)
-      and entries.get(id)?.load == (old entries).get(id)?.load
-  }
-
-  claim every id: ItemId {
-    id == backpack_id
-      or held_error(entries, id) == held_error(old entries, id) + if id == bag { change } else { 0 }
-  }
-
-  if bag == backpack_id { return }
-
-  edit entry = entries[bag]
-  :bag(inside, held) = entry.role else never
-  entry.role = :bag(inside, u32.of(Int(held) + change) else panic("no bag has that many squares"))
-}
-
 // How far a bag's count is above the number of items that are directly in it.
 spec fn held_error(entries: Map<ItemId, Entry>, bag: ItemId) -> Int {
   (entries.get(bag)?.held() else 0) - entries.values().count(entry => entry.item.spot.bag == bag)
 }
 
-// Adds to the load of `bag` and of every bag around it. A negative weight lightens them. `tree` is
-// the nesting before the change, in which the way out from `bag` was the same.
+// Adds to the load of `bag` and of every bag around it. A negative weight lightens them.
+// `arrivals` is 1 if an item has entered `bag` itself, and -1 if one has left it. `tree` is the
+// nesting before the change, in which the way out from `bag` was the same.
 fn add_load(
   edit entries: Map<ItemId, Entry>,
   edit backpack_load: u32,
@@ -529,6 +474,7 @@ fn add_load(
   tree: ProofOnly<Nesting>,
   bag: ItemId,
   weight: Int,
+  arrivals: i8,
 ) fails Refusal {
   proved require are_within_limits(entries)
   proved require can_pass_out(entries, backpack_load, tree, bag, weight)
@@ -541,7 +487,14 @@ fn add_load(
 
   claim have_same_records(entries, old entries)
   claim every kind: KindId { total_in(entries, kind) == total_in(old entries, kind) }
-  claim every id: ItemId { held_error(entries, id) == held_error(old entries, id) }
+  claim if succeeds {
+    every id: ItemId {
+      id == backpack_id
+        or held_error(entries, id)
+          == held_error(old entries, id) + if id == bag { arrivals } else { 0 }
+    }
+  }
+
   claim if succeeds {
     every id: ItemId {
       miscount(backpack_load, entries, id)
@@ -549,11 +502,16 @@ fn add_load(
     }
   }
 
-  var at = bag
+  var at = bag, uncounted = arrivals
   while at != backpack_id {
     invariant are_within_limits(entries) and have_same_records(entries, old entries)
     invariant every kind: KindId { total_in(entries, kind) == total_in(old entries, kind) }
-    invariant every id: ItemId { held_error(entries, id) == held_error(old entries, id) }
+    invariant uncounted == 0 or at == bag
+    invariant every id: ItemId {
+      held_error(entries, id)
+        == held_error(old entries, id) + if id == bag { Int(arrivals) - uncounted } else { 0 }
+    }
+
     invariant can_pass_out(entries, backpack_load, tree, at, weight)
     invariant if is_light { have_to_spare(entries, tree, at, weight) }
 
@@ -572,8 +530,14 @@ fn add_load(
     prove 0 <= tree.rank(entries[at].item.spot.bag) < tree.rank(at)
 
     edit entry = entries[at]
-    inside = entry.bag() else never
+    :bag(inside, held) = entry.role else never
     entry.load = load_after(entry.load, weight, inside) else fail :too_heavy(at)
+    if uncounted != 0 {
+      entry.role =
+        :bag(inside, u32.of(Int(held) + uncounted) else panic("no bag has that many squares"))
+      uncounted = 0
+    }
+
     at = entry.item.spot.bag
   }
 

@@ -129,7 +129,7 @@ pub spec fn Stash.would_suit(self, backpack: Bag) -> Bool {
 }
 
 pub spec fn Stash.is_between_actions(self) -> Bool {
-  @moves.is_empty() and identical(@start, @nesting.entries) and @nesting.index is :not_made(0)
+  @moves.is_empty() and identical(@start, @nesting.entries)
 }
 
 pub spec fn Stash.kind_of(self, id: ItemId) -> KindId? { @nesting.record(id)?.item.kind }
@@ -147,20 +147,8 @@ pub fn Stash.room_in(self, stack: Item) -> Int {
 
 // Ends an action, and returns what it did.
 pub fn Stash.take_moves(edit self) -> List<Move> {
-  @nesting.drop_index()
   @start = proof_only(@nesting.entries)
   @moves.take()
-}
-
-pub fn Stash.prepare_to_search(edit self, id: ItemId) {
-  claim @is_like(old self)
-
-  @nesting.prepare_to_search(id)
-}
-
-// Whether the two differ in nothing but the index.
-pub spec fn Stash.is_like(self, other: Stash) -> Bool {
-  @continues(other) and identical(@nesting.entries, other.nesting.entries)
 }
 
 // Adds a new stack.

@@ -22,7 +22,7 @@ pub fn tidy(take stash: Stash, id: ItemId) -> Stash fails Refusal {
   stash = merge_stacks(stash, id)
 
   // Packing is greedy, so it can miss a tight layout that the player found by hand.
-  items = stash.nesting.items_where(item => item.spot.bag == id)
+  items = stash.nesting.contents(id)
   layout = pack(stash.catalog.value, items, id, bag) else return stash
   stash.rearranged(layout)
 }
@@ -59,7 +59,7 @@ fn merge_stacks(take stash: Stash, bag: ItemId) -> Stash fails Refusal {
   }
 
   var unfilled = Map<KindId, ItemId>()
-  contents = stash.nesting.items_where(item => item.spot.bag == bag)
+  contents = stash.nesting.contents(bag)
   for at, stack in contents {
     invariant stash.continues(old stash)
     invariant only_changes(old stash, stash, bag)

@@ -1,8 +1,9 @@
 // Choosing the bags that a craft uses up along with all that's in them.
 
 import ./catalog { Amount, KindId }
+import ./contents { index_of }
 import ./grid { ItemId }
-import ./nesting { Entry, Item, Nesting, backpack_id }
+import ./nesting { Item, Nesting }
 
 // Each filled bag doubles the choices to try. README.md gives this limit.
 const most_filled_bags = 12
@@ -16,14 +17,10 @@ pub fn among(nesting: Nesting, items: [Item]) -> List<WholeBag> {
   bags = items.filter_map(item => (item, try nesting.load(item.id)))
   if bags.is_empty() { return [] }
 
-  var contents = Map<ItemId, List<Item>>()
-  for _, Entry { item, .. } in nesting.entries {
-    if item.spot.bag != backpack_id { contents.get_or_insert(item.spot.bag, []).push(item) }
-  }
-
+  var index = index_of(nesting)
   bags
     .sorted_by(((_, load)) => load)
-    .map(((item, _)) => WholeBag { item, contents: contents.swap_remove(item.id) else [] })
+    .map(((item, _)) => WholeBag { item, contents: index.swap_remove(item.id) else [] })
 }
 
 // Takes each bag in turn if the recipe still needs all of it. Returns those and their contents.
