@@ -1,4 +1,6 @@
-// The tree of bags: what's inside what, and what it weighs. It knows nothing of shapes or squares.
+// The tree of bags: what's inside what. It knows nothing of shapes or squares.
+
+part loads, nesting_proofs
 
 import ./catalog { Bag, Kind, KindId }
 import ./grid { ItemId, Spot }
@@ -69,10 +71,6 @@ pub spec fn Nesting.lies_in(self, id: ItemId, outer: ItemId) -> Bool {
   id == outer or (@item(id) is some(item) and @lies_in(item.spot.bag, outer))
 }
 
-pub proof fn no_bag_is_inside_itself(nesting: Nesting, id: ItemId) {
-  claim if nesting.item(id) is some(item) { not nesting.lies_in(item.spot.bag, id) }
-}
-
 pub fn Nesting.new(backpack: Bag) -> Nesting { Nesting { backpack } }
 
 pub fn Nesting.item(self, id: ItemId) -> Item? { @entries.get(id)?.item }
@@ -80,73 +78,6 @@ pub fn Nesting.item(self, id: ItemId) -> Item? { @entries.get(id)?.item }
 // Returns the inside of a bag, or none if the id isn't a bag's.
 pub fn Nesting.bag(self, id: ItemId) -> Bag? {
   if id == backpack_id { @backpack } else { (try @entries.get(id)).bag() }
-}
-
-pub fn Nesting.load(self, bag: ItemId) -> u32? {
-  claim (result is none) == (@bag(bag) is none)
-  claim if result is some(load) {
-    load == weight_in(@entries, bag) and @bag(bag) is some(inside) and load <= inside.weight_limit
-  }
-
-  if bag == backpack_id { return @backpack_load }
-
-  entry = try @entries.get(bag)
-  if entry.bag() is none { none } else { entry.load }
-}
-
-// How much more weight a bag can take.
-pub data Allowance { bag: ItemId, weight: u32 }
-
-// Returns the least allowance of `bag` and the bags around it, which is what limits `bag`.
-pub fn Nesting.allowance(self, bag: ItemId) -> Allowance {
-  var least = Allowance { bag: backpack_id, weight: @backpack.weight_limit - @backpack_load }
-  var at = bag
-  while @entries.get(at) is some(entry) {
-    decreases @rank(at)
-
-    if entry.bag() is some(inside) and inside.weight_limit - entry.load < least.weight {
-      least = Allowance { bag: at, weight: inside.weight_limit - entry.load }
-    }
-
-    at = entry.item.spot.bag
-  }
-
-  least
-}
-
-// Whether `bag` and the bags around it could all take this much more weight.
-pub spec fn Nesting.can_bear(self, bag: ItemId, weight: Int) -> Bool {
-  @backpack_load + weight <= @backpack.weight_limit and have_to_spare(@entries, self, bag, weight)
-}
-
-// Returns the innermost of `bag` and the bags around it that couldn't take this much more weight.
-pub fn Nesting.first_overloaded(self, bag: ItemId, weight: Int) -> ItemId? {
-  claim if result is none { @can_bear(bag, weight) }
-
-  var at = bag
-  while @entries.get(at) is some(entry) {
-    invariant every outer: ItemId {
-      if @lies_in(bag, outer) { @lies_in(at, outer) or has_to_spare(@entries, outer, weight) }
-    }
-
-    decreases @rank(at)
-
-    if entry.bag() is some(inside) and weight > inside.weight_limit - entry.load { return at }
-    at = entry.item.spot.bag
-  }
-
-  if weight > @backpack.weight_limit - @backpack_load { backpack_id } else { none }
-}
-
-// Returns the weight of one from a stack, or of a bag with all that's in it.
-pub fn Nesting.weight_of_one(self, id: ItemId) -> u32 {
-  proved require @entries.has(id)
-
-  entry = @entries[id]
-
-  // The bag that it's in bears both parts, so their sum can't overflow.
-  proof a_bag_bears_each_item(self, id)
-  entry.unit_weight + entry.load
 }
 
 // Returns the items that pass a test, oldest first.
@@ -262,11 +193,6 @@ pub spec fn Nesting.follows(self, before: Nesting) -> Bool {
 // Whether every field but the backpack is just as it was `before`.
 pub spec fn Nesting.differs_only_in_backpack(self, before: Nesting) -> Bool {
   identical(before, Nesting { ..self, backpack: before.backpack })
-}
-
-pub proof fn follows_in_turn(first: Nesting, second: Nesting, third: Nesting) {
-  require second.follows(first) and third.follows(second)
-  claim third.follows(first)
 }
 
 spec fn record_in(entries: Map<ItemId, Entry>, id: ItemId) -> Entry? {
@@ -457,190 +383,4 @@ pub fn Nesting.with_backpack(take self, backpack: Bag) -> Nesting fails Refusal 
 
   @backpack = backpack
   self
-}
-
-// How far a bag's count is above the number of items that are directly in it.
-spec fn held_error(entries: Map<ItemId, Entry>, bag: ItemId) -> Int {
-  (entries.get(bag)?.held() else 0) - entries.values().count(entry => entry.item.spot.bag == bag)
-}
-
-// Adds to the load of `bag` and of every bag around it. A negative weight lightens them.
-// `arrivals` is 1 if an item has entered `bag` itself, and -1 if one has left it. `tree` is the
-// nesting before the change, in which the way out from `bag` was the same.
-fn add_load(
-  edit entries: Map<ItemId, Entry>,
-  edit backpack_load: u32,
-  backpack: Bag,
-  tree: ProofOnly<Nesting>,
-  bag: ItemId,
-  weight: Int,
-  arrivals: i8,
-) fails Refusal {
-  proved require are_within_limits(entries)
-  proved require can_pass_out(entries, backpack_load, tree, bag, weight)
-  claim terminates
-  spec is_light = have_to_spare(old entries, tree, bag, weight)
-  claim if is_light and old backpack_load + weight <= backpack.weight_limit { succeeds }
-  claim if succeeds {
-    backpack_load <= backpack.weight_limit and are_within_limits(entries)
-  }
-
-  claim have_same_records(entries, old entries)
-  claim every kind: KindId { total_in(entries, kind) == total_in(old entries, kind) }
-  claim if succeeds {
-    every id: ItemId {
-      id == backpack_id
-        or held_error(entries, id)
-          == held_error(old entries, id) + if id == bag { arrivals } else { 0 }
-    }
-  }
-
-  claim if succeeds {
-    every id: ItemId {
-      miscount(backpack_load, entries, id)
-        == miscount(old backpack_load, old entries, id) + if id == bag { weight } else { 0 }
-    }
-  }
-
-  var at = bag, uncounted = arrivals
-  while at != backpack_id {
-    invariant are_within_limits(entries) and have_same_records(entries, old entries)
-    invariant every kind: KindId { total_in(entries, kind) == total_in(old entries, kind) }
-    invariant uncounted == 0 or at == bag
-    invariant every id: ItemId {
-      held_error(entries, id)
-        == held_error(old entries, id) + if id == bag { Int(arrivals) - uncounted } else { 0 }
-    }
-
-    invariant can_pass_out(entries, backpack_load, tree, at, weight)
-    invariant if is_light { have_to_spare(entries, tree, at, weight) }
-
-    spec steps_left = tree.rank(at)
-
-    decreases steps_left
-
-    // Only the next bag out hasn't been told yet.
-    invariant every id: ItemId {
-      miscount(backpack_load, entries, id) + (if id == at { weight } else { 0 })
-        == miscount(backpack_load, old entries, id) + (if id == bag { weight } else { 0 })
-    }
-
-    // Without these steps, showing that the loop ends needs a long search.
-    prove tree.item(at)?.spot.bag == entries[at].item.spot.bag
-    prove 0 <= tree.rank(entries[at].item.spot.bag) < tree.rank(at)
-
-    edit entry = entries[at]
-    :bag(inside, held) = entry.role else never
-    entry.load = load_after(entry.load, weight, inside) else fail :too_heavy(at)
-    if uncounted != 0 {
-      entry.role =
-        :bag(inside, u32.of(Int(held) + uncounted) else panic("no bag has that many squares"))
-      uncounted = 0
-    }
-
-    at = entry.item.spot.bag
-  }
-
-  backpack_load = load_after(backpack_load, weight, backpack) else fail :too_heavy(backpack_id)
-}
-
-// Whether `bag` and everything around it is a bag that lies where it does in `tree`, and that holds
-// any weight that it's to lose.
-spec fn can_pass_out(
-  entries: Map<ItemId, Entry>,
-  backpack_load: u32,
-  tree: Nesting,
-  bag: ItemId,
-  weight: Int,
-) -> Bool {
-  opaque
-
-  backpack_load + weight >= 0 and every outer: ItemId {
-    if outer != backpack_id and tree.lies_in(bag, outer) {
-      entries.get(outer) is some(entry)
-        and entry.bag() is not none
-        and entry.item.spot.bag == tree.item(outer)?.spot.bag
-        and entry.load + weight >= 0
-    }
-  }
-}
-
-// Whether `bag` and the items around it in `tree` could each hold this much more.
-spec fn have_to_spare(
-  entries: Map<ItemId, Entry>,
-  tree: Nesting,
-  bag: ItemId,
-  weight: Int,
-) -> Bool {
-  opaque
-
-  every outer: ItemId {
-    if tree.lies_in(bag, outer) { has_to_spare(entries, outer, weight) }
-  }
-}
-
-spec fn has_to_spare(entries: Map<ItemId, Entry>, id: ItemId, weight: Int) -> Bool {
-  if entries.get(id) is some(entry) and entry.bag() is some(inside) {
-    entry.load + weight <= inside.weight_limit
-  } else {
-    true
-  }
-}
-
-proof fn outer_bags_hold_more(tree: Nesting, bag: ItemId) {
-  require tree.bag(bag) is not none
-  decreases tree.rank(bag)
-  claim tree.lies_in(bag, backpack_id)
-  claim every outer: ItemId {
-    if tree.lies_in(bag, outer) {
-      tree.bag(outer) is not none and weight_in(tree.entries, outer) >= weight_in(tree.entries, bag)
-    }
-  }
-
-  if tree.item(bag) is some(item) {
-    a_bag_bears_each_item(tree, bag)
-    outer_bags_hold_more(tree, item.spot.bag)
-  }
-}
-
-proof fn a_bag_bears_each_item(tree: Nesting, id: ItemId) {
-  require tree.entries.has(id)
-
-  spec entry = tree.entries[id]
-  claim weight_in(tree.entries, entry.item.spot.bag)
-    >= entry.item.count * entry.unit_weight + entry.load
-}
-
-// Returns none if the weight is too much for the bag.
-fn load_after(load: u32, weight: Int, bag: Bag) -> u32? {
-  require weight >= -Int(load)
-
-  if weight > Int(bag.weight_limit) - load { return none }
-
-  u32(load + weight)
-}
-
-// How far a bag's recorded load is above the weight of its items and of their contents.
-spec fn miscount(backpack_load: u32, entries: Map<ItemId, Entry>, bag: ItemId) -> Int {
-  recorded = if bag == backpack_id { backpack_load } else { entries.get(bag)?.load else 0 }
-  recorded - weight_in(entries, bag)
-}
-
-// The weight of the items that are directly in a bag, each with its own load.
-pub spec fn weight_in(entries: Map<ItemId, Entry>, bag: ItemId) -> Int {
-  entries.values().sum(entry => if entry.item.spot.bag == bag {
-    entry.item.count * entry.unit_weight + entry.load
-  } else {
-    0
-  })
-}
-
-spec fn are_within_limits(entries: Map<ItemId, Entry>) -> Bool {
-  every _, entry in entries {
-    if entry.bag() is some(bag) { entry.load <= bag.weight_limit }
-  }
-}
-
-spec fn have_same_records(a: Map<ItemId, Entry>, b: Map<ItemId, Entry>) -> Bool {
-  every id: ItemId { record_in(a, id) == record_in(b, id) }
 }
