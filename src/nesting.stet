@@ -217,6 +217,18 @@ pub fn Nesting.with_item(take self, item: Item, kind: Kind) -> Nesting fails Ref
   @ranks = proof_only(@ranks + [Rank { value: @rank(item.spot.bag) + 1 }])
   @entries[item.id] = Entry.new(item, kind.weight, kind.bag)
   @next_id += 1
+
+  // Without these steps, the claims need a long search.
+  prove record_in(@entries, item.id) == Entry.new(item, kind.weight, kind.bag)
+  prove every other: ItemId {
+    other == item.id or record_in(@entries, other) == (old self).record(other)
+  }
+
+  prove every each: KindId {
+    total_in(@entries, each)
+      == (old self).total(each) + if each == item.kind { item.count } else { 0 }
+  }
+
   add_load(
     edit @entries,
     edit @backpack_load,
@@ -333,6 +345,10 @@ pub fn Nesting.with_count(take self, id: ItemId, count: Int) -> Nesting fails Re
     weight,
     arrivals: 0,
   )
+  prove every each, kept in @entries { kept.item.id == each and backpack_id < each < @next_id }
+  prove every _, kept in @entries { @bag(kept.item.spot.bag) is not none }
+  prove every each, kept in @entries { @rank(each) > @rank(kept.item.spot.bag) }
+  prove every bag: ItemId { bag == backpack_id or held_error(@entries, bag) == 0 }
   self
 }
 
@@ -351,6 +367,11 @@ pub fn Nesting.without(take self, id: ItemId) -> Nesting fails Refusal {
 
   @entries.swap_remove(id)
   prove record_in(@entries, id) is none
+  prove every bag: ItemId {
+    bag == backpack_id
+      or held_error(@entries, bag) == if bag == entry.item.spot.bag { 1 } else { 0 }
+  }
+
   prove every other: ItemId {
     other == id or record_in(@entries, other) == (old self).record(other)
   }
@@ -375,6 +396,10 @@ pub fn Nesting.without(take self, id: ItemId) -> Nesting fails Refusal {
     -weight,
     arrivals: -1,
   )
+  prove every each, kept in @entries { kept.item.id == each and backpack_id < each < @next_id }
+  prove every _, kept in @entries { @bag(kept.item.spot.bag) is not none }
+  prove every each, kept in @entries { @rank(each) > @rank(kept.item.spot.bag) }
+  prove every bag: ItemId { bag == backpack_id or held_error(@entries, bag) == 0 }
   self
 }
 
