@@ -15,9 +15,9 @@ import ./ledger {
   the_rest_is_untouched, total_in,
 }
 import ./nesting { Item, no_bag_is_inside_itself }
-import ./openings { Openings }
+import ./openings { Cargo }
 import ./outcome { Handover, Refusal }
-import ./pickup { Share, are_shared_out, hopeless, only_tops_up, share_of, stow }
+import ./pickup { Series, Share, are_shared_out, hopeless, only_tops_up, share_of, stow }
 import ./stacks { count_to_merge }
 import ./stash { Stash }
 
@@ -112,14 +112,15 @@ pub fn send(take giver: Stash, take receiver: Stash, id: ItemId) -> Exchange fai
   claim if succeeds { result.handovers.first()?.giver_id == id }
 
   check_kinds(giver, receiver)
-  item = giver.item(id)
-  weight = giver.nesting.weight_of_one(id)
-  if hopeless(receiver, item.kind, weight, 1) is some(refusal) { fail refusal }
+  cargo = cargo_of(giver, id)
+  if hopeless_for_one(receiver, cargo) is some(refusal) { fail refusal }
 
-  var openings = Openings.new(receiver, item.kind, weight), finder = Finder.new()
-  (sent, reason) = send_what_fits(giver, receiver, edit openings, edit finder, id)
-  if sent.handovers.is_empty() { fail reason }
-  sent
+  (stowed, haul) = stow(receiver, cargo)
+  if haul.left == cargo.count { fail haul.reason }
+
+  var finder = Finder.new()
+  count = cargo.count - haul.left
+  complete(giver, stowed, proof_only(old receiver), id, count, haul.shares, edit finder)
 }
 
 pub fn send_all(take giver: Stash, take receiver: Stash, bag: ItemId) -> Exchange fails Refusal {
@@ -131,17 +132,16 @@ pub fn send_all(take giver: Stash, take receiver: Stash, bag: ItemId) -> Exchang
 
   items = giver.nesting.contents(bag)
   oldest = items.first() else return Exchange { giver, receiver, handovers: [] }
-  weight = giver.nesting.weight_of_one(oldest.id)
-  var oldest_reason = hopeless(receiver, oldest.kind, weight, 1)
-  var openings = Openings.new(receiver, oldest.kind, weight, is_series: true), finder = Finder.new()
-  var done = Exchange { giver, receiver, handovers: [] }
+
+  var series = Series.new(receiver), finder = Finder.new()
+  var done = Exchange { giver, receiver, handovers: [] }, first_reason = Refusal.no_room
   for item in items {
     invariant done.is_fair(old giver, old receiver) and only_gives_from(old giver, done.giver, bag)
-    invariant (old receiver).catalog.has(openings.kind) and finder.covers(done.giver.nesting)
+    invariant finder.covers(done.giver.nesting)
 
     spec before = done
     (sent, reason) =
-      send_what_fits(take done.giver, take done.receiver, edit openings, edit finder, item.id)
+      send_what_fits(take done.giver, take done.receiver, item.id, edit series, edit finder)
     spec step = sent
     done = Exchange {
       giver: take sent.giver,
@@ -150,11 +150,13 @@ pub fn send_all(take giver: Stash, take receiver: Stash, bag: ItemId) -> Exchang
     }
 
     proof fair_in_turn(old giver, old receiver, before, step, done, item)
-    if oldest_reason is none { oldest_reason = reason }
+    if item.id == oldest.id { first_reason = reason }
   }
 
-  if done.handovers.is_empty() and oldest_reason is some(reason) { fail reason }
-  done
+  if not done.handovers.is_empty() { return done }
+
+  // Nothing has changed, so this is what a send of the oldest item would say.
+  fail hopeless_for_one(done.receiver, cargo_of(done.giver, oldest.id)) else first_reason
 }
 
 // Also returns the reason why any stayed behind. It doesn't fail if they all did, so a caller can
@@ -162,39 +164,36 @@ pub fn send_all(take giver: Stash, take receiver: Stash, bag: ItemId) -> Exchang
 fn send_what_fits(
   take giver: Stash,
   take receiver: Stash,
-  edit openings: Openings,
-  edit finder: Finder,
   id: ItemId,
+  edit series: Series,
+  edit finder: Finder,
 ) -> (Exchange, Refusal) fails Refusal {
-  proved require giver.catalog.kinds == receiver.catalog.kinds
-  proved require receiver.catalog.has(openings.kind) and finder.covers(giver.nesting)
+  proved require giver.catalog.kinds == receiver.catalog.kinds and finder.covers(giver.nesting)
   claim if succeeds { finder.covers(result.0.giver.nesting) }
-  claim (old receiver).catalog.has(openings.kind)
   claim if succeeds { result.0.is_fair(old giver, old receiver) }
   claim if succeeds { only_gives(old giver, result.0.giver, id) }
-  claim if succeeds {
-    result.0.handovers.is_empty() or result.0.handovers[0].giver_id == id
-  }
 
-  item = giver.item(id)
-  weight = giver.nesting.weight_of_one(id)
-  (stowed, haul) = stow(receiver, edit openings, item.kind, weight, item.count)
-  if haul.left == item.count {
+  cargo = cargo_of(giver, id)
+  (stowed, haul) = series.stow(receiver, cargo)
+  count = cargo.count - haul.left
+  if count == 0 {
     return (Exchange { giver, receiver: stowed, handovers: [] }, haul.reason)
   }
 
-  (
-    complete(
-      giver,
-      stowed,
-      proof_only(old receiver),
-      id,
-      item.count - haul.left,
-      haul.shares,
-      edit finder,
-    ),
-    haul.reason,
-  )
+  sent = complete(giver, stowed, proof_only(old receiver), id, count, haul.shares, edit finder)
+  (sent, haul.reason)
+}
+
+fn cargo_of(giver: Stash, id: ItemId) -> Cargo fails Refusal {
+  item = giver.item(id)
+  Cargo { kind: item.kind, weight: giver.nesting.weight_of_one(id), count: item.count }
+}
+
+// A send needs room for just one, so it's refused as a pickup of one would be.
+fn hopeless_for_one(receiver: Stash, cargo: Cargo) -> Refusal? {
+  require receiver.catalog.has(cargo.kind)
+
+  hopeless(receiver, Cargo { ..cargo, count: 1 })
 }
 
 fn check_kinds(giver: Stash, receiver: Stash) fails Refusal {

@@ -1,134 +1,121 @@
 // Where pickups may still find room.
 //
-// As long as nothing leaves or moves, a place that had no room for an item never will. So a series
-// of pickups shares one of these, and each goes on from where the last one like it stopped.
+// As long as nothing leaves or moves, a place that had no room for an item never will. So a pickup
+// passes each such place for good, and a series of pickups can share what it has found.
 
 import ./catalog { Bag, KindId }
 import ./grid { ItemId, Spot }
-import ./nesting { Item, backpack_id }
+import ./nesting { Entry, Item, backpack_id }
 import ./stash { Stash }
 
+// What a pickup has to find room for. `weight` is that of one, with all that's in it.
+pub data Cargo { kind: KindId, weight: u32, count: Int }
+
+// The bags that list tags are tried before the rest. That way arrows go in the quiver, and leave
+// the backpack for what can't.
+type Shelf = tagged | plain
+
+type PerShelf<T> = [T; 2]
+
+// The bags, and the stacks that may take more. Each list is oldest first.
 pub type Openings {
-  // The bags that list tags, and then the rest, each oldest first. That way arrows go in the
-  // quiver, and leave the backpack for what can't.
-  shelves: [List<(ItemId, Bag)>; 2] = [[], []],
+  bags: PerShelf<List<(ItemId, Bag)>> = [[], []],
+  stacks: Map<KindId, Stacks> = Map(),
   // The items from this id on haven't been listed yet.
   next_id: ItemId,
-  // What's being picked up now, and the weight of one.
-  pub readonly kind: KindId,
-  weight: u32,
-  // The stacks of that kind that may take more, oldest first.
-  stacks: Deque<ItemId> = Deque(),
-  bookmarks: Bookmarks = [[], []],
-  // How many bags at the start of each shelf are no use to it.
-  passed: [Size; 2] = [0, 0],
-  // The same for other pickups, which are set aside.
-  stacks_by_kind: Map<KindId, Deque<ItemId>> = Map(),
-  searches_by_drawing: Map<Text, Search> = Map(),
 }
 
-// For each bag that has been tried, the x and y before which a shape doesn't fit.
-type Bookmarks = [List<(u16, u16)>; 2]
+// The first few, which have been `passed`, can take no more.
+data Stacks { ids: List<ItemId> = [], passed: Size = 0 }
 
-// Kinds that look alike share their bookmarks. With the same tags and weight, they pass the same
-// bags.
-data Search { bookmarks: Bookmarks = [[], []], passed: Map<(u64, u32), [Size; 2]> = Map() }
-
-// Starts with a pickup of one kind. It only lists the stacks of other kinds for a series.
-pub fn Openings.new(stash: Stash, kind: KindId, weight: u32, is_series: Bool = false) -> Openings {
-  var openings = Openings { next_id: stash.nesting.next_id, kind, weight }
+// Lists every bag, and the stacks of the kinds that will be picked up.
+pub fn Openings.new(stash: Stash, is_wanted: pure fn(KindId) -> Bool) -> Openings {
+  var openings = Openings { next_id: stash.nesting.next_id }
   openings.add_bag(backpack_id, stash.nesting.backpack)
+  for _, entry in stash.nesting.entries { openings.add(stash, entry, is_wanted) }
 
-  var unfilled = List<(ItemId, KindId)>()
-  for id, entry in stash.nesting.entries {
-    if entry.bag() is some(bag) {
-      openings.add_bag(id, bag)
-    } else if (is_series or entry.item.kind == kind) and stash.room_in(entry.item) > 0 {
-      unfilled.push((id, entry.item.kind))
-    }
-  }
-
-  for edit shelf in openings.shelves { shelf.sort_by(((id, _)) => id) }
-  unfilled.sort()
-  for (id, its_kind) in unfilled { openings.add_stack(id, its_kind) }
+  for edit bags in openings.bags { bags.sort_by(((id, _)) => id) }
+  for _, edit stacks in openings.stacks { stacks.ids.sort() }
   openings
 }
 
-// Gets ready for the next pickup in a series, which may use what has arrived since the last.
-pub fn Openings.turn_to(edit self, stash: Stash, kind: KindId, weight: u32) {
-  require stash.catalog.has(@kind) and stash.catalog.has(kind)
-  claim @kind == kind
-
+// Lets the next pickup in a series use what has arrived since the last.
+pub fn Openings.add_arrivals(edit self, stash: Stash) {
   for id in @next_id..stash.nesting.next_id {
-    if stash.nesting.item(id) is some(item) and stash.room_in(item) > 0 {
-      @add_stack(id, item.kind)
-    }
-
-    if stash.nesting.bag(id) is some(bag) { @add_bag(id, bag) }
+    if stash.nesting.entries.get(id) is some(entry) { @add(stash, entry, _ => true) }
   }
 
   @next_id = stash.nesting.next_id
-  if kind == @kind and weight == @weight { return }
-
-  @swap_with_saved(stash)
-  @kind = kind
-  @weight = weight
-  @swap_with_saved(stash)
 }
 
-fn Openings.swap_with_saved(edit self, stash: Stash) {
-  require stash.catalog.has(@kind)
+inline fn Openings.add(edit self, stash: Stash, entry: Entry, is_wanted: pure fn(KindId) -> Bool) {
+  require stash.catalog.has(entry.item.kind) and entry.item.count >= 0
 
-  kind = stash.catalog.kinds[@kind]
-  edit search = @searches_by_drawing.get_or_insert(kind.shape, Search {})
-  swap(edit @stacks, edit @stacks_by_kind.get_or_insert(@kind, Deque()))
-  swap(edit @bookmarks, edit search.bookmarks)
-  swap(edit @passed, edit search.passed.get_or_insert((kind.tags, @weight), [0, 0]))
-}
-
-fn Openings.add_stack(edit self, id: ItemId, kind: KindId) {
-  edit stacks = if kind == @kind { @stacks } else { @stacks_by_kind.get_or_insert(kind, Deque()) }
-  stacks.push_back(id)
+  if entry.bag() is some(bag) {
+    @add_bag(entry.item.id, bag)
+  } else if is_wanted(entry.item.kind) and stash.room_in(entry.item) > 0 {
+    @stacks.get_or_insert(entry.item.kind, Stacks {}).ids.push(entry.item.id)
+  }
 }
 
 fn Openings.add_bag(edit self, id: ItemId, bag: Bag) {
-  @shelves[if bag.only_tags == 0 { 1 } else { 0 }].push((id, bag))
+  shelf: Shelf = if bag.only_tags == 0 { :plain } else { :tagged }
+  @bags[Int(shelf)].push((id, bag))
 }
 
-// Returns the oldest stack of the kind that hasn't been passed. The list only has ids, so it asks
-// the stash for each one as it is now.
-pub fn Openings.first_stack(edit self, stash: Stash) -> Item? {
-  claim if result is some(stack) { stash.get(stack.id) == stack and stack.kind == @kind }
+// Returns the oldest stack of a kind that hasn't been passed. The list only has ids, so it asks the
+// stash for each one as it is now.
+pub fn Openings.first_stack(edit self, stash: Stash, kind: KindId) -> Item? {
+  claim if result is some(stack) { stash.get(stack.id) == stack and stack.kind == kind }
 
-  while @stacks.first() is some(id) {
-    if stash.nesting.item(id) is some(stack) and stack.kind == @kind { return stack }
-    @pass_stack()
+  edit stacks = try @stacks.get(kind)
+  while stacks.ids.get(stacks.passed) is some(id) {
+    if stash.nesting.item(id) is some(stack) and stack.kind == kind { return stack }
+    stacks.passed += 1
   }
 
   none
 }
 
-pub fn Openings.pass_stack(edit self) { @stacks.pop_front() }
+pub fn Openings.pass_stack(edit self, kind: KindId) {
+  if edit @stacks.get(kind) is some(stacks) and stacks.passed < stacks.ids.size {
+    stacks.passed += 1
+  }
+}
 
-// Returns the first spot where the kind fits, in a bag that takes it and hasn't been passed.
-pub fn Openings.first_spot(edit self, stash: Stash) -> Spot? {
-  require stash.catalog.has(@kind)
+// For each bag that has been tried, how far one drawing's search for free squares has got.
+pub type Bookmarks = PerShelf<List<Bookmark>>
 
-  for shelf in 0..2 {
-    edit passed = @passed[shelf]
-    edit bookmarks = @bookmarks[shelf]
-    while @shelves[shelf].get(passed) is some((id, bag)) {
-      if bag.accepts(stash.catalog.kinds[@kind]) {
-        bookmarks.grow_to(passed + 1, (0, 0))
-        (x, y) = bookmarks[passed]
-        found = stash.grid.first_fit(stash.catalog.value, @kind, bag, Spot { bag: id, x, y })
-        bookmarks[passed] = if found is some(spot) {
-          (u16(spot.x), u16(spot.y))
-        } else {
-          (0, bag.height)
+// The x and y before which the drawing doesn't fit in a bag, unless it fits nowhere there.
+pub type Bookmark = from(u16, u16) | full
+
+// How many of the first bags are no use to a cargo, for their squares, their tags or their limits.
+pub type PassedBags = PerShelf<Size>
+
+// Returns the first spot where a kind fits, in a bag that takes it and hasn't been passed.
+pub fn Openings.first_spot(
+  self,
+  stash: Stash,
+  kind: KindId,
+  edit bookmarks: Bookmarks,
+  edit passed_bags: PassedBags,
+) -> Spot? {
+  require stash.catalog.has(kind)
+
+  for shelf in Shelf.all {
+    edit passed = passed_bags[Int(shelf)]
+    edit marks = bookmarks[Int(shelf)]
+    while @bags[Int(shelf)].get(passed) is some((id, bag)) {
+      if bag.accepts(stash.catalog.kinds[kind]) {
+        marks.grow_to(passed + 1, :from(0, 0))
+        if marks[passed] is :from(x, y)
+            and stash.grid.first_fit(stash.catalog.value, kind, bag, Spot { bag: id, x, y })
+              is some(spot) {
+          marks[passed] = :from(u16(spot.x), u16(spot.y))
+          return spot
         }
 
-        if found is not none { return found }
+        marks[passed] = :full
       }
 
       passed += 1
@@ -139,10 +126,11 @@ pub fn Openings.first_spot(edit self, stash: Stash) -> Spot? {
 }
 
 // Passes the bag that the first spot is in.
-pub fn Openings.pass_bag(edit self) {
-  for shelf in 0..2 {
-    if @passed[shelf] < @shelves[shelf].size {
-      @passed[shelf] += 1
+pub fn Openings.pass_bag(self, edit passed_bags: PassedBags) {
+  for shelf in Shelf.all {
+    edit passed = passed_bags[Int(shelf)]
+    if passed < @bags[Int(shelf)].size {
+      passed += 1
       return
     }
   }

@@ -4,7 +4,7 @@ import ./catalog { Bag, Kind, KindId }
 import ./changes { count_in, is_topped_up }
 import ./grid { ItemId }
 import ./nesting { Nesting, backpack_id }
-import ./openings { Openings }
+import ./openings { Bookmarks, Cargo, Openings, PassedBags }
 import ./outcome { Refusal }
 import ./stash { Stash }
 
@@ -21,23 +21,24 @@ pub fn pick_up(take stash: Stash, kind_id: KindId, count: Int) -> Stash fails Re
 
   kind = stash.catalog.kinds.get(kind_id) else fail :no_such_kind(kind_id)
   if count < 1 { fail :bad_count }
-  if hopeless(stash, kind_id, kind.weight, count) is some(reason) { fail reason }
 
-  var openings = Openings.new(stash, kind_id, kind.weight)
-  (stowed, haul) = stow(stash, edit openings, kind_id, kind.weight, count)
+  cargo = Cargo { kind: kind_id, weight: kind.weight, count }
+  if hopeless(stash, cargo) is some(reason) { fail reason }
+
+  (stowed, haul) = stow(stash, cargo)
   if haul.left > 0 { fail haul.reason }
   stowed
 }
 
-// Returns the reason why `count` that each weigh `weight` can't all fit, if that's clear without a
-// search. Without this, a wild count would fill a large bag, and memory, before it was refused.
-pub fn hopeless(stash: Stash, kind_id: KindId, weight: u32, count: Int) -> Refusal? {
-  require stash.catalog.has(kind_id) and count >= 1
+// Returns the reason why the cargo can't all fit, if that's clear without a search. Without this, a
+// wild count would fill a large bag, and memory, before it was refused.
+pub fn hopeless(stash: Stash, cargo: Cargo) -> Refusal? {
+  require stash.catalog.has(cargo.kind) and cargo.count >= 1
 
-  kind = stash.catalog.kinds[kind_id]
+  kind = stash.catalog.kinds[cargo.kind]
   backpack = stash.nesting.backpack
-  stacks = count.ceil_div(kind.max_stack)
-  squares = stash.catalog.value.shape(kind_id, :upright).cells.size
+  stacks = cargo.count.ceil_div(kind.max_stack)
+  squares = stash.catalog.value.shape(cargo.kind, :upright).cells.size
 
   // The backpack alone is usually large enough, which saves looking for the other bags.
   if not backpack.accepts(kind) or not could_hold([backpack], stacks, squares) {
@@ -46,70 +47,101 @@ pub fn hopeless(stash: Stash, kind_id: KindId, weight: u32, count: Int) -> Refus
     if not could_hold(bags, stacks, squares) { return :no_room }
   }
 
-  if weight > 0 and count > backpack.weight_limit / weight { :too_heavy(backpack_id) } else { none }
+  is_over_limit = cargo.weight > 0 and cargo.count > backpack.weight_limit / cargo.weight
+  if is_over_limit { :too_heavy(backpack_id) } else { none }
 }
 
-// Finds room for as many as it can of `count` that each weigh `weight`. If the openings have been
-// used before, the haul's reason only covers the places that were still to be tried.
-pub fn stow(
+// Finds room for as much of the cargo as it can.
+pub inline fn stow(take stash: Stash, cargo: Cargo) -> (Stash, Haul) fails Refusal {
+  require stash.catalog.has(cargo.kind) and cargo.count >= 1
+
+  var openings = Openings.new(stash, kind => kind == cargo.kind)
+  var bookmarks: Bookmarks = [[], []], passed: PassedBags = [0, 0]
+  stow_in(stash, cargo, edit openings, edit bookmarks, edit passed)
+}
+
+// Pickups into one stash, with nothing leaving or moving in between. Each goes on from where the
+// last one like it stopped.
+pub type Series { openings: Openings, by_drawing: Map<Text, Progress> = Map() }
+
+// Kinds that look alike share their bookmarks. With the same tags and weight, they pass the same
+// bags.
+data Progress { bookmarks: Bookmarks = [[], []], passed: Map<(u64, u32), PassedBags> = Map() }
+
+pub fn Series.new(stash: Stash) -> Series { Series { openings: Openings.new(stash, _ => true) } }
+
+// Puts the cargo where `stow` would. After the first, a haul's reason only covers the places that
+// were still to be tried.
+pub inline fn Series.stow(edit self, take stash: Stash, cargo: Cargo) -> (Stash, Haul)
+    fails Refusal {
+  require stash.catalog.has(cargo.kind) and cargo.count >= 1
+
+  @openings.add_arrivals(stash)
+  kind = stash.catalog.kinds[cargo.kind]
+  edit progress = @by_drawing.get_or_insert_by(kind.shape, () => Progress {})
+  edit passed = progress.passed.get_or_insert((kind.tags, cargo.weight), [0, 0])
+  stow_in(stash, cargo, edit @openings, edit progress.bookmarks, edit passed)
+}
+
+fn stow_in(
   take stash: Stash,
+  cargo: Cargo,
   edit openings: Openings,
-  kind_id: KindId,
-  weight: u32,
-  count: Int,
+  edit bookmarks: Bookmarks,
+  edit passed: PassedBags,
 ) -> (Stash, Haul) fails Refusal {
-  require stash.catalog.has(kind_id) and stash.catalog.has(openings.kind) and count >= 1
-  claim openings.kind == kind_id
+  require stash.catalog.has(cargo.kind) and cargo.count >= 1
   claim if succeeds { result.0.continues(old stash) }
   claim if succeeds {
     result.1.left >= 0
-      and result.0.nesting.has_gained(count - result.1.left, kind_id, old stash.nesting)
+      and result.0.nesting.has_gained(cargo.count - result.1.left, cargo.kind, old stash.nesting)
   }
 
-  claim if succeeds { only_tops_up(old stash, result.0, kind_id) }
+  claim if succeeds { only_tops_up(old stash, result.0, cargo.kind) }
   claim if succeeds {
-    are_shared_out(old stash, result.0, result.1.shares, kind_id, count - result.1.left)
+    are_shared_out(old stash, result.0, result.1.shares, cargo.kind, cargo.count - result.1.left)
   }
 
-  kind = stash.catalog.kinds[kind_id]
-  openings.turn_to(stash, kind_id, weight)
-
-  var shares = List<Share>(), left = count, reason = Refusal.no_room
-  while left > 0 and openings.first_stack(stash) is some(stack) {
+  max_stack = stash.catalog.kinds[cargo.kind].max_stack
+  var shares = List<Share>(), left = cargo.count, reason = Refusal.no_room
+  while left > 0 and openings.first_stack(stash, cargo.kind) is some(stack) {
     invariant stash.continues(old stash)
-    invariant only_tops_up(old stash, stash, kind_id)
-    invariant left >= 0 and stash.nesting.has_gained(count - left, kind_id, old stash.nesting)
-    invariant are_shared_out(old stash, stash, shares, kind_id, count - left)
+    invariant only_tops_up(old stash, stash, cargo.kind)
+    invariant left >= 0
+      and stash.nesting.has_gained(cargo.count - left, cargo.kind, old stash.nesting)
+    invariant are_shared_out(old stash, stash, shares, cargo.kind, cargo.count - left)
 
-    wanted = min(left, kind.max_stack - stack.count)
-    share = bearable(stash.nesting, stack.spot.bag, weight, wanted, edit reason)
-    if share < left { openings.pass_stack() }
+    wanted = min(left, max_stack - stack.count)
+    share = bearable(stash.nesting, stack.spot.bag, cargo.weight, wanted, edit reason)
+    if share < left { openings.pass_stack(cargo.kind) }
     if share == 0 { continue }
 
     spec before = stash
     taken = Share { id: stack.id, count: share }
     stash = stash.increased(stack.id, share)
-    proof one_more_share(old stash, before, stash, shares, taken, kind_id, count - left)
+    proof one_more_share(old stash, before, stash, shares, taken, cargo.kind, cargo.count - left)
     shares.push(taken)
     left -= share
   }
 
-  while left > 0 and openings.first_spot(stash) is some(spot) {
+  while left > 0
+      and openings.first_spot(stash, cargo.kind, edit bookmarks, edit passed) is some(spot) {
     invariant stash.continues(old stash)
-    invariant only_tops_up(old stash, stash, kind_id)
-    invariant left >= 0 and stash.nesting.has_gained(count - left, kind_id, old stash.nesting)
-    invariant are_shared_out(old stash, stash, shares, kind_id, count - left)
+    invariant only_tops_up(old stash, stash, cargo.kind)
+    invariant left >= 0
+      and stash.nesting.has_gained(cargo.count - left, cargo.kind, old stash.nesting)
+    invariant are_shared_out(old stash, stash, shares, cargo.kind, cargo.count - left)
 
-    share = bearable(stash.nesting, spot.bag, weight, min(left, kind.max_stack), edit reason)
+    share = bearable(stash.nesting, spot.bag, cargo.weight, min(left, max_stack), edit reason)
     if share == 0 {
-      openings.pass_bag()
+      openings.pass_bag(edit passed)
       continue
     }
 
     spec before = stash
     taken = Share { id: stash.nesting.next_id, count: share }
-    stash = stash.added(kind_id, share, spot)
-    proof one_more_share(old stash, before, stash, shares, taken, kind_id, count - left)
+    stash = stash.added(cargo.kind, share, spot)
+    proof one_more_share(old stash, before, stash, shares, taken, cargo.kind, cargo.count - left)
     shares.push(taken)
     left -= share
   }
