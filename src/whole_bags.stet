@@ -4,6 +4,7 @@ import ./catalog { Amount, KindId }
 import ./contents { index_of }
 import ./grid { ItemId }
 import ./nesting { Item, Nesting }
+import ./owed { Owed, owed_after }
 
 // Each filled bag doubles the choices to try. README.md gives this limit.
 const most_filled_bags = 12
@@ -23,81 +24,97 @@ pub fn among(nesting: Nesting, items: [Item]) -> List<WholeBag> {
     .map(((item, _)) => WholeBag { item, contents: index.swap_remove(item.id) else [] })
 }
 
-// Takes each bag in turn if the recipe still needs all of it. Returns those and their contents.
-pub fn least_loaded(nesting: Nesting, needs: Map<KindId, Int>, bags: [WholeBag]) -> Set<ItemId> {
-  var left = needs, chosen = Set<ItemId>()
+// Takes each bag in turn if all of it is still owed. Returns those and their contents.
+pub fn least_loaded(nesting: Nesting, owed: Owed, bags: [WholeBag]) -> Set<ItemId> {
+  var still_owed = owed, chosen = Set<ItemId>()
   for bag in bags {
     inside = bag.contents.filter(item => not chosen.has(item.id))
     if inside.any(item => nesting.bag(item.id) is not none) { continue }
 
     whole = inside + [bag.item]
-    left = still_needed(copy left, whole.map(amount_of)) else continue
+    still_owed = owed_after(copy still_owed, whole.map(amount_of)) else continue
     for item in whole { chosen.add(item.id) }
   }
 
   chosen
 }
 
-// Searches for the filled bags that pay most of the recipe's first kind, then most of its second,
-// and so on. Returns those and their contents. Returns none if there are too many to search, or if
-// they do no better for the first kind that the least loaded left `short`.
-pub fn best(needs: Map<KindId, Int>, bags: [WholeBag], short: Amount) -> Set<ItemId>? {
-  // Any stack can pay wherever it lies, so the choice only matters to kinds of bag. If the recipe
-  // needs just one, each has been tried already.
-  if not bags.any(bag => bag.item.kind == short.kind) { return none }
-  if needs.get(short.kind) == 1 and bags.all(bag => bag.item.kind == short.kind) { return none }
-
-  filled = bags.filter_map(bag => if bag.contents.is_empty() { none } else { bag.item })
-  if filled.size > most_filled_bags { return none }
-
-  offers = bags.filter_map(bag => offer_of(bag, filled, needs))
-  wanted = lacking(needs, bags, offers)
-  lack = try wanted.first_where(amount => amount.kind == short.kind)
-  chosen = search(offers, wanted, needs)
-  if unpaid([lack], chosen) == [short.count] { return none }
-
+// Returns the ids of the chosen bags, and of what's directly in them.
+pub fn with_contents(bags: [WholeBag], chosen: [Item]) -> Set<ItemId> {
   given_up = bags.filter(bag => chosen.has(bag.item))
   Set.of(given_up.flat_map(bag => bag.contents + [bag.item]).map(item => item.id))
 }
 
+// The filled bags that a craft could give up. `owed_in_bags` is what they have to pay themselves,
+// which is what's owed of their kinds once the empty bags have gone.
+pub type Offers { offers: List<Offer>, owed_in_bags: Owed }
+
 // What a filled bag and its contents pay, once the filled bags that are `inside` it have gone.
 data Offer { bag: Item, inside: List<Item>, amounts: List<Amount> }
 
-// Returns none for an empty bag, or if that's more than the recipe needs. An offer has one amount
-// for each kind, so the search takes no longer for a bag of many stacks.
-fn offer_of(bag: WholeBag, filled: [Item], needs: Map<KindId, Int>) -> Offer? {
+// Returns none if no choice of bags could pay more of the `missing` kind than the least loaded did,
+// or if there are too many choices.
+pub fn worth_searching(owed: Owed, bags: [WholeBag], missing: KindId) -> Offers? {
+  // Any stack can pay wherever it lies, so the choice only matters to kinds of bag.
+  if not bags.any(bag => bag.item.kind == missing) { return none }
+
+  // If the recipe needs just one bag, each has been tried already.
+  if owed.get(missing) == 1 and bags.all(bag => bag.item.kind == missing) { return none }
+
+  filled = bags.filter_map(bag => if bag.contents.is_empty() { none } else { bag.item })
+  if filled.size > most_filled_bags { return none }
+
+  // Each filled bag of that kind may hold something that isn't owed.
+  offers = bags.filter_map(bag => offer_of(bag, filled, owed))
+  if not offers.any(offer => offer.bag.kind == missing) { return none }
+
+  Offers { owed_in_bags: owed_in_bags(owed, bags, offers), offers }
+}
+
+// Returns none for an empty bag, or if that's more than is owed. An offer has one amount for each
+// kind, so the search takes no longer for a bag of many stacks.
+fn offer_of(bag: WholeBag, filled: [Item], owed: Owed) -> Offer? {
   if bag.contents.is_empty() { return none }
 
   inside = filled.filter(other => other.spot.bag == bag.item.id)
   whole = bag.contents.filter(item => not inside.has(item)) + [bag.item]
-  left = try still_needed(copy needs, whole.map(amount_of))
-  amounts = needs.filter_map((kind, count) => {
-    if left[kind] < count { Amount { kind, count: count - left[kind] } } else { none }
+  after = try owed_after(copy owed, whole.map(amount_of))
+  amounts = owed.filter_map((kind, count) => {
+    if after[kind] < count { Amount { kind, count: count - after[kind] } } else { none }
   })
 
   Offer { bag: bag.item, inside, amounts }
 }
 
-// Returns how many of each kind on offer the empty bags leave unpaid, in the recipe's order.
-fn lacking(needs: Map<KindId, Int>, bags: [WholeBag], offers: [Offer]) -> List<Amount> {
-  needs.filter_map((kind, count) => {
-    if not offers.any(offer => offer.bag.kind == kind) { return none }
+fn owed_in_bags(owed: Owed, bags: [WholeBag], offers: [Offer]) -> Owed {
+  var in_bags = Map<KindId, Int>()
+  for kind, count in owed {
+    if not offers.any(offer => offer.bag.kind == kind) { continue }
+
     empties = bags.count(bag => bag.item.kind == kind and bag.contents.is_empty())
-    if count > empties { Amount { kind, count: count - empties } } else { none }
-  })
+    if count > empties { in_bags[kind] = count - empties }
+  }
+
+  in_bags
 }
 
-// The bags that were taken from the first few offers, and what the recipe then still needs.
-data Choice { decided: Size, bags: List<Item>, needs: Map<KindId, Int> }
+// The bags that were taken from the first few offers, and what's then still owed.
+data Choice { decided: Size, bags: List<Item>, owed: Owed }
 
-// Returns the bags on offer that leave least of what's `wanted`. Each offer is tried before it's
-// passed over, so the earlier ones win a tie.
-fn search(offers: [Offer], wanted: [Amount], needs: Map<KindId, Int>) -> List<Item> {
-  var found = List<Item>(), waiting: List<Choice> = [Choice { decided: 0, bags: [], needs }]
-  while waiting.pop() is some(choice) {
-    offer = offers.get(choice.decided) else {
-      if unpaid(wanted, choice.bags) < unpaid(wanted, found) { found = choice.bags }
-      if unpaid(wanted, found).all(count => count == 0) { break }
+// Returns the bags that pay most of the recipe's first kind, then most of its second, and so on.
+// Each offer is tried before it's passed over, so the earlier ones win a tie.
+pub fn Offers.best(self, owed: Owed) -> List<Item> {
+  in_full = @owed_in_bags.values()
+  var best = List<Item>(), most_paid = @paid_by([])
+  var waiting: List<Choice> = [Choice { decided: 0, bags: [], owed }]
+  while most_paid != in_full and waiting.pop() is some(choice) {
+    offer = @offers.get(choice.decided) else {
+      paid = @paid_by(choice.bags)
+      if paid > most_paid {
+        best = choice.bags
+        most_paid = paid
+      }
+
       continue
     }
 
@@ -105,35 +122,23 @@ fn search(offers: [Offer], wanted: [Amount], needs: Map<KindId, Int>) -> List<It
     waiting.push(Choice { ..copy choice, decided })
     if not offer.inside.all(bag => choice.bags.has(bag)) { continue }
 
-    left = still_needed(copy choice.needs, offer.amounts) else continue
-    waiting.push(Choice { decided, bags: choice.bags + [offer.bag], needs: left })
+    after = owed_after(copy choice.owed, offer.amounts) else continue
+    waiting.push(Choice { decided, bags: choice.bags + [offer.bag], owed: after })
   }
 
-  found
+  best
 }
 
-fn unpaid(wanted: [Amount], bags: [Item]) -> List<Int> {
-  wanted.map(amount => {
-    paid = bags.count(bag => bag.kind == amount.kind)
-    if amount.count > paid { amount.count - paid } else { 0 }
-  })
+// Returns how many these pay of each kind that's owed in bags.
+fn Offers.paid_by(self, chosen: [Item]) -> List<Int> {
+  @owed_in_bags.map((kind, count) => min(count, chosen.count(bag => bag.kind == kind)))
+}
+
+// Returns how many of a kind of bag would still be owed once these were given up.
+pub fn Offers.owed_of(self, kind: KindId, chosen: [Item]) -> Int {
+  count = @owed_in_bags.get(kind) else return 0
+  paid = chosen.count(bag => bag.kind == kind)
+  if count > paid { count - paid } else { 0 }
 }
 
 fn amount_of(item: Item) -> Amount { Amount { kind: item.kind, count: item.count } }
-
-// Returns what's needed once these are used up, or none if they're more than is needed.
-fn still_needed(take needs: Map<KindId, Int>, amounts: [Amount]) -> Map<KindId, Int>? {
-  claim if result is some(left) {
-    every kind, count in old needs {
-      left.get(kind) is some(rest) and (rest == count or 0 <= rest < count)
-    }
-  }
-
-  for amount in amounts {
-    wanted = try needs.get(amount.kind)
-    if not 1 <= amount.count <= wanted { return none }
-    needs[amount.kind] = wanted - amount.count
-  }
-
-  needs
-}
