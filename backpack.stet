@@ -120,7 +120,7 @@ export fn Inventory.place(edit self, kind: KindId, count: Int, spot: Spot) -> Li
 
   claim @differs_only_at([id], old self)
 
-  @stash.place(kind, count, spot)
+  @stash.add_in_place(kind, count, spot)
   @stash.take_moves()
 }
 
@@ -132,7 +132,7 @@ export fn Inventory.pick_up(edit self, kind: KindId, count: Int) -> List<Move> f
   claim if succeeds { @has_gained(count, kind, old self) }
   claim every id: ItemId { is_topped_up((old self).item(id), @item(id), kind) }
 
-  @keep(pickup.pick_up(@draft(), kind, count))
+  @keep(pickup.pick_up(@stash, kind, count))
 }
 
 // Moves an item to any spot in any bag, and turns it as the spot says.
@@ -144,7 +144,7 @@ export fn Inventory.move(edit self, id: ItemId, to: Spot) -> List<Move> fails Re
   spec preview = (old self).check_move(id, to)
   claim if fails reason { preview == reason } else { preview is none }
 
-  @keep(@draft().moved(id, to))
+  @keep(@stash.moved(id, to))
 }
 
 // Gives an item a quarter turn clockwise. The top left of the box around it stays where it is.
@@ -165,7 +165,7 @@ export fn Inventory.rotate(edit self, id: ItemId) -> List<Move> fails Refusal {
 // Returns the reason why `move` would be refused, or none if it would succeed. This changes
 // nothing, so a game can ask while the player is still dragging.
 export fn Inventory.check_move(self, id: ItemId, to: Spot) -> Refusal? {
-  _ = @draft().moved(id, to) catch refusal { return refusal }
+  _ = @stash.moved(id, to) catch refusal { return refusal }
   none
 }
 
@@ -183,7 +183,7 @@ export fn Inventory.split(edit self, id: ItemId, count: Int, to: Spot) -> List<M
 
   claim (old self).item(new_id) is none and @differs_only_at([id, new_id], old self)
 
-  @keep(stacks.split(@draft(), id, count, to))
+  @keep(stacks.split(@stash, id, count, to))
 }
 
 // Moves as many as the stack `into` has room for from the stack `from`, which is removed if that
@@ -200,7 +200,7 @@ export fn Inventory.merge(edit self, from: ItemId, into: ItemId) -> List<Move> f
 
   claim @differs_only_at([from, into], old self)
 
-  @keep(stacks.merge(@draft(), from, into))
+  @keep(stacks.merge(@stash, from, into))
 }
 
 // Merges the stacks in one bag, and packs its items from the top left, largest first. If they don't
@@ -211,7 +211,7 @@ export fn Inventory.tidy(edit self, bag: ItemId) -> List<Move> fails Refusal {
   claim every id: ItemId { is_kept_to((old self).item(id), @item(id), bag) }
   claim if succeeds { tidy.is_merged(@stash, bag) }
 
-  @keep(tidy.tidy(@draft(), bag))
+  @keep(tidy.tidy(@stash, bag))
 }
 
 // Takes `count` from a stack for good, as when they're used, sold or dropped. A bag has to be
@@ -228,7 +228,7 @@ export fn Inventory.remove(edit self, id: ItemId, count: Int) -> List<Move> fail
 
   claim @differs_only_at([id], old self)
 
-  @keep(@draft().reduced(id, count))
+  @keep(@stash.reduced(id, count))
 }
 
 // Uses up the recipe's ingredients, from any bags, and then finds room for its product as `pick_up`
@@ -277,7 +277,7 @@ export fn Inventory.set_backpack(edit self, backpack: Bag) -> List<Move> fails R
   // A player is never refused the backpack that they have, or a better one.
   claim if is_at_least(backpack, old @stash.nesting.backpack) { succeeds }
 
-  @keep(@draft().with_backpack(backpack))
+  @keep(@stash.with_backpack(backpack))
 }
 
 // Whether a bag is as large and as strong as another, and has the same tags or takes anything.
@@ -342,7 +342,7 @@ export fn Inventory.transfer(
   spec preview = (old self).check_transfer(old receiver, id, count, to)
   claim if fails reason { preview == reason } else { preview is none }
 
-  @keep_both(edit receiver, exchange.transfer(@draft(), receiver.draft(), id, count, to))
+  @keep_both(edit receiver, exchange.transfer(@stash, receiver.stash, id, count, to))
 }
 
 // Returns the reason why `transfer` would be refused, or none if it would succeed. This changes
@@ -354,7 +354,7 @@ export fn Inventory.check_transfer(
   count: Int,
   to: Spot,
 ) -> Refusal? {
-  _ = exchange.transfer(@draft(), receiver.draft(), id, count, to) catch refusal { return refusal }
+  _ = exchange.transfer(@stash, receiver.stash, id, count, to) catch refusal { return refusal }
   none
 }
 
@@ -380,7 +380,7 @@ export fn Inventory.pour(edit self, edit receiver: Inventory, from: ItemId, into
     is_one_pour(result.handovers, old @stash, from, old receiver.stash, into)
   }
 
-  @keep_both(edit receiver, exchange.pour(@draft(), receiver.draft(), from, into))
+  @keep_both(edit receiver, exchange.pour(@stash, receiver.stash, from, into))
 }
 
 // Hands over as many of an item as the receiver's `pick_up` would accept, to where it would put
@@ -407,7 +407,7 @@ export fn Inventory.send(edit self, edit receiver: Inventory, id: ItemId) -> Rec
   claim only_gives(old @stash, @stash, id)
   claim if succeeds { result.handovers.first()?.giver_id == id }
 
-  @keep_both(edit receiver, exchange.send(@draft(), receiver.draft(), id))
+  @keep_both(edit receiver, exchange.send(@stash, receiver.stash, id))
 }
 
 // Sends each item that's directly in a bag, oldest first, and passes over any that's refused. If
@@ -433,20 +433,19 @@ export fn Inventory.send_all(edit self, edit receiver: Inventory, bag: ItemId) -
 
   claim only_gives_from(old @stash, @stash, bag)
 
-  @keep_both(edit receiver, exchange.send_all(@draft(), receiver.draft(), bag))
+  @keep_both(edit receiver, exchange.send_all(@stash, receiver.stash, bag))
 }
 
-fn Inventory.draft(self) -> Stash { @stash }
-
-fn Inventory.keep(edit self, take draft: Stash) -> List<Move> {
-  @stash = draft
+// An action is given a copy of the stash. This keeps the one that it returns, and so ends it.
+fn Inventory.keep(edit self, take changed: Stash) -> List<Move> {
+  @stash = changed
   @stash.take_moves()
 }
 
-fn Inventory.keep_both(edit self, edit receiver: Inventory, take drafts: Exchange) -> Receipt {
+fn Inventory.keep_both(edit self, edit receiver: Inventory, take done: Exchange) -> Receipt {
   Receipt {
-    giver_moves: @keep(take drafts.giver),
-    receiver_moves: receiver.keep(take drafts.receiver),
-    handovers: take drafts.handovers,
+    giver_moves: @keep(take done.giver),
+    receiver_moves: receiver.keep(take done.receiver),
+    handovers: take done.handovers,
   }
 }

@@ -32,6 +32,12 @@ pub spec fn is_depleted(before: Item?, after: Item?) -> Bool {
   before is some(was) and now.count <= was.count and now == Item { ..was, count: now.count }
 }
 
+// Whether an item is untouched, or has grown where it lay, or is new.
+pub spec fn is_replenished(before: Item?, after: Item?) -> Bool {
+  was = before else return true
+  after is some(now) and now.count >= was.count and was == Item { ..now, count: was.count }
+}
+
 // Whether an item is untouched, or was in `bag` and hasn't left it or changed its kind.
 pub spec fn is_kept_to(before: Item?, after: Item?, bag: ItemId) -> Bool {
   was = before else return after is none

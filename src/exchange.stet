@@ -12,7 +12,7 @@ import ./grid { ItemId, Spot }
 import ./ledger {
   are_numbered_from, arrivals_last, bring_all_contents, given_by, has_arrived, has_given,
   has_received, is_one_pour, match_in_kind, only_gives, only_gives_from, received_by,
-  the_rest_is_untouched, total_in,
+  the_rest_is_untouched, total_handed_over,
 }
 import ./nesting { Item, no_bag_is_inside_itself }
 import ./openings { Cargo }
@@ -351,14 +351,15 @@ fn take_out(take giver: Stash, handovers: [Handover]) -> Stash fails Refusal {
 
   claim if succeeds {
     every kind: KindId {
-      result.total(kind) == (old giver).total(kind) - total_in(handovers, old giver, kind)
+      result.total(kind) == (old giver).total(kind) - total_handed_over(handovers, old giver, kind)
     }
   }
 
   for at, handover in reverse handovers {
     invariant giver.continues(old giver) and has_given(old giver, giver, handovers[at..])
     invariant every kind: KindId {
-      giver.total(kind) == (old giver).total(kind) - total_in(handovers[at..], old giver, kind)
+      giver.total(kind)
+        == (old giver).total(kind) - total_handed_over(handovers[at..], old giver, kind)
     }
 
     prove giver.get(handover.giver_id) is none

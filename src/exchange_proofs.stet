@@ -55,7 +55,7 @@ spec fn has_copies(before: Stash, after: Stash, handovers: [Handover], giver: St
     and has_received(before, after, handovers)
     and match_in_kind(handovers, giver, after)
     and every kind: KindId {
-      after.total(kind) == before.total(kind) + total_in(handovers, giver, kind)
+      after.total(kind) == before.total(kind) + total_handed_over(handovers, giver, kind)
     }
 }
 

@@ -1,7 +1,7 @@
 // What a list of handovers says about two inventories, for claims to use.
 
 import ./catalog { KindId }
-import ./changes { count_in, is_depleted }
+import ./changes { count_in, is_depleted, is_replenished }
 import ./grid { ItemId, Spot }
 import ./nesting { Item, backpack_id }
 import ./outcome { Handover }
@@ -16,7 +16,7 @@ pub spec fn received_by(handovers: [Handover], id: ItemId) -> Int {
 }
 
 // How many of a kind were handed over.
-pub spec fn total_in(handovers: [Handover], giver: Stash, kind: KindId) -> Int {
+pub spec fn total_handed_over(handovers: [Handover], giver: Stash, kind: KindId) -> Int {
   handovers.sum(each => if giver.kind_of(each.giver_id) == kind { each.count } else { 0 })
 }
 
@@ -33,7 +33,7 @@ pub spec fn has_given(before: Stash, after: Stash, handovers: [Handover]) -> Boo
 // otherwise as it was.
 pub spec fn has_received(before: Stash, after: Stash, handovers: [Handover]) -> Bool {
   every id: ItemId {
-    is_depleted(after.get(id), before.get(id))
+    is_replenished(before.get(id), after.get(id))
       and count_in(after.get(id)) == count_in(before.get(id)) + received_by(handovers, id)
   }
 }

@@ -100,7 +100,10 @@ fn add_load(
   }
 
   claim have_same_records(entries, old entries)
-  claim every kind: KindId { total_in(entries, kind) == total_in(old entries, kind) }
+  claim every kind: KindId {
+    total_stored(entries, kind) == total_stored(old entries, kind)
+  }
+
   claim if succeeds {
     every id: ItemId {
       id == backpack_id
@@ -119,7 +122,10 @@ fn add_load(
   var at = bag, uncounted = arrivals
   while at != backpack_id {
     invariant are_within_limits(entries) and have_same_records(entries, old entries)
-    invariant every kind: KindId { total_in(entries, kind) == total_in(old entries, kind) }
+    invariant every kind: KindId {
+      total_stored(entries, kind) == total_stored(old entries, kind)
+    }
+
     invariant uncounted == 0 or at == bag
     invariant every id: ItemId {
       held_error(entries, id)

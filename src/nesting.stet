@@ -147,7 +147,7 @@ pub fn Nesting.holds_nothing(self, id: ItemId) -> Bool {
 }
 
 // How many of a kind there are, in all bags.
-pub spec fn Nesting.total(self, kind: KindId) -> Int { total_in(@entries, kind) }
+pub spec fn Nesting.total(self, kind: KindId) -> Int { total_stored(@entries, kind) }
 
 // Whether there are `count` more of one kind than `before`, and as many of every other kind.
 pub spec fn Nesting.has_gained(self, count: Int, kind: KindId, before: Nesting) -> Bool {
@@ -158,7 +158,7 @@ pub spec fn Nesting.has_gained(self, count: Int, kind: KindId, before: Nesting) 
   }
 }
 
-spec fn total_in(entries: Map<ItemId, Entry>, kind: KindId) -> Int {
+spec fn total_stored(entries: Map<ItemId, Entry>, kind: KindId) -> Int {
   opaque
 
   entries.values().sum(entry => if entry.item.kind == kind { entry.item.count } else { 0 })
@@ -225,7 +225,7 @@ pub fn Nesting.with_item(take self, item: Item, kind: Kind) -> Nesting fails Ref
   }
 
   prove every each: KindId {
-    total_in(@entries, each)
+    total_stored(@entries, each)
       == (old self).total(each) + if each == item.kind { item.count } else { 0 }
   }
 
@@ -279,7 +279,7 @@ pub fn Nesting.with_item_at(take self, id: ItemId, spot: Spot) -> Nesting fails 
     other == id or record_in(@entries, other) == (old self).record(other)
   }
 
-  prove every kind: KindId { total_in(@entries, kind) == (old self).total(kind) }
+  prove every kind: KindId { total_stored(@entries, kind) == (old self).total(kind) }
 
   // The weight comes off first, so that a bag around both spots never carries it twice.
   add_load(
@@ -318,7 +318,7 @@ pub fn Nesting.with_count(take self, id: ItemId, count: Int) -> Nesting fails Re
   weight = count * entry.unit_weight - entry.item.count * entry.unit_weight
   @entries[id].item.count = count
   prove every kind: KindId {
-    total_in(@entries, kind)
+    total_stored(@entries, kind)
       == (old self).total(kind) + if kind == was.item.kind { change } else { 0 }
   }
 
@@ -377,7 +377,7 @@ pub fn Nesting.without(take self, id: ItemId) -> Nesting fails Refusal {
   }
 
   prove every kind: KindId {
-    total_in(@entries, kind)
+    total_stored(@entries, kind)
       == (old self).total(kind) - if kind == was.item.kind { was.item.count } else { 0 }
   }
 

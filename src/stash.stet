@@ -2,7 +2,7 @@
 //
 // A change takes the stash and returns the new one, so one that's refused can't leave a
 // half-changed stash behind. An action makes its changes to a copy, which is only kept if they all
-// succeed. Only `place` works on the original.
+// succeed. Only `add_in_place` works on the original.
 
 import ./catalog { Bag, Catalog, KindId }
 import ./changes { has_grown, has_moved }
@@ -151,7 +151,7 @@ pub fn Stash.take_moves(edit self) -> List<Move> {
   @moves.take()
 }
 
-// Adds a new stack.
+// Adds a new stack, or a new empty bag.
 pub fn Stash.added(take self, kind: KindId, count: Int, spot: Spot) -> Stash fails Refusal {
   claim if succeeds { result.continues(old self) }
   claim if succeeds { result.nesting.has_gained(count, kind, old @nesting) }
@@ -160,24 +160,25 @@ pub fn Stash.added(take self, kind: KindId, count: Int, spot: Spot) -> Stash fai
   claim if succeeds { result.nesting.next_id == id + 1 }
   claim if succeeds { result.nesting.differs_only_at(id, old @nesting) }
 
-  item = @new_item(kind, count, spot)
-  @with_item(item)
+  item = @checked_new_item(kind, count, spot)
+  @with_checked_item(item)
 }
 
 // Does what `added` does, but finds any reason to refuse before it changes anything. So it needs no
 // copy, and a game can load a save with one call for each item.
-pub fn Stash.place(edit self, kind: KindId, count: Int, spot: Spot) fails Refusal {
+pub fn Stash.add_in_place(edit self, kind: KindId, count: Int, spot: Spot) fails Refusal {
   claim if fails { identical(self, old self) }
 
-  item = @new_item(kind, count, spot)
+  item = @checked_new_item(kind, count, spot)
   weight = count * @catalog.kinds[kind].weight
   if @nesting.first_overloaded(spot.bag, weight) is some(bag) { fail :too_heavy(bag) }
 
-  self = @with_item(item) catch _ { never }
+  self = @with_checked_item(item) catch _ { never }
 }
 
-// Returns the item that would be added, unless it's refused for something other than its weight.
-fn Stash.new_item(self, kind: KindId, count: Int, spot: Spot) -> Item fails Refusal {
+// The first half of adding an item, which changes nothing. It returns the item that would be added,
+// unless that's refused for something other than its weight.
+fn Stash.checked_new_item(self, kind: KindId, count: Int, spot: Spot) -> Item fails Refusal {
   claim if succeeds {
     result == Item { id: @nesting.next_id, kind, count, spot } and @has_place_for(result)
   }
@@ -199,7 +200,8 @@ spec fn Stash.has_place_for(self, item: Item) -> Bool {
     and is_clear_for(@grid, @catalog.value, item)
 }
 
-fn Stash.with_item(take self, item: Item) -> Stash fails Refusal {
+// The second half, which stores the item. It can only be refused as too heavy.
+fn Stash.with_checked_item(take self, item: Item) -> Stash fails Refusal {
   proved require item.id == @nesting.next_id and @has_place_for(item)
   spec weight = item.count * (old @catalog).kinds[item.kind].weight
   claim if (old @nesting).can_bear(item.spot.bag, weight) { succeeds }
