@@ -288,19 +288,29 @@ spec fn is_at_least(bag: Bag, other: Bag) -> Bool {
     and (bag.only_tags == 0 or bag.only_tags == other.only_tags)
 }
 
-// Whether both lists of moves, and the handovers, are exactly what happened to the two inventories.
-spec fn is_true_receipt(
+// What holds after every call that hands over. Nothing is made or lost, the receipt is exactly what
+// happened to the two inventories, and each bag has brought its contents. The receiver keeps its
+// kinds and its backpack, and uses no id again.
+spec fn is_fair_handover(
   receipt: Receipt,
   giver_before: Inventory,
   giver: Inventory,
   receiver_before: Inventory,
   receiver: Inventory,
 ) -> Bool {
-  giver.is_told_by(receipt.giver_moves, giver_before)
+  is_conserved = every kind: KindId {
+    giver.owned(kind) + receiver.owned(kind)
+      == giver_before.owned(kind) + receiver_before.owned(kind)
+  }
+
+  is_conserved
+    and giver.is_told_by(receipt.giver_moves, giver_before)
     and receiver.is_told_by(receipt.receiver_moves, receiver_before)
     and has_given(giver_before.stash, giver.stash, receipt.handovers)
     and has_received(receiver_before.stash, receiver.stash, receipt.handovers)
     and match_in_kind(receipt.handovers, giver_before.stash, receiver.stash)
+    and bring_all_contents(receipt.handovers, giver_before.stash, receiver.stash)
+    and receiver.stash.follows(receiver_before.stash)
 }
 
 // Hands `count` of an item over to another inventory, and puts them exactly at `to` there. A bag
@@ -314,19 +324,8 @@ export fn Inventory.transfer(
 ) -> Receipt fails Refusal {
   claim if fails {
     identical(self, old self) and identical(receiver, old receiver)
-  }
-
-  claim every kind: KindId {
-    @owned(kind) + receiver.owned(kind) == (old self).owned(kind) + (old receiver).owned(kind)
-  }
-
-  claim if succeeds {
-    is_true_receipt(result, old self, self, old receiver, receiver)
-  }
-
-  claim receiver.stash.follows(old receiver.stash)
-  claim if succeeds {
-    bring_all_contents(result.handovers, old @stash, receiver.stash)
+  } else {
+    is_fair_handover(result, old self, self, old receiver, receiver)
   }
 
   claim only_gives(old @stash, @stash, id)
@@ -364,17 +363,10 @@ export fn Inventory.pour(edit self, edit receiver: Inventory, from: ItemId, into
     fails Refusal {
   claim if fails {
     identical(self, old self) and identical(receiver, old receiver)
+  } else {
+    is_fair_handover(result, old self, self, old receiver, receiver)
   }
 
-  claim every kind: KindId {
-    @owned(kind) + receiver.owned(kind) == (old self).owned(kind) + (old receiver).owned(kind)
-  }
-
-  claim if succeeds {
-    is_true_receipt(result, old self, self, old receiver, receiver)
-  }
-
-  claim receiver.stash.follows(old receiver.stash)
   claim only_gives(old @stash, @stash, from)
   claim if succeeds {
     is_one_pour(result.handovers, old @stash, from, old receiver.stash, into)
@@ -389,19 +381,8 @@ export fn Inventory.pour(edit self, edit receiver: Inventory, from: ItemId, into
 export fn Inventory.send(edit self, edit receiver: Inventory, id: ItemId) -> Receipt fails Refusal {
   claim if fails {
     identical(self, old self) and identical(receiver, old receiver)
-  }
-
-  claim every kind: KindId {
-    @owned(kind) + receiver.owned(kind) == (old self).owned(kind) + (old receiver).owned(kind)
-  }
-
-  claim if succeeds {
-    is_true_receipt(result, old self, self, old receiver, receiver)
-  }
-
-  claim receiver.stash.follows(old receiver.stash)
-  claim if succeeds {
-    bring_all_contents(result.handovers, old @stash, receiver.stash)
+  } else {
+    is_fair_handover(result, old self, self, old receiver, receiver)
   }
 
   claim only_gives(old @stash, @stash, id)
@@ -416,19 +397,8 @@ export fn Inventory.send_all(edit self, edit receiver: Inventory, bag: ItemId) -
     fails Refusal {
   claim if fails {
     identical(self, old self) and identical(receiver, old receiver)
-  }
-
-  claim every kind: KindId {
-    @owned(kind) + receiver.owned(kind) == (old self).owned(kind) + (old receiver).owned(kind)
-  }
-
-  claim if succeeds {
-    is_true_receipt(result, old self, self, old receiver, receiver)
-  }
-
-  claim receiver.stash.follows(old receiver.stash)
-  claim if succeeds {
-    bring_all_contents(result.handovers, old @stash, receiver.stash)
+  } else {
+    is_fair_handover(result, old self, self, old receiver, receiver)
   }
 
   claim only_gives_from(old @stash, @stash, bag)
