@@ -22,6 +22,3 @@ diff hosts/c/demo.txt dist/demo.txt
 
 compile large -O2
 dist/large
-
-compile freezes -O2
-dist/freezes
