@@ -166,7 +166,7 @@ fn add_load(
 
 // Returns none if the weight is too much for the bag.
 fn load_after(load: u32, weight: Int, bag: Bag) -> u32? {
-  require weight >= -Int(load)
+  proved require weight >= -Int(load)
 
   if weight > Int(bag.weight_limit) - load { return none }
 

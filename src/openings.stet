@@ -49,7 +49,7 @@ pub fn Openings.add_arrivals(edit self, stash: Stash) {
 }
 
 inline fn Openings.add(edit self, stash: Stash, entry: Entry, is_wanted: pure fn(KindId) -> Bool) {
-  require stash.catalog.has(entry.item.kind) and entry.item.count >= 0
+  proved require stash.catalog.has(entry.item.kind) and entry.item.count >= 0
 
   if entry.bag() is some(bag) {
     @add_bag(entry.item.id, bag)
