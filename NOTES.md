@@ -24,10 +24,6 @@
 - Ids count up from 1. "Oldest" means the lowest id.
 - Two stacks match if they're of the same kind. Bags don't stack.
 - A shape may have holes and gaps, which other items can use, but no empty row or column at its edge.
-- A grid is at most 65,535 squares each way, a stack holds at most 2^31 - 1, and a weight or a limit
-  is at most 2^32 - 1.
-- Saving is left to the game. It can store `items`, and `place` them again with each bag before its
-  contents. They get new ids. It has to store the backpack that it last set, too.
 - A bag's own weight counts against the bags around it, and not against its own limit. A load may be
   exactly the limit.
 - A bag takes anything, or only kinds that have one of the tags that it lists. That covers what's

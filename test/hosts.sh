@@ -20,5 +20,12 @@ dist/test
 dist/demo > dist/demo.txt
 diff hosts/c/demo.txt dist/demo.txt
 
+# README.md's program has to print what README.md says that it does.
+block() { sed -n "/^\`\`\`$1\$/,/^\`\`\`\$/p" README.md | sed '1d;$d'; }
+block c > dist/game.c
+cc -O2 -Wall -Wextra -Werror -iquote dist/c dist/game.c dist/c/libbackpack.a -pthread -o dist/game
+dist/game > dist/game.txt
+block text | diff - dist/game.txt
+
 compile large -O2
 dist/large
