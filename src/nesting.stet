@@ -345,6 +345,8 @@ pub fn Nesting.with_count(take self, id: ItemId, count: Int) -> Nesting fails Re
     weight,
     arrivals: 0,
   )
+
+  // Without these steps, the search for the claims on `Nesting` runs out of time.
   prove every each, kept in @entries { kept.item.id == each and backpack_id < each < @next_id }
   prove every _, kept in @entries { @bag(kept.item.spot.bag) is not none }
   prove every each, kept in @entries { @rank(each) > @rank(kept.item.spot.bag) }
@@ -396,6 +398,8 @@ pub fn Nesting.without(take self, id: ItemId) -> Nesting fails Refusal {
     -weight,
     arrivals: -1,
   )
+
+  // Without these steps, the search for the claims on `Nesting` runs out of time.
   prove every each, kept in @entries { kept.item.id == each and backpack_id < each < @next_id }
   prove every _, kept in @entries { @bag(kept.item.spot.bag) is not none }
   prove every each, kept in @entries { @rank(each) > @rank(kept.item.spot.bag) }
