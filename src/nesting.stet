@@ -21,6 +21,10 @@ pub type Role = stack | bag(Bag, u32)
 
 // Returns the entry of an item that holds nothing.
 fn Entry.new(item: Item, unit_weight: u32, bag: Bag?) -> Entry {
+  // Other claims use this too, so they wouldn't notice a slip in it.
+  claim result.item == item and result.unit_weight == unit_weight and result.bag() == bag
+  claim result.load == 0 and result.held() == 0
+
   Entry { item, unit_weight, role: if bag is some(inside) { :bag(inside, 0) } else { :stack } }
 }
 
